@@ -1,0 +1,76 @@
+// Tracks a player through the commands that it was sent and the reports that come back.
+//
+// Each report counts the commands that the player had finished when it was taken. That says exactly
+// which reports are stale, where comparing positions could only guess.
+import ./span { Span }
+
+// Something for the caller to pass on to the player.
+pub type Command = seek(Duration) | pause | resume
+
+// The player's state at one moment.
+pub data Report {
+  taken_at: MonotonicTime,
+  // How many of the bar's commands had finished by then, including any that failed.
+  commands_done: Size,
+  position: Duration,
+  // This is true for a player that's only waiting for data.
+  is_playing: Bool,
+  // The times that the player can seek to.
+  window: Span,
+  // Whether the window's start moves on in real time, as old media expires.
+  is_sliding: Bool = false,
+}
+
+// A report counted more commands than the bar had sent. Believing it could overlap two seeks.
+pub data Miscounted { sent: Int, done: Int }
+
+pub Miscounted is Shown {
+  fn text(self) -> Text {
+    "the player reports {@done} commands done, but was sent {@sent}"
+  }
+}
+
+pub type Player {
+  pub readonly commands_sent: Int,
+  // The newest report that wasn't stale when it came.
+  pub readonly report: Report,
+  // Where the player is, or will be once it has finished its commands.
+  pub readonly position: Duration,
+}
+  claim @report.commands_done <= @commands_sent
+
+pub fn Player.new(report: Report) -> Player {
+  Player { commands_sent: report.commands_done, report, position: report.position }
+}
+
+pub fn Player.is_busy(self) -> Bool { @report.commands_done < @commands_sent }
+
+// Whether a report was taken before the last command finished, or before one that came earlier.
+pub fn Player.is_stale(self, report: Report) -> Bool {
+  if report.commands_done < @commands_sent { return true }
+  if @is_busy() { return false }
+
+  // A coarse clock can give two reports the same time.
+  if report.taken_at == @report.taken_at { return report.position < @report.position }
+  report.taken_at < @report.taken_at
+}
+
+// Believes a report unless it's stale. A position that falls short by no more than `slack` is
+// taken for rounding, so that a seek to a chapter doesn't seem to end in the one before.
+pub fn Player.hear(edit self, report: Report, slack: Duration) {
+  if report.commands_done > @commands_sent {
+    fail Miscounted { sent: @commands_sent, done: report.commands_done }
+  }
+
+  if @is_stale(report) { return }
+  @report = report
+  if not (@position - slack <= report.position <= @position) { @position = report.position }
+}
+
+pub fn Player.seek(edit self, target: Duration) -> Command {
+  proved require not @is_busy()
+
+  @commands_sent += 1
+  @position = target
+  :seek(target)
+}
