@@ -1,0 +1,10 @@
+pub type Delay = Duration where it >= 0s
+
+pub data Options {
+  // How long a key waits for another before the player is asked to seek.
+  key_delay: Delay = 300ms,
+  // How far a seek keeps from the start of a sliding window, so that it lands before that expires.
+  live_margin: Delay = 2s,
+  // How far a fresh report can be behind the thumb without moving it back.
+  position_slack: Delay = 500ms,
+}
