@@ -5,27 +5,35 @@
 
 pub module
 
+import ./src/drag as dragging { Drag }
 import ./src/limits
 import ./src/options as tuning
 import ./src/player as playback { Player }
 import ./src/span
 
-pub type Delay = tuning.Delay
-
 pub type Command = playback.Command
+pub type Delay = tuning.Delay
 pub type Miscounted = playback.Miscounted
 pub type Options = tuning.Options
 pub type Report = playback.Report
 pub type Span = span.Span
+pub type Touch = dragging.Touch
 
 pub type Event =
   // Send one after each command finishes, and regularly besides.
   | report(Report)
   // This replaces the earlier list, and may be in any order.
   | unskippable(List<Span>)
+  | press(Touch)
+  | move(Touch)
+  | release
+  // Ends a drag, and puts the thumb back where it was.
+  | cancel
   // Moves from the thumb, and backward if it's negative.
   | skip(Duration)
   | jump(Duration)
+  // The viewer's pause button. Playback stays paused, even if a scrub would have resumed it.
+  | pause
   // Time has passed. Send one on each frame, or at `wake_at`.
   | tick
 
@@ -49,6 +57,7 @@ type Scrub {
 }
 
 type Phase =
+  | dragging(Drag)
   // The seek to the target is due at this time, or when the player is free after it.
   | waiting(MonotonicTime)
   // That seek has been sent. The target is fixed, or it would chase a sliding window forever.
@@ -71,17 +80,23 @@ pub fn ScrubBar.handle(edit self, event: Event, now: MonotonicTime) -> Command? 
   match event {
     :report(_) => @follow_playback()
     :unskippable(sections) => @unskippable = sections
+    :press(touch) => @press(touch)
+    :move(touch) => @move(touch)
+    :release => if @is_dragging() { @request(@thumb(), :waiting(@now)) }
+    :cancel => if @drag() is some(drag) { @request(drag.thumb_before, :waiting(@now)) }
     :skip(amount) => @step_to(@thumb() + amount)
-    :jump(time) => @request(time, :waiting(@now))
-    :tick => {}
+    :jump(time) => if not @is_dragging() { @request(time, :waiting(@now)) }
+    :pause | :tick => {}
   }
 
   @keep_target_in_reach()
-  @next_command()
+  if event is :pause { @player.pause() } else { @next_command() }
 }
 
 // The time at which to draw the thumb.
 pub fn ScrubBar.thumb(self) -> Duration { @scrub?.target else @player.position }
+
+pub fn ScrubBar.is_dragging(self) -> Bool { @drag() is not none }
 
 // The times at the two ends of the bar.
 pub fn ScrubBar.window(self) -> Span { @player.report.window }
@@ -95,8 +110,12 @@ pub fn ScrubBar.wake_at(self) -> MonotonicTime? {
   scrub = try @scrub
   match scrub.phase {
     :waiting(due) => due
-    :landing => none
+    :dragging(_) | :landing => none
   }
+}
+
+fn ScrubBar.drag(self) -> Drag? {
+  if @scrub is some(scrub) and scrub.phase is :dragging(drag) { drag } else { none }
 }
 
 fn ScrubBar.origin(self) -> Duration { @scrub?.origin else @player.position }
@@ -112,8 +131,19 @@ fn ScrubBar.follow_playback(edit self) {
   if edit @scrub is some(scrub) and scrub.last_sought is none { scrub.origin = @player.position }
 }
 
+fn ScrubBar.press(edit self, touch: Touch) {
+  thumb_before = @drag()?.thumb_before else @thumb()
+  @request(@window().time_at(touch.along), :dragging(Drag { thumb_before }))
+}
+
+fn ScrubBar.move(edit self, touch: Touch) {
+  drag = @drag() else return
+  @request(@window().time_at(touch.along), :dragging(drag))
+}
+
 // Moves the thumb for a key, unless the limits would leave it in place or send it the other way.
 fn ScrubBar.step_to(edit self, time: Duration) {
+  if @is_dragging() { return }
   thumb = @thumb()
   target = @reach().nearest(time)
   if (time > thumb and target > thumb) or (time < thumb and target < thumb) {
@@ -133,17 +163,28 @@ fn ScrubBar.keep_target_in_reach(edit self) {
 }
 
 fn ScrubBar.next_command(edit self) -> Command? {
+  if @is_dragging() and @player.start_hold() is some(command) { return command }
   if @player.is_busy() { return none }
-  edit scrub = try @scrub
-  if scrub.phase is :waiting(due) {
-    if @now < due { return none }
-    if scrub.last_sought != scrub.target or @player.position != scrub.target {
-      scrub.phase = :landing
-      scrub.last_sought = scrub.target
-      return @player.seek(scrub.target)
-    }
+  scrub = try @scrub
+  match scrub.phase {
+    :dragging(_) => none
+    :waiting(due) if @now < due => none
+    :waiting(_) if scrub.last_sought == scrub.target and @player.position == scrub.target =>
+      @finish()
+    :waiting(_) => @seek(Scrub { ..scrub, phase: :landing }, scrub.target)
+    :landing => @finish()
   }
+}
 
+fn ScrubBar.seek(edit self, scrub: Scrub, time: Duration) -> Command {
+  proved require not @player.is_busy()
+
+  @scrub = Scrub { ..scrub, last_sought: time }
+  @player.seek(time)
+}
+
+// Resuming only after the last seek has landed avoids a burst of sound from the wrong place.
+fn ScrubBar.finish(edit self) -> Command? {
   @scrub = none
-  none
+  @player.end_hold()
 }

@@ -10,3 +10,7 @@ pub fn at(elapsed: Duration) -> MonotonicTime { MonotonicTime.distant_past() + 1
 pub fn playing(position: Duration, done: Size = 0, taken: Duration = 0s) -> Report {
   Report { taken_at: at(taken), commands_done: done, position, is_playing: true, window: film }
 }
+
+pub fn paused(position: Duration, done: Size = 0, taken: Duration = 0s) -> Report {
+  Report { ..playing(position, done, taken), is_playing: false }
+}

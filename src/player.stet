@@ -36,11 +36,20 @@ pub type Player {
   pub readonly report: Report,
   // Where the player is, or will be once it has finished its commands.
   pub readonly position: Duration,
+  // Whether it's playing, or will be by then.
+  pub readonly is_playing: Bool,
+  // Whether it was paused for a drag, and so is owed a resume.
+  pub readonly is_held: Bool = false,
 }
   claim @report.commands_done <= @commands_sent
 
 pub fn Player.new(report: Report) -> Player {
-  Player { commands_sent: report.commands_done, report, position: report.position }
+  Player {
+    commands_sent: report.commands_done,
+    report,
+    position: report.position,
+    is_playing: report.is_playing,
+  }
 }
 
 pub fn Player.is_busy(self) -> Bool { @report.commands_done < @commands_sent }
@@ -64,6 +73,7 @@ pub fn Player.hear(edit self, report: Report, slack: Duration) {
 
   if @is_stale(report) { return }
   @report = report
+  @is_playing = report.is_playing
   if not (@position - slack <= report.position <= @position) { @position = report.position }
 }
 
@@ -73,4 +83,28 @@ pub fn Player.seek(edit self, target: Duration) -> Command {
   @commands_sent += 1
   @position = target
   :seek(target)
+}
+
+// Pauses for a drag. It only asks once, so that a player that can't pause isn't flooded.
+pub fn Player.start_hold(edit self) -> Command? {
+  if not @is_playing or @is_held { return none }
+  command = @pause()
+  @is_held = true
+  command
+}
+
+pub fn Player.end_hold(edit self) -> Command? {
+  if not @is_held { return none }
+  @is_held = false
+  @commands_sent += 1
+  @is_playing = true
+  :resume
+}
+
+// Pauses, and forgets any resume that was owed.
+pub fn Player.pause(edit self) -> Command {
+  @commands_sent += 1
+  @is_playing = false
+  @is_held = false
+  :pause
 }

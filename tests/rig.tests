@@ -1,4 +1,4 @@
-import scrubbar { Command, Event, Report, ScrubBar, Span }
+import scrubbar { Command, Event, Report, ScrubBar, Span, Touch }
 import ../src/helpers { at, playing }
 
 // A bar with a clock that only moves when it's told to, and a player that only reports when asked.
@@ -28,3 +28,16 @@ pub fn Rig.wait(edit self, time: Duration) {
 
 // Reports that every command so far has finished.
 pub fn Rig.report(edit self) { @send(:report(Report { ..@player, taken_at: at(@elapsed) })) }
+
+pub fn Rig.press(edit self, along: F64) { @send(:press(Touch { along })) }
+
+pub fn Rig.move(edit self, along: F64) { @send(:move(Touch { along })) }
+
+// Reports until the bar has nothing more to send.
+pub fn Rig.settle(edit self) {
+  loop {
+    count = @sent.size
+    @report()
+    if @sent.size == count { return }
+  }
+}

@@ -1,0 +1,88 @@
+import scrubbar { Event, Span }
+import ../src/helpers { paused, playing }
+import ./rig { Rig }
+
+test "a drag pauses, and resumes once its seek has landed" {
+  var rig = Rig(playing(100s))
+  rig.press(0.2)
+  rig.report()
+  rig.move(0.5)
+  rig.send(:release)
+  expect rig.sent == [:pause, :seek(500s)]
+  rig.settle()
+  expect rig.sent == [:pause, :seek(500s), :resume]
+}
+
+test "a paused player stays paused" {
+  var rig = Rig(paused(100s))
+  rig.press(1.5)
+  rig.send(:release)
+  rig.settle()
+  expect rig.sent == [:seek(1000s)]
+}
+
+test "a second drag still resumes, however far the first had got" {
+  var rig = Rig(playing(100s))
+  rig.press(0.2)
+  rig.send(:release)
+  for _ in 0..each(0..4) { rig.report() }
+  rig.press(0.7)
+  rig.settle()
+  expect not rig.player.is_playing
+  rig.send(:release)
+  rig.settle()
+  expect rig.sent.last_items(2) == [:seek(700s), :resume]
+}
+
+test "the pause button overrides the resume, just before a drag or during it" {
+  var rig = Rig(playing(100s))
+  moment = each(0..3)
+  if moment == 0 { rig.send(:pause) }
+  rig.press(0.5)
+  if moment == 1 { rig.send(:pause) }
+  rig.send(:release)
+  if moment == 2 { rig.send(:pause) }
+  rig.settle()
+  expect not rig.sent.has(:resume) and rig.player.position == 500s
+}
+
+test "a player that won't pause is asked only once" {
+  var rig = Rig(playing(100s))
+  rig.press(0.5)
+  rig.player.is_playing = true
+  rig.report()
+  expect rig.sent == [:pause]
+}
+
+test "canceling goes back to the thumb's earlier place, even if that hadn't been sought yet" {
+  var rig = Rig(playing(100s))
+  rig.send(:skip(10s))
+  rig.press(0.5)
+  rig.press(0.6)
+  rig.send(:cancel)
+  rig.settle()
+  expect rig.sent == [:pause, :seek(110s), :resume]
+}
+
+test "keys don't take the thumb from the finger" {
+  var rig = Rig(paused(100s))
+  rig.press(0.5)
+  rig.send(each(Event.skip(10s), Event.jump(0s)))
+  expect rig.bar.thumb() == 500s and rig.bar.is_dragging()
+}
+
+test "a pointer that wasn't pressed does nothing" {
+  var rig = Rig(playing(100s))
+  rig.move(0.5)
+  rig.send(each(Event.release, Event.cancel))
+  expect rig.sent == [] and rig.bar.thumb() == 100s
+}
+
+test "a drag stops at an unskippable section" {
+  var rig = Rig(paused(100s))
+  rig.send(:unskippable([Span(300s, 330s)]))
+  rig.press(0.9)
+  expect rig.bar.thumb() == 300s
+  rig.send(:release)
+  expect rig.sent == [:seek(300s)]
+}
