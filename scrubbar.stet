@@ -163,7 +163,7 @@ fn ScrubBar.keep_target_in_reach(edit self) {
 }
 
 fn ScrubBar.next_command(edit self) -> Command? {
-  if @is_dragging() and @player.start_hold() is some(command) { return command }
+  if @is_dragging() and @player.start_hold(@now) is some(command) { return command }
   if @player.is_busy() { return none }
   scrub = try @scrub
   match scrub.phase {

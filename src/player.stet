@@ -38,10 +38,25 @@ pub type Player {
   pub readonly position: Duration,
   // Whether it's playing, or will be by then.
   pub readonly is_playing: Bool,
-  // Whether it was paused for a drag, and so is owed a resume.
-  pub readonly is_held: Bool = false,
+  hold: Hold? = none,
 }
   claim @report.commands_done <= @commands_sent
+
+// A pause that was sent for a drag, and what's known of the player just before it.
+type Hold {
+  sent_at: MonotonicTime,
+  commands_before: Int,
+  was_playing: Bool = true,
+  known_at: MonotonicTime,
+}
+
+// Reports lag, so the news that the player had already stopped can come after the pause was sent.
+fn Hold.revise(edit self, report: Report) {
+  if report.commands_done == @commands_before and @known_at <= report.taken_at < @sent_at {
+    @was_playing = report.is_playing
+    @known_at = report.taken_at
+  }
+}
 
 pub fn Player.new(report: Report) -> Player {
   Player {
@@ -71,6 +86,7 @@ pub fn Player.hear(edit self, report: Report, slack: Duration) {
     fail Miscounted { sent: @commands_sent, done: report.commands_done }
   }
 
+  if edit @hold is some(hold) { hold.revise(report) }
   if @is_stale(report) { return }
   @report = report
   @is_playing = report.is_playing
@@ -86,16 +102,17 @@ pub fn Player.seek(edit self, target: Duration) -> Command {
 }
 
 // Pauses for a drag. It only asks once, so that a player that can't pause isn't flooded.
-pub fn Player.start_hold(edit self) -> Command? {
-  if not @is_playing or @is_held { return none }
+pub fn Player.start_hold(edit self, now: MonotonicTime) -> Command? {
+  if not @is_playing or @hold is not none { return none }
+  hold = Hold { sent_at: now, commands_before: @commands_sent, known_at: @report.taken_at }
   command = @pause()
-  @is_held = true
+  @hold = hold
   command
 }
 
 pub fn Player.end_hold(edit self) -> Command? {
-  if not @is_held { return none }
-  @is_held = false
+  hold = try @hold.take()
+  if not hold.was_playing { return none }
   @commands_sent += 1
   @is_playing = true
   :resume
@@ -105,6 +122,6 @@ pub fn Player.end_hold(edit self) -> Command? {
 pub fn Player.pause(edit self) -> Command {
   @commands_sent += 1
   @is_playing = false
-  @is_held = false
+  @hold = none
   :pause
 }

@@ -46,6 +46,27 @@ test "the pause button overrides the resume, just before a drag or during it" {
   expect not rig.sent.has(:resume) and rig.player.position == 500s
 }
 
+test "late news that playback had already stopped calls off the resume" {
+  var rig = Rig(playing(100s))
+  rig.wait(1s)
+  rig.press(0.5)
+  rig.send(:report(paused(100.9s, taken: 0.9s)))
+  rig.send(:report(playing(100.8s, taken: 0.8s)))
+  rig.send(:release)
+  rig.settle()
+  expect rig.sent == [:pause, :seek(500s)]
+}
+
+test "late news that playback had started pauses it for the rest of the drag" {
+  var rig = Rig(paused(100s))
+  rig.player.is_playing = true
+  rig.press(0.5)
+  rig.report()
+  rig.send(:release)
+  rig.settle()
+  expect rig.sent == [:pause, :seek(500s), :resume]
+}
+
 test "a player that won't pause is asked only once" {
   var rig = Rig(playing(100s))
   rig.press(0.5)
