@@ -13,10 +13,12 @@ import ./src/span
 
 pub type Command = playback.Command
 pub type Delay = tuning.Delay
+pub type Distance = tuning.Distance
 pub type Miscounted = playback.Miscounted
 pub type Options = tuning.Options
 pub type Report = playback.Report
 pub type Span = span.Span
+pub type Speed = dragging.Speed
 pub type Touch = dragging.Touch
 
 pub type Event =
@@ -98,6 +100,9 @@ pub fn ScrubBar.thumb(self) -> Duration { @scrub?.target else @player.position }
 
 pub fn ScrubBar.is_dragging(self) -> Bool { @drag() is not none }
 
+// The speed of the drag, for a label such as "Half speed". It's none if there's no drag.
+pub fn ScrubBar.speed(self) -> Speed? { @drag()?.speed }
+
 // The times at the two ends of the bar.
 pub fn ScrubBar.window(self) -> Span { @player.report.window }
 
@@ -132,14 +137,20 @@ fn ScrubBar.follow_playback(edit self) {
 }
 
 fn ScrubBar.press(edit self, touch: Touch) {
-  thumb_before = @drag()?.thumb_before else @thumb()
-  @request(@window().time_at(touch.along), :dragging(Drag { thumb_before }))
+  @follow_finger(Drag {
+    thumb_before: @drag()?.thumb_before else @thumb(),
+    along: touch.along,
+    speed: touch.speed(@options.band_height),
+    aim: @reach().nearest(@window().time_at(touch.along)),
+  })
 }
 
 fn ScrubBar.move(edit self, touch: Touch) {
   drag = @drag() else return
-  @request(@window().time_at(touch.along), :dragging(drag))
+  @follow_finger(drag.moved(touch.along, touch.speed(@options.band_height), @window(), @reach()))
 }
+
+fn ScrubBar.follow_finger(edit self, drag: Drag) { @request(drag.aim, :dragging(drag)) }
 
 // Moves the thumb for a key, unless the limits would leave it in place or send it the other way.
 fn ScrubBar.step_to(edit self, time: Duration) {

@@ -1,8 +1,44 @@
-// Turns a finger's movement into media time.
+// Turns a finger's movement into media time, more slowly the further the finger is from the bar.
+import ./span { Span }
 
 pub data Touch {
   // 0 is the start of the bar and 1 is its end. The finger may be beyond either.
   along: F64,
-} where along.is_finite()
+  // The distance above or below the bar, in the same unit as `Options.band_height`.
+  away: F64 = 0.0,
+} where along.is_finite() and away.is_finite()
 
-pub data Drag { thumb_before: Duration }
+// The rate is how far the thumb moves for each unit that the finger does.
+pub table Speed | rate: F64 {
+  full          | 1.0
+  half          | 0.5
+  quarter       | 0.25
+  fine          | 0.05
+}
+
+pub data Drag {
+  thumb_before: Duration,
+  along: F64,
+  speed: Speed,
+  // The time that the finger has steered to.
+  aim: Duration,
+}
+
+pub fn Touch.speed(self, band_height: F64) -> Speed {
+  bands = @away.abs() / band_height
+  if bands < 1.0 { return :full }
+  if bands < 2.0 { return :half }
+  if bands < 3.0 { :quarter } else { :fine }
+}
+
+// At full speed the aim is under the finger. At any other it moves on from where it was, so that
+// leaving the bar doesn't disturb it.
+pub fn Drag.moved(self, along: F64, speed: Speed, window: Span, reach: Span) -> Drag {
+  aim = if speed is :full {
+    window.time_at(along)
+  } else {
+    reach.nearest(@aim) + window.share((along - @along) * speed.rate)
+  }
+
+  Drag { ..self, along, speed, aim: reach.nearest(aim) }
+}

@@ -1,6 +1,9 @@
 pub type Delay = Duration where it >= 0s
+pub type Distance = F64 where it > 0.0
 
 pub data Options {
+  // A drag slows down each time the finger gets this much further from the bar.
+  band_height: Distance = 50.0,
   // How long a key waits for another before the player is asked to seek.
   key_delay: Delay = 300ms,
   // How far a seek keeps from the start of a sliding window, so that it lands before that expires.

@@ -31,7 +31,7 @@ pub fn Rig.report(edit self) { @send(:report(Report { ..@player, taken_at: at(@e
 
 pub fn Rig.press(edit self, along: F64) { @send(:press(Touch { along })) }
 
-pub fn Rig.move(edit self, along: F64) { @send(:move(Touch { along })) }
+pub fn Rig.move(edit self, along: F64, away: F64 = 0.0) { @send(:move(Touch { along, away })) }
 
 // Reports until the bar has nothing more to send.
 pub fn Rig.settle(edit self) {
