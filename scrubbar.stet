@@ -5,6 +5,7 @@
 
 pub module
 
+import ./src/chapters
 import ./src/drag as dragging { Drag }
 import ./src/limits
 import ./src/options as tuning
@@ -14,6 +15,7 @@ import ./src/span
 pub type Command = playback.Command
 pub type Delay = tuning.Delay
 pub type Distance = tuning.Distance
+pub type Fraction = tuning.Fraction
 pub type Miscounted = playback.Miscounted
 pub type Options = tuning.Options
 pub type Report = playback.Report
@@ -24,7 +26,8 @@ pub type Touch = dragging.Touch
 pub type Event =
   // Send one after each command finishes, and regularly besides.
   | report(Report)
-  // This replaces the earlier list, and may be in any order.
+  // Each of these lists replaces the earlier one, and may be in any order. A chapter is its start.
+  | chapters(List<Duration>)
   | unskippable(List<Span>)
   | press(Touch)
   | move(Touch)
@@ -34,6 +37,8 @@ pub type Event =
   // Moves from the thumb, and backward if it's negative.
   | skip(Duration)
   | jump(Duration)
+  | next_chapter
+  | previous_chapter
   // The viewer's pause button. Playback stays paused, even if a scrub would have resumed it.
   | pause
   // Time has passed. Send one on each frame, or at `wake_at`.
@@ -43,6 +48,7 @@ pub type ScrubBar {
   options: Options,
   now: MonotonicTime,
   player: Player,
+  chapter_starts: List<Duration> = [],
   unskippable: List<Span> = [],
   // While there's a scrub, the thumb follows the viewer and not the player.
   scrub: Scrub? = none,
@@ -81,6 +87,7 @@ pub fn ScrubBar.handle(edit self, event: Event, now: MonotonicTime) -> Command? 
   @now = max(@now, now)
   match event {
     :report(_) => @follow_playback()
+    :chapters(starts) => @chapter_starts = starts
     :unskippable(sections) => @unskippable = sections
     :press(touch) => @press(touch)
     :move(touch) => @move(touch)
@@ -88,6 +95,8 @@ pub fn ScrubBar.handle(edit self, event: Event, now: MonotonicTime) -> Command? 
     :cancel => if @drag() is some(drag) { @request(drag.thumb_before, :waiting(@now)) }
     :skip(amount) => @step_to(@thumb() + amount)
     :jump(time) => if not @is_dragging() { @request(time, :waiting(@now)) }
+    :next_chapter => if chapters.next(@chapter_starts, @thumb()) is some(start) { @step_to(start) }
+    :previous_chapter => @step_to(@previous_chapter())
     :pause | :tick => {}
   }
 
@@ -132,6 +141,11 @@ fn ScrubBar.available(self) -> Span {
   limits.unexpired(report.window, max(@now - report.taken_at, 0s) + @options.live_margin)
 }
 
+fn ScrubBar.previous_chapter(self) -> Duration {
+  chapters.previous(@chapter_starts, @thumb(), @options.chapter_grace)
+    else min(@window().start, @thumb())
+}
+
 fn ScrubBar.follow_playback(edit self) {
   if edit @scrub is some(scrub) and scrub.last_sought is none { scrub.origin = @player.position }
 }
@@ -150,7 +164,10 @@ fn ScrubBar.move(edit self, touch: Touch) {
   @follow_finger(drag.moved(touch.along, touch.speed(@options.band_height), @window(), @reach()))
 }
 
-fn ScrubBar.follow_finger(edit self, drag: Drag) { @request(drag.aim, :dragging(drag)) }
+fn ScrubBar.follow_finger(edit self, drag: Drag) {
+  radius = @window().share(@options.chapter_radius * drag.speed.rate)
+  @request(chapters.snap(@chapter_starts, drag.aim, radius, @reach()), :dragging(drag))
+}
 
 // Moves the thumb for a key, unless the limits would leave it in place or send it the other way.
 fn ScrubBar.step_to(edit self, time: Duration) {

@@ -20,7 +20,7 @@ pub data Drag {
   thumb_before: Duration,
   along: F64,
   speed: Speed,
-  // The time that the finger has steered to.
+  // The time that the finger has steered to, before any snap to a chapter.
   aim: Duration,
 }
 

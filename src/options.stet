@@ -1,9 +1,14 @@
 pub type Delay = Duration where it >= 0s
 pub type Distance = F64 where it > 0.0
+pub type Fraction = F64 where 0.0 <= it <= 1.0
 
 pub data Options {
   // A drag slows down each time the finger gets this much further from the bar.
   band_height: Distance = 50.0,
+  // How much of the bar, on each side of a chapter's start, snaps to it. It shrinks with the speed.
+  chapter_radius: Fraction = 0.01,
+  // How long into a chapter `:previous_chapter` still goes to the one before.
+  chapter_grace: Delay = 3s,
   // How long a key waits for another before the player is asked to seek.
   key_delay: Delay = 300ms,
   // How far a seek keeps from the start of a sliding window, so that it lands before that expires.

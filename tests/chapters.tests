@@ -1,0 +1,63 @@
+import scrubbar { Event, Span }
+import ../src/helpers { paused }
+import ./rig { Rig }
+
+fn with_chapters(position: Duration) -> Rig {
+  var rig = Rig(paused(position))
+  rig.send(:chapters([500s, 200s, 995s, 201s, 500s]))
+  rig
+}
+
+test "a drag sticks to the closest chapter, and lets go further on" {
+  (along, thumb) = each((0.489, 489s), (0.49, 500s), (0.51, 500s), (0.511, 511s), (0.205, 201s))
+  var rig = with_chapters(0s)
+  rig.press(along)
+  expect rig.bar.thumb() == thumb
+}
+
+test "fine scrubbing can creep away from a chapter" {
+  var rig = with_chapters(0s)
+  rig.press(0.5)
+  for step in 1..=20 { rig.move(0.5 + F64(step) / 1000.0, 200.0) }
+  expect rig.bar.thumb() == 501s
+}
+
+test "a chapter doesn't hide the end of the bar" {
+  var rig = with_chapters(0s)
+  rig.press(1.0)
+  expect rig.bar.thumb() == 1000s
+}
+
+test "chapter keys add up, and stop at the last chapter" {
+  var rig = with_chapters(0s)
+  for thumb in [200s, 201s, 500s, 995s, 995s] {
+    rig.send(:next_chapter)
+    expect rig.bar.thumb() == thumb
+  }
+
+  rig.wait(1s)
+  expect rig.sent == [:seek(995s)]
+}
+
+test "going back restarts the chapter, and then visits even the shortest" {
+  var rig = with_chapters(504s)
+  for thumb in [500s, 201s, 200s, 0s, 0s] {
+    rig.send(:previous_chapter)
+    expect rig.bar.thumb() == thumb
+  }
+}
+
+test "going back just after a chapter began goes to the one before" {
+  var rig = with_chapters(503s)
+  rig.send(:previous_chapter)
+  expect rig.bar.thumb() == 201s
+}
+
+test "a chapter is no way past an unskippable section" {
+  var rig = with_chapters(0s)
+  rig.send(:unskippable([Span(195s, 200s)]))
+  rig.send(:next_chapter)
+  expect rig.bar.thumb() == 195s
+  rig.press(0.194)
+  expect rig.bar.thumb() == 194s
+}
