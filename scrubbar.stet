@@ -10,6 +10,7 @@ import ./src/drag as dragging { Drag }
 import ./src/limits
 import ./src/options as tuning
 import ./src/player as playback { Player }
+import ./src/previews { Preview }
 import ./src/span
 
 pub type Command = playback.Command
@@ -28,6 +29,7 @@ pub type Event =
   | report(Report)
   // Each of these lists replaces the earlier one, and may be in any order. A chapter is its start.
   | chapters(List<Duration>)
+  | buffered(List<Span>)
   | unskippable(List<Span>)
   | press(Touch)
   | move(Touch)
@@ -49,6 +51,7 @@ pub type ScrubBar {
   now: MonotonicTime,
   player: Player,
   chapter_starts: List<Duration> = [],
+  buffered: List<Span> = [],
   unskippable: List<Span> = [],
   // While there's a scrub, the thumb follows the viewer and not the player.
   scrub: Scrub? = none,
@@ -88,6 +91,7 @@ pub fn ScrubBar.handle(edit self, event: Event, now: MonotonicTime) -> Command? 
   match event {
     :report(_) => @follow_playback()
     :chapters(starts) => @chapter_starts = starts
+    :buffered(ranges) => @buffered = ranges
     :unskippable(sections) => @unskippable = sections
     :press(touch) => @press(touch)
     :move(touch) => @move(touch)
@@ -107,6 +111,12 @@ pub fn ScrubBar.handle(edit self, event: Event, now: MonotonicTime) -> Command? 
 // The time at which to draw the thumb.
 pub fn ScrubBar.thumb(self) -> Duration { @scrub?.target else @player.position }
 
+// The time to show a picture of, or none unless the viewer is scrubbing. In a drag, it may be a
+// buffered place near the thumb.
+pub fn ScrubBar.preview(self) -> Duration? {
+  if @drag() is some(drag) { @drag_preview(drag).time } else { @scrub?.target }
+}
+
 pub fn ScrubBar.is_dragging(self) -> Bool { @drag() is not none }
 
 // The speed of the drag, for a label such as "Half speed". It's none if there's no drag.
@@ -123,8 +133,9 @@ pub fn ScrubBar.wake_at(self) -> MonotonicTime? {
   if @player.is_busy() { return none }
   scrub = try @scrub
   match scrub.phase {
+    :dragging(drag) => @preview_due(drag, @drag_preview(drag))
     :waiting(due) => due
-    :dragging(_) | :landing => none
+    :landing => none
   }
 }
 
@@ -153,6 +164,7 @@ fn ScrubBar.follow_playback(edit self) {
 fn ScrubBar.press(edit self, touch: Touch) {
   @follow_finger(Drag {
     thumb_before: @drag()?.thumb_before else @thumb(),
+    paced_from: @now,
     along: touch.along,
     speed: touch.speed(@options.band_height),
     aim: @reach().nearest(@window().time_at(touch.along)),
@@ -195,13 +207,43 @@ fn ScrubBar.next_command(edit self) -> Command? {
   if @player.is_busy() { return none }
   scrub = try @scrub
   match scrub.phase {
-    :dragging(_) => none
+    :dragging(drag) => @seek_preview(scrub, drag)
     :waiting(due) if @now < due => none
     :waiting(_) if scrub.last_sought == scrub.target and @player.position == scrub.target =>
       @finish()
     :waiting(_) => @seek(Scrub { ..scrub, phase: :landing }, scrub.target)
     :landing => @finish()
   }
+}
+
+fn ScrubBar.drag_preview(self, drag: Drag) -> Preview {
+  radius = @window().share(@options.preview_radius * drag.speed.rate)
+  previews.choose(@buffered, @thumb(), radius, @reach())
+}
+
+// When a preview can be sought, or none if it's not worth a seek.
+fn ScrubBar.preview_due(self, drag: Drag, preview: Preview) -> MonotonicTime? {
+  // Without `nearest`, a finger resting on a sliding window's start would seek again and again.
+  if @scrub?.last_sought is some(time) and @available().nearest(time) == preview.time {
+    return none
+  }
+
+  interval = if preview.is_buffered {
+    @options.buffered_interval
+  } else {
+    @options.unbuffered_interval
+  }
+
+  drag.paced_from + interval
+}
+
+fn ScrubBar.seek_preview(edit self, scrub: Scrub, drag: Drag) -> Command? {
+  proved require not @player.is_busy()
+
+  preview = @drag_preview(drag)
+  due = try @preview_due(drag, preview)
+  if @now < due { return none }
+  @seek(Scrub { ..scrub, phase: :dragging(Drag { ..drag, paced_from: @now }) }, preview.time)
 }
 
 fn ScrubBar.seek(edit self, scrub: Scrub, time: Duration) -> Command {

@@ -18,6 +18,8 @@ pub table Speed | rate: F64 {
 
 pub data Drag {
   thumb_before: Duration,
+  // When the drag began or last sought a preview.
+  paced_from: MonotonicTime,
   along: F64,
   speed: Speed,
   // The time that the finger has steered to, before any snap to a chapter.

@@ -9,6 +9,12 @@ pub data Options {
   chapter_radius: Fraction = 0.01,
   // How long into a chapter `:previous_chapter` still goes to the one before.
   chapter_grace: Delay = 3s,
+  // How much of the bar a preview may stray to find buffered media. It shrinks with the speed.
+  preview_radius: Fraction = 0.01,
+  // How long after a drag's press or last seek the next can be sent, if its place is buffered.
+  buffered_interval: Delay = 200ms,
+  // The same, if it isn't.
+  unbuffered_interval: Delay = 800ms,
   // How long a key waits for another before the player is asked to seek.
   key_delay: Delay = 300ms,
   // How far a seek keeps from the start of a sliding window, so that it lands before that expires.
