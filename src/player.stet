@@ -36,24 +36,26 @@ pub type Player {
   pub readonly report: Report,
   // Where the player is, or will be once it has finished its commands.
   pub readonly position: Duration,
-  // Whether it's playing, or will be by then.
-  pub readonly is_playing: Bool,
+  state: PlayState,
   hold: Hold? = none,
 }
   claim @report.commands_done <= @commands_sent
 
-// A pause that was sent for a drag, and what's known of the player just before it.
-type Hold {
-  sent_at: MonotonicTime,
-  commands_before: Int,
-  was_playing: Bool = true,
-  known_at: MonotonicTime,
+// Whether the player is playing. This is kept apart from its position, because a report from the
+// middle of a slow seek is still right about it.
+type PlayState {
+  is_playing: Bool,
+  // The number of the last pause or resume. A report has to count that one to be believed.
+  since_command: Int,
+  known_at: MonotonicTime = MonotonicTime.distant_past(),
 }
 
-// Reports lag, so the news that the player had already stopped can come after the pause was sent.
-fn Hold.revise(edit self, report: Report) {
-  if report.commands_done == @commands_before and @known_at <= report.taken_at < @sent_at {
-    @was_playing = report.is_playing
+// A pause that was sent for a drag, and the state just before it.
+type Hold { sent_at: MonotonicTime, before: PlayState }
+
+fn PlayState.hear(edit self, report: Report) {
+  if report.commands_done >= @since_command and report.taken_at >= @known_at {
+    @is_playing = report.is_playing
     @known_at = report.taken_at
   }
 }
@@ -63,7 +65,11 @@ pub fn Player.new(report: Report) -> Player {
     commands_sent: report.commands_done,
     report,
     position: report.position,
-    is_playing: report.is_playing,
+    state: PlayState {
+      is_playing: report.is_playing,
+      since_command: report.commands_done,
+      known_at: report.taken_at,
+    },
   }
 }
 
@@ -79,17 +85,23 @@ pub fn Player.is_stale(self, report: Report) -> Bool {
   report.taken_at < @report.taken_at
 }
 
-// Believes a report unless it's stale. A position that falls short by no more than `slack` is
+// Believes a report's position unless it's stale. One that falls short by no more than `slack` is
 // taken for rounding, so that a seek to a chapter doesn't seem to end in the one before.
 pub fn Player.hear(edit self, report: Report, slack: Duration) {
   if report.commands_done > @commands_sent {
     fail Miscounted { sent: @commands_sent, done: report.commands_done }
   }
 
-  if edit @hold is some(hold) { hold.revise(report) }
+  // Reports lag, so the news that the player had already stopped can come after a hold began.
+  if edit @hold is some(hold)
+      and report.taken_at < hold.sent_at
+      and report.commands_done < @state.since_command {
+    hold.before.hear(report)
+  }
+
+  @state.hear(report)
   if @is_stale(report) { return }
   @report = report
-  @is_playing = report.is_playing
   if not (@position - slack <= report.position <= @position) { @position = report.position }
 }
 
@@ -103,25 +115,24 @@ pub fn Player.seek(edit self, target: Duration) -> Command {
 
 // Pauses for a drag. It only asks once, so that a player that can't pause isn't flooded.
 pub fn Player.start_hold(edit self, now: MonotonicTime) -> Command? {
-  if not @is_playing or @hold is not none { return none }
-  hold = Hold { sent_at: now, commands_before: @commands_sent, known_at: @report.taken_at }
-  command = @pause()
-  @hold = hold
-  command
+  if not @state.is_playing or @hold is not none { return none }
+  @hold = Hold { sent_at: now, before: @state }
+  @set_playing(false)
 }
 
 pub fn Player.end_hold(edit self) -> Command? {
   hold = try @hold.take()
-  if not hold.was_playing { return none }
-  @commands_sent += 1
-  @is_playing = true
-  :resume
+  if hold.before.is_playing { @set_playing(true) } else { none }
 }
 
 // Pauses, and forgets any resume that was owed.
 pub fn Player.pause(edit self) -> Command {
-  @commands_sent += 1
-  @is_playing = false
   @hold = none
-  :pause
+  @set_playing(false)
+}
+
+fn Player.set_playing(edit self, is_playing: Bool) -> Command {
+  @commands_sent += 1
+  @state = PlayState { is_playing, since_command: @commands_sent }
+  if is_playing { :resume } else { :pause }
 }

@@ -67,6 +67,18 @@ test "late news that playback had started pauses it for the rest of the drag" {
   expect rig.sent == [:pause, :seek(500s), :resume]
 }
 
+test "a player that stopped during a slow seek isn't resumed" {
+  var rig = Rig(playing(100s))
+  rig.send(:jump(200s))
+  rig.wait(1s)
+  rig.player.is_playing = false
+  rig.send(:report(paused(100s, done: 0, taken: 1s)))
+  rig.press(0.5)
+  rig.send(:release)
+  rig.settle()
+  expect rig.sent == [:seek(200s), :seek(500s)]
+}
+
 test "a player that won't pause is asked only once" {
   var rig = Rig(playing(100s))
   rig.press(0.5)
