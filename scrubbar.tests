@@ -1,0 +1,18 @@
+test "no events or options, however odd, cause a panic or a seek outside the window" (
+  first: Report,
+  options: Options,
+  events: List<(Event, MonotonicTime)>,
+) {
+  var bar = ScrubBar(first, options), sent: Int = first.commands_done
+  for (event, now) in events {
+    if event is :report(report) and report.commands_done > sent {
+      expect bar.handle(event, now) fails Miscounted { .. }
+    } else if bar.handle(event, now) is some(command) {
+      sent += 1
+      if command is :seek(time) { expect bar.window().has(time) }
+    }
+
+    if bar.is_dragging() { expect bar.preview() is some(time) and bar.reach().has(time) }
+    _ = bar.wake_at()
+  }
+}

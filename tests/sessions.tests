@@ -1,0 +1,150 @@
+// Long random sessions with a slow player, whose reports are late, repeated, lost and reordered.
+// The rules are judged by what really happens in the player, and not by what the bar believes.
+import random
+import scrubbar { Command, Event, Report, ScrubBar, Span, Touch }
+import ../src/helpers { at, playing }
+
+const frame = 20ms
+const ad = Span(700s, 760s)
+
+data Job { command: Command, finishes: Duration }
+data Letter { report: Report, arrives: Duration }
+
+data Session {
+  rng: random.Rng,
+  bar: ScrubBar,
+  truth: Report,
+  // Whether the viewer wants it to play, which a scrub mustn't change.
+  should_play: Bool,
+  elapsed: Duration = 0s,
+  jobs: List<Job> = [],
+  mail: List<Letter> = [],
+  furthest_played: Duration = 0s,
+  last_sought: Duration? = none,
+}
+
+fn Session.new(seed: Int, is_playing: Bool, is_sliding: Bool) -> Session {
+  truth = Report { ..playing(500s), is_playing, is_sliding }
+  var session = Session {
+    rng: random.new(seed),
+    bar: ScrubBar(truth),
+    truth,
+    should_play: is_playing,
+  }
+
+  session.send(:unskippable([ad]))
+  session.send(:chapters([900s, 250s, 705s, 500s]))
+  session.send(:buffered([Span(0s, 5s), Span(300s, 600s), Span(705s, 800s)]))
+  session
+}
+
+fn Session.send(edit self, event: Event) {
+  command = @bar.handle(event, at(@elapsed)) else return
+  var longest_ms = 100
+  match command {
+    :seek(time) => {
+      expect not @jobs.any(job => job.command is :seek(_))
+      expect time <= max(ad.start, @furthest_played)
+      @last_sought = time
+      longest_ms = 1500
+    }
+    :resume => { expect @should_play and not @bar.is_dragging() }
+    :pause => {}
+  }
+
+  @jobs.push(Job { command, finishes: @elapsed + @rng.below(longest_ms) * 1ms })
+}
+
+// A pause or a resume can overtake a seek, but they keep their own order.
+fn Session.finish_a_job(edit self) {
+  first_toggle = @jobs.find_where(job => job.command is not :seek(_)) else 0
+  index = if @rng.below(2) == 0 { 0 } else { first_toggle }
+  if @jobs.is_empty() or @jobs[index].finishes > @elapsed { return }
+  @truth.commands_done += 1
+  match @jobs.remove(index).command {
+    :seek(time) => {
+      // It has to be in the window when it lands, and not just when it was sent.
+      expect @truth.window.start <= time <= @truth.window.end
+      @truth.position = time
+    }
+    :pause => @truth.is_playing = false
+    :resume => @truth.is_playing = true
+  }
+}
+
+fn Session.deliver(edit self, report: Report) {
+  thumb = @bar.thumb()
+  @send(:report(report))
+
+  // This player never fails a seek, so not even a fresh report has reason to move the thumb back.
+  expect @bar.thumb() >= thumb
+}
+
+fn Session.run_frame(edit self) {
+  @elapsed += frame
+  @truth.taken_at = at(@elapsed)
+  if @truth.is_sliding { @truth.window = Span(@elapsed, 1000s + @elapsed) }
+  if @truth.is_playing {
+    @truth.position += frame
+    @furthest_played = max(@furthest_played, @truth.position)
+  }
+
+  @finish_a_job()
+  while @rng.below(5) == 0 {
+    @mail.push(Letter { report: @truth, arrives: @elapsed + @rng.below(400) * 1ms })
+  }
+
+  while @mail.find_where(letter => letter.arrives <= @elapsed) is some(index) {
+    letter = @mail.remove(index)
+    @deliver(letter.report)
+  }
+
+  // Ticking only when asked shows that `wake_at` can't make a caller spin.
+  if @is_tick_due() {
+    @send(:tick)
+    expect not @is_tick_due()
+  }
+}
+
+fn Session.is_tick_due(self) -> Bool { @bar.wake_at() is some(time) and time <= at(@elapsed) }
+
+fn Session.run_for(edit self, time: Duration) {
+  for _ in 0..time / frame { @run_frame() }
+}
+
+fn Session.random_input(edit self) -> Event {
+  touch = Touch { along: @rng.float() * 1.4 - 0.2, away: @rng.float() * 200.0 }
+  match @rng.below(100) {
+    0..=11 => :press(touch)
+    12..=44 => :move(touch)
+    45..=59 => :release
+    60..=64 => :cancel
+    65..=79 => :skip((@rng.below(200) - 100) * 1s)
+    80..=88 => :jump((@rng.below(1400) - 200) * 1s)
+    89..=93 => :next_chapter
+    94..=98 => :previous_chapter
+    else => :pause
+  }
+}
+
+test "every rule holds with a slow player and unreliable reports" {
+  var session = Session(each(0..50), each(true, false), each(true, false))
+
+  // A session is shorter than the ad, so nobody can have watched it to its end.
+  for _ in 0..100 {
+    event = session.random_input()
+    if event is :pause { session.should_play = false }
+    session.send(event)
+    gap = session.rng.below(450) * 1ms
+    session.run_for(gap)
+  }
+
+  session.send(:press(Touch { along: 0.295 }))
+  requested = session.bar.thumb()
+  session.send(:release)
+  session.run_for(10s)
+  expect session.last_sought == requested and session.jobs.is_empty()
+  expect session.truth.is_playing == session.should_play
+  expect session.bar.preview() is none
+  expect session.truth.position - 2s <= session.bar.thumb() <= session.truth.position
+}
