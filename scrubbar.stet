@@ -5,6 +5,8 @@
 
 pub module
 
+must only panic explicitly
+
 import ./src/chapters
 import ./src/drag as dragging { Drag }
 import ./src/limits
@@ -81,6 +83,27 @@ pub fn ScrubBar.new(report: Report, options: Options = Options {}) -> ScrubBar {
 
 // Takes in an event, and returns what the player should do about it, if anything.
 pub fn ScrubBar.handle(edit self, event: Event, now: MonotonicTime) -> Command? fails Miscounted {
+  claim fails == (event is :report(report) and report.commands_done > old @player.commands_sent)
+  claim if fails { identical(self, old self) }
+
+  // Every command is counted, and a seek waits for a report that counts all those before it.
+  claim if succeeds {
+    @player.commands_sent == old @player.commands_sent + if result is none { 0 } else { 1 }
+  }
+
+  claim @player.report == old @player.report or event == :report(@player.report)
+  claim if succeeds and result is some(:seek(_)) {
+    @player.report.commands_done == old @player.commands_sent
+  }
+
+  // A report that misses a command, or is older than the last, doesn't move the thumb.
+  claim if event is :report(report) and (old @player).has_moved_past(report) {
+    @thumb() == (old self).thumb()
+  }
+
+  // A seek is in the window, ahead of what may have expired, and passes no unskippable section.
+  claim if succeeds and result is some(:seek(time)) { @allows(time) }
+
   if event is :report(report) {
     is_stale = @player.is_stale(report)
     @player.hear(report, @options.position_slack)
@@ -257,4 +280,14 @@ fn ScrubBar.seek(edit self, scrub: Scrub, time: Duration) -> Command {
 fn ScrubBar.finish(edit self) -> Command? {
   @scrub = none
   @player.end_hold()
+}
+
+// The limits on a seek, stated without the code that applies them.
+spec fn ScrubBar.allows(self, time: Duration) -> Bool {
+  report = @player.report
+  age = max(@now - report.taken_at, 0s)
+  expired = if report.is_sliding { age + @options.live_margin } else { 0s }
+  earliest = min(report.window.start + expired, report.window.end)
+  earliest <= time <= report.window.end
+    and every section in @unskippable { not limits.misses(section, max(@origin(), earliest), time) }
 }

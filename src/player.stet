@@ -136,3 +136,9 @@ fn Player.set_playing(edit self, is_playing: Bool) -> Command {
   @state = PlayState { is_playing, since_command: @commands_sent }
   if is_playing { :resume } else { :pause }
 }
+
+// Whether a report misses a command, or counts the same ones as a later report that has been heard.
+pub spec fn Player.has_moved_past(self, report: Report) -> Bool {
+  report.commands_done < @commands_sent
+    or (report.commands_done == @report.commands_done and report.taken_at < @report.taken_at)
+}

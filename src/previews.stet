@@ -8,6 +8,8 @@ const end_inset = 100ms
 
 // Returns the closest buffered, reachable time within `radius` of the thumb, or else the thumb.
 pub fn choose(buffered: [Span], thumb: Duration, radius: Duration, reach: Span) -> Preview {
+  claim result.time == thumb or reach.has(result.time)
+
   nearby = buffered
     .filter(range => range.start < range.end)
     .map(range => nearest_frame(range, thumb))
