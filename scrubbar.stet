@@ -68,6 +68,7 @@ type Scrub {
   last_sought: Duration? = none,
   phase: Phase,
 }
+  claim if @phase is :landing { @last_sought == @target }
 
 type Phase =
   | dragging(Drag)
@@ -78,6 +79,8 @@ type Phase =
 
 // Starts from the player's current state. Commands are counted on from the report's count.
 pub fn ScrubBar.new(report: Report, options: Options = Options {}) -> ScrubBar {
+  claim result.is_up_to_date()
+
   ScrubBar { options, now: report.taken_at, player: Player(report) }
 }
 
@@ -102,7 +105,42 @@ pub fn ScrubBar.handle(edit self, event: Event, now: MonotonicTime) -> Command? 
   }
 
   // A seek is in the window, ahead of what may have expired, and passes no unskippable section.
-  claim if succeeds and result is some(:seek(time)) { @allows(time) }
+  claim if succeeds and result is some(:seek(time)) { @now >= now and @allows(time) }
+  claim if succeeds and result is some(:seek(_)) and @origin() != (old self).origin() {
+    event is :report(report) and @origin() <= report.position + @options.position_slack
+  }
+
+  // A jump replaces the target, and only the limits can move one that's waiting to be sought.
+  claim if event is :jump(time) and not (old self).is_dragging() and @scrub is not none {
+    @thumb() == @reach().nearest(time)
+  }
+
+  claim if event is :report(_) | :release | :tick
+      and old @scrub is some(scrub)
+      and @scrub is not none {
+    @thumb() == scrub.target or @thumb() == @reach().nearest(scrub.target)
+  }
+
+  // Outside a drag, each seek is to the thumb. A scrub ends only once its target has been sought,
+  // and waits for nothing but a busy player or the key delay.
+  claim if succeeds and result is some(:seek(time)) {
+    @scrub?.last_sought == time and (@is_dragging() or time == @thumb())
+  } else {
+    @scrub is none or @scrub?.last_sought == (old @scrub)?.last_sought
+  }
+
+  claim if (old self).is_up_to_date() and old @scrub is some(scrub) and @scrub is none {
+    scrub.last_sought
+      == if scrub.phase is :landing and event is :report(_) { scrub.target } else { @thumb() }
+  }
+
+  claim if (old self).is_up_to_date() { @is_up_to_date() }
+
+  // A resume needs a hold, and only pausing a playing player for a drag starts one.
+  claim if succeeds and result is some(:resume) { (old @player).is_held() and @scrub is none }
+  claim if @player.is_held() and not (old @player).is_held() {
+    succeeds and result is some(:pause) and @is_dragging()
+  }
 
   if event is :report(report) {
     is_stale = @player.is_stale(report)
@@ -216,6 +254,8 @@ fn ScrubBar.step_to(edit self, time: Duration) {
 
 // Moves the thumb as near to a time as is allowed, and starts a scrub if there isn't one.
 fn ScrubBar.request(edit self, time: Duration, phase: Phase) {
+  proved require phase is not :landing
+
   target = @reach().nearest(time)
   @scrub = Scrub { origin: @origin(), target, last_sought: @scrub?.last_sought, phase }
 }
@@ -234,7 +274,7 @@ fn ScrubBar.next_command(edit self) -> Command? {
     :waiting(due) if @now < due => none
     :waiting(_) if scrub.last_sought == scrub.target and @player.position == scrub.target =>
       @finish()
-    :waiting(_) => @seek(Scrub { ..scrub, phase: :landing }, scrub.target)
+    :waiting(_) => @seek(scrub, scrub.target, :landing)
     :landing => @finish()
   }
 }
@@ -266,13 +306,14 @@ fn ScrubBar.seek_preview(edit self, scrub: Scrub, drag: Drag) -> Command? {
   preview = @drag_preview(drag)
   due = try @preview_due(drag, preview)
   if @now < due { return none }
-  @seek(Scrub { ..scrub, phase: :dragging(Drag { ..drag, paced_from: @now }) }, preview.time)
+  @seek(scrub, preview.time, :dragging(Drag { ..drag, paced_from: @now }))
 }
 
-fn ScrubBar.seek(edit self, scrub: Scrub, time: Duration) -> Command {
+fn ScrubBar.seek(edit self, scrub: Scrub, time: Duration, phase: Phase) -> Command {
   proved require not @player.is_busy()
+  proved require if phase is :landing { time == scrub.target }
 
-  @scrub = Scrub { ..scrub, last_sought: time }
+  @scrub = Scrub { ..scrub, last_sought: time, phase }
   @player.seek(time)
 }
 
@@ -291,3 +332,16 @@ spec fn ScrubBar.allows(self, time: Duration) -> Bool {
   earliest <= time <= report.window.end
     and every section in @unskippable { not limits.misses(section, max(@origin(), earliest), time) }
 }
+
+// Whether the bar has done all that it can for now.
+spec fn ScrubBar.is_up_to_date(self) -> Bool {
+  scrub = @scrub else return not @player.is_held()
+  match scrub.phase {
+    :dragging(_) => true
+    :waiting(due) => @player.is_busy() or @now < due
+    :landing => @player.is_busy()
+  }
+}
+
+// Whether the bar takes playback to be stopped, and not just held for a drag.
+pub spec fn ScrubBar.is_stopped(self) -> Bool { @player.is_stopped() }

@@ -142,3 +142,7 @@ pub spec fn Player.has_moved_past(self, report: Report) -> Bool {
   report.commands_done < @commands_sent
     or (report.commands_done == @report.commands_done and report.taken_at < @report.taken_at)
 }
+
+pub spec fn Player.is_held(self) -> Bool { @hold is not none }
+
+pub spec fn Player.is_stopped(self) -> Bool { not @state.is_playing and @hold is none }
