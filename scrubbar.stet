@@ -104,6 +104,11 @@ pub fn ScrubBar.handle(edit self, event: Event, now: MonotonicTime) -> Command? 
     @thumb() == (old self).thumb()
   }
 
+  // A newer report that counts every command is always believed.
+  claim if event is :report(report) and report.commands_done == old @player.commands_sent {
+    report.taken_at <= old @player.report.taken_at or @player.report == report
+  }
+
   // A seek is in the window, ahead of what may have expired, and passes no unskippable section.
   claim if succeeds and result is some(:seek(time)) { @now >= now and @allows(time) }
   claim if succeeds and result is some(:seek(_)) and @origin() != (old self).origin() {
