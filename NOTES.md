@@ -12,3 +12,17 @@
 4. Playback resumes after scrubbing only if it was playing before.
 5. No seek goes outside the available window.
 6. No seek takes me past any part of an unskippable section that lay ahead of me.
+
+## Other rules
+- A forward seek stops at the start of the first unskippable section. Inside one, the viewer can only go back.
+- A viewer who goes back over an unskippable section can return in the same scrub, but not once it has ended.
+- A request that's out of reach goes to the nearest allowed place. It's checked again until its seek is sent.
+- A key does nothing if the limits would leave the thumb in place, or send it the other way.
+- Keys and jumps don't pause playback, and are ignored during a drag.
+- A press puts the thumb under the finger, and so does coming back to the bar after fine scrubbing.
+- A resting finger keeps its media time while a live window moves.
+- A drag doesn't snap to a chapter at either end of its reach.
+- Before the first chapter, the previous one is the window's start. After the last, there's no next.
+- A release sends no seek if the last preview already took the player to that place.
+- A sliding window's start moves on between reports, and its end doesn't. If reports stop for the window's whole length, seeks go to its last known end.
+- A fresh report can move the thumb back, as when a seek fails or the media loops.
