@@ -135,8 +135,7 @@ pub fn ScrubBar.handle(edit self, event: Event, now: MonotonicTime) -> Command? 
   }
 
   claim if (old self).is_up_to_date() and old @scrub is some(scrub) and @scrub is none {
-    scrub.last_sought
-      == if scrub.phase is :landing and event is :report(_) { scrub.target } else { @thumb() }
+    scrub.last_sought == @final_target(scrub, event)
   }
 
   claim if (old self).is_up_to_date() { @is_up_to_date() }
@@ -271,6 +270,11 @@ fn ScrubBar.keep_target_in_reach(edit self) {
 }
 
 fn ScrubBar.next_command(edit self) -> Command? {
+  // A target is kept until it has been sought.
+  claim if old @scrub is some(scrub) {
+    @scrub?.target == scrub.target or (@scrub is none and scrub.last_sought == scrub.target)
+  }
+
   if @is_dragging() and @player.start_hold(@now) is some(command) { return command }
   if @player.is_busy() { return none }
   scrub = try @scrub
@@ -336,6 +340,17 @@ spec fn ScrubBar.allows(self, time: Duration) -> Bool {
   earliest = min(report.window.start + expired, report.window.end)
   earliest <= time <= report.window.end
     and every section in @unskippable { not limits.misses(section, max(@origin(), earliest), time) }
+}
+
+// Where a scrub has to have sought, if this event ends it.
+spec fn ScrubBar.final_target(self, scrub: Scrub, event: Event) -> Duration {
+  reach = limits.reachable(@available(), @unskippable, scrub.origin)
+  match event {
+    :jump(time) => reach.nearest(time)
+    // These choose a new target, which `next_command`'s claim covers.
+    :skip(_) | :next_chapter | :previous_chapter | :cancel => @thumb()
+    else => if scrub.phase is :landing { scrub.target } else { reach.nearest(scrub.target) }
+  }
 }
 
 // Whether the bar has done all that it can for now.
