@@ -89,6 +89,11 @@ pub fn ScrubBar.handle(edit self, event: Event, now: MonotonicTime) -> Command? 
   claim fails == (event is :report(report) and report.commands_done > old @player.commands_sent)
   claim if fails { identical(self, old self) }
 
+  // Each list is replaced whole by its own event, and by no other.
+  claim @chapter_starts == if event is :chapters(starts) { starts } else { old @chapter_starts }
+  claim @buffered == if event is :buffered(ranges) { ranges } else { old @buffered }
+  claim @unskippable == if event is :unskippable(sections) { sections } else { old @unskippable }
+
   // Every command is counted, and a seek waits for a report that counts all those before it.
   claim if succeeds {
     @player.commands_sent == old @player.commands_sent + if result is none { 0 } else { 1 }

@@ -61,3 +61,13 @@ test "a chapter is no way past an unskippable section" {
   rig.press(0.194)
   expect rig.bar.thumb() == 194s
 }
+
+test "a new list of chapters replaces the old one" {
+  var rig = with_chapters(0s)
+  rig.send(:chapters([600s]))
+  rig.send(:next_chapter)
+  expect rig.bar.thumb() == 600s
+  rig.send(:chapters([]))
+  rig.press(0.595)
+  expect rig.bar.thumb() == 595s
+}

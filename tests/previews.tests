@@ -90,3 +90,14 @@ test "previewing before an unskippable section doesn't trap the viewer there" {
   rig.send(:cancel)
   expect rig.sent == [:seek(100s), :seek(500s)]
 }
+
+test "media that's no longer buffered is no longer favored" {
+  var rig = Rig(paused(0s))
+  rig.send(:buffered([Span(502s, 600s)]))
+  rig.press(0.5)
+  expect rig.bar.preview() == 502s
+  rig.send(:buffered([Span(505s, 600s)]))
+  expect rig.bar.preview() == 505s
+  rig.send(:buffered([]))
+  expect rig.bar.preview() == 500s
+}
