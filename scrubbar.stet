@@ -79,6 +79,7 @@ type Phase =
 
 // Starts from the player's current state. Commands are counted on from the report's count.
 pub fn ScrubBar.new(report: Report, options: Options = Options {}) -> ScrubBar {
+  claim identical(result.options, options)
   claim result.is_up_to_date()
 
   ScrubBar { options, now: report.taken_at, player: Player(report) }
@@ -89,7 +90,8 @@ pub fn ScrubBar.handle(edit self, event: Event, now: MonotonicTime) -> Command? 
   claim fails == (event is :report(report) and report.commands_done > old @player.commands_sent)
   claim if fails { identical(self, old self) }
 
-  // Each list is replaced whole by its own event, and by no other.
+  // The options never change. Each list is replaced whole by its own event, and by no other.
+  claim identical(@options, old @options)
   claim @chapter_starts == if event is :chapters(starts) { starts } else { old @chapter_starts }
   claim @buffered == if event is :buffered(ranges) { ranges } else { old @buffered }
   claim @unskippable == if event is :unskippable(sections) { sections } else { old @unskippable }

@@ -1,10 +1,12 @@
-import scrubbar { Command, Event, Report, ScrubBar, Span, Touch }
+import scrubbar { Command, Event, Options, Report, ScrubBar, Span, Touch }
 import ../src/helpers { at, playing }
 
 // A bar with a clock that only moves when it's told to, and a player that only reports when asked.
 pub data Rig { bar: ScrubBar, player: Report, elapsed: Duration = 0s, sent: List<Command> = [] }
 
-pub fn Rig.new(report: Report) -> Rig { Rig { bar: ScrubBar(report), player: report } }
+pub fn Rig.new(report: Report, options: Options = Options {}) -> Rig {
+  Rig { bar: ScrubBar(report, options), player: report }
+}
 
 pub fn live(position: Duration, window: Span) -> Report {
   Report { ..playing(position), window, is_sliding: true }
