@@ -80,7 +80,7 @@ type Phase =
 // Starts from the player's current state. Commands are counted on from the report's count.
 pub fn ScrubBar.new(report: Report, options: Options = Options {}) -> ScrubBar {
   claim identical(result.options, options)
-  claim result.is_up_to_date()
+  claim result.is_up_to_date() and result.follows_reports()
 
   ScrubBar { options, now: report.taken_at, player: Player(report) }
 }
@@ -120,6 +120,14 @@ pub fn ScrubBar.handle(edit self, event: Event, now: MonotonicTime) -> Command? 
   claim if succeeds and result is some(:seek(time)) { @now >= now and @allows(time) }
   claim if succeeds and result is some(:seek(_)) and @origin() != (old self).origin() {
     event is :report(report) and @origin() <= report.position + @options.position_slack
+  }
+
+  // Sections are judged from the reported position, until a scrub's first seek fixes that place.
+  claim if (old self).follows_reports() { @follows_reports() }
+  claim if (old self).has_sought() and @scrub is not none {
+    @origin() == (old self).origin()
+  } else if (old self).follows_reports() {
+    @is_reported(@origin())
   }
 
   // A jump replaces the target, and only the limits can move one that's waiting to be sought.
@@ -358,6 +366,19 @@ spec fn ScrubBar.final_target(self, scrub: Scrub, event: Event) -> Duration {
     :skip(_) | :next_chapter | :previous_chapter | :cancel => @thumb()
     else => if scrub.phase is :landing { scrub.target } else { reach.nearest(scrub.target) }
   }
+}
+
+spec fn ScrubBar.has_sought(self) -> Bool { @scrub?.last_sought is not none }
+
+// Whether the last fresh report gave this position, or fell short of it by no more than the slack.
+spec fn ScrubBar.is_reported(self, time: Duration) -> Bool {
+  @player.report.position <= time <= @player.report.position + @options.position_slack
+}
+
+// Whether the bar takes playback to be where the player said, unless a seek has moved it since.
+spec fn ScrubBar.follows_reports(self) -> Bool {
+  if @has_sought() { return @player.is_busy() or @is_reported(@player.position) }
+  @origin() == @player.position and @is_reported(@player.position)
 }
 
 // Whether the bar has done all that it can for now.

@@ -1,5 +1,5 @@
 import scrubbar { Span }
-import ../src/helpers { paused }
+import ../src/helpers { paused, playing }
 import ./rig { Rig }
 
 test "every section counts, wherever it is in the list" {
@@ -20,4 +20,64 @@ test "a section that's taken off the list no longer holds the viewer back" {
   }
 
   expect rig.sent == [:seek(100s), :seek(400s), :seek(900s)]
+}
+
+fn with_an_ad(position: Duration) -> Rig {
+  var rig = Rig(playing(position))
+  rig.send(:unskippable([Span(100s, 130s)]))
+  rig
+}
+
+fn play_to(edit rig: Rig, position: Duration) {
+  rig.wait(200ms)
+  rig.player.position = position
+  rig.report()
+}
+
+test "playing into a section while a key waits moves the limit along" {
+  var rig = with_an_ad(99.9s)
+  rig.send(:skip(-10s))
+  play_to(edit rig, 100.1s)
+  rig.send(:skip(60s))
+  rig.wait(1s)
+  expect rig.sent == [:seek(100.1s)]
+}
+
+test "playing out of a section while a key waits frees the next key" {
+  var rig = with_an_ad(129.9s)
+  rig.send(:skip(-10s))
+  play_to(edit rig, 130.1s)
+  rig.send(:skip(60s))
+  rig.wait(1s)
+  expect rig.sent == [:seek(179.9s)]
+}
+
+test "looping to before a section while a key waits stops the key there" {
+  var rig = with_an_ad(999.9s)
+  rig.send(:skip(-10s))
+  play_to(edit rig, 0.1s)
+  rig.wait(1s)
+  expect rig.sent == [:seek(100s)]
+}
+
+test "ticks while a key waits open no way past a section" {
+  var rig = with_an_ad(95s)
+  for _ in 0..5 {
+    rig.send(:skip(-1s))
+    for _ in 0..10 { rig.wait(20ms) }
+  }
+
+  rig.send(:skip(60s))
+  rig.wait(1s)
+  expect rig.sent == [:seek(100s)]
+}
+
+test "after going back over a section, the way forward is open only until the scrub ends" {
+  (has_ended, stop) = each((false, 200s), (true, 100s))
+  var rig = with_an_ad(200s)
+  rig.send(:jump(50s))
+  if has_ended { rig.report() }
+  rig.send(:jump(200s))
+  rig.settle()
+  expect rig.sent == [:seek(50s), :seek(stop)]
 }
