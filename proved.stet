@@ -1,5 +1,35 @@
 // Laws about several calls in a row, as a caller sees them. This file is only here for its proofs.
 import ./scrubbar { Event, Options, Report, ScrubBar }
+import ./src/referee { Foul, Picture, Referee }
+
+// Whatever a caller sends, a referee that keeps its own records never sees the bar break a rule.
+pub fn first_foul(first: Report, options: Options, events: [(Event, MonotonicTime)]) -> Foul? {
+  claim result is none
+
+  var bar = ScrubBar(first, options), referee = Referee(first, options)
+  for (event, now) in events {
+    invariant bar.agrees_with(referee)
+
+    if handle_and_judge(edit bar, edit referee, event, now) is some(foul) { return foul }
+  }
+
+  none
+}
+
+fn handle_and_judge(
+  edit bar: ScrubBar,
+  edit referee: Referee,
+  event: Event,
+  now: MonotonicTime,
+) -> Foul? {
+  proved require bar.agrees_with(referee)
+  claim result is none and bar.agrees_with(referee)
+
+  // A refused report counts as a call that did nothing.
+  command = bar.handle(event, now) catch _ { none }
+  picture = Picture { thumb: bar.thumb(), is_scrubbing: bar.preview() is not none }
+  referee.judge(event, now, command, picture)
+}
 
 // Nothing that a viewer does with the bar starts a player that was never seen playing.
 pub fn resumes_from_start(

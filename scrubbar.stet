@@ -7,12 +7,15 @@ pub module
 
 must only panic explicitly
 
+part proofs/agreement
+
 import ./src/chapters
 import ./src/drag as dragging { Drag }
 import ./src/limits
 import ./src/options as tuning
 import ./src/player as playback { Player }
 import ./src/previews { Preview }
+import ./src/referee { Referee }
 import ./src/span
 
 pub type Command = playback.Command

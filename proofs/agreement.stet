@@ -1,0 +1,17 @@
+part of scrubbar
+
+// How the bar's state matches a referee's records, between calls. Only proved.stet's proof uses it.
+internal spec fn ScrubBar.agrees_with(self, referee: Referee) -> Bool {
+  @is_up_to_date()
+    and @follows_reports()
+    and identical(@options, referee.options)
+    and @now == referee.now
+    and @player.commands_sent == referee.commands_sent
+    and @player.report == referee.report
+    and @unskippable == referee.sections
+    and @thumb() == referee.picture.thumb
+    and (@scrub is not none) == referee.picture.is_scrubbing
+    and @scrub?.last_sought == referee.sought
+    and (referee.sought is not none or referee.played_to == referee.report.position)
+    and referee.played_to <= @origin() <= referee.played_to + @options.position_slack
+}

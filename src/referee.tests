@@ -1,0 +1,56 @@
+// The proof that there's no foul is only worth something if the referee would call one. Here it
+// watches made-up bars that go wrong.
+import ./helpers { at, playing }
+
+fn referee_at(position: Duration) -> Referee { Referee(playing(position), Options {}) }
+
+fn scrubbing(thumb: Duration) -> Picture { Picture { thumb, is_scrubbing: true } }
+
+fn idle(thumb: Duration) -> Picture { Picture { thumb, is_scrubbing: false } }
+
+// The bar answers an event with no command, and that's allowed.
+fn Referee.allow(edit self, event: Event, picture: Picture) {
+  expect @judge(event, at(0s), none, picture) is none
+}
+
+// The bar answers a jump by seeking there.
+fn Referee.jump(edit self, time: Duration, elapsed: Duration = 0s) -> Foul? {
+  @judge(:jump(time), at(elapsed), :seek(time), scrubbing(time))
+}
+
+test "a second seek is a foul until a report counts the first" {
+  (done, foul) = each((0, some(Foul.overlapping_seek)), (1, none))
+  var referee = referee_at(100s)
+  expect referee.jump(200s) is none
+  referee.allow(:report(playing(200s, done)), if done == 0 { scrubbing(200s) } else { idle(200s) })
+  expect referee.jump(300s) == foul
+}
+
+test "following a report that's older, or tied and behind, is a foul" {
+  var referee = referee_at(100s)
+  stale = each(playing(101s, taken: -1us), playing(99s))
+  expect referee.judge(:report(stale), at(0s), none, idle(stale.position)) == :moved_by_stale_report
+}
+
+test "a seek beyond the window, or to what may have expired, is a foul" {
+  var referee = Referee(Report { ..playing(100s), is_sliding: true }, Options {})
+  (time, is_foul) = each((7s - 1us, true), (7s, false), (1000s, false), (1000s + 1us, true))
+  expect referee.jump(time, elapsed: 5s) == if is_foul { :outside_window } else { none }
+}
+
+test "a seek past any listed section that lay ahead is a foul" {
+  (position, time, is_foul) = each(
+    (50s, 100s, false),
+    (50s, 100s + 1us, true),
+    (110s, 110.5s, false),
+    (110s, 111s, true),
+    (130s, 400s, false),
+    (130s, 500s, true),
+  )
+
+  var referee = referee_at(900s)
+  referee.allow(:unskippable([Span(0s, 1000s)]), idle(900s))
+  referee.allow(:unskippable([Span(400s, 430s), Span(100s, 130s)]), idle(900s))
+  referee.allow(:report(playing(position, taken: 1s)), idle(position))
+  expect referee.jump(time) == if is_foul { :passed_section } else { none }
+}
