@@ -23,7 +23,15 @@ fn handle_and_judge(
   now: MonotonicTime,
 ) -> Foul? {
   proved require bar.agrees_with(referee)
-  claim result is none and bar.agrees_with(referee)
+
+  // With a claim for each foul, a failed proof names the rule. The search is shorter too.
+  claim result is not some(:overlapping_seek)
+  claim result is not some(:moved_by_stale_report)
+  claim result is not some(:outside_window)
+  claim result is not some(:passed_section)
+  claim result is not some(:stalled)
+  claim result is not some(:lost_request)
+  claim bar.agrees_with(referee)
 
   // A refused report counts as a call that did nothing.
   command = bar.handle(event, now) catch _ { none }

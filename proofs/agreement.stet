@@ -14,4 +14,7 @@ internal spec fn ScrubBar.agrees_with(self, referee: Referee) -> Bool {
     and @scrub?.last_sought == referee.sought
     and (referee.sought is not none or referee.played_to == referee.report.position)
     and referee.played_to <= @origin() <= referee.played_to + @options.position_slack
+    and @drag()?.thumb_before == referee.dragged_from
+    and referee.deadline <= @now + @options.key_delay
+    and if @scrub?.phase is some(:waiting(due)) { due <= referee.deadline }
 }

@@ -5,7 +5,13 @@
 // It keeps its own records and shares no logic with the bar, so that one slip can't change both.
 import ../scrubbar { Command, Event, Options, Report, Span }
 
-pub type Foul = overlapping_seek | moved_by_stale_report | outside_window | passed_section
+pub type Foul =
+  | overlapping_seek
+  | moved_by_stale_report
+  | outside_window
+  | passed_section
+  | lost_request
+  | stalled
 
 // What the bar says to draw. It's scrubbing while it has a preview.
 pub data Picture { thumb: Duration, is_scrubbing: Bool }
@@ -22,6 +28,10 @@ pub data Referee {
   played_to: Duration,
   // This scrub's last seek.
   sought: Duration? = none,
+  // Where the thumb was before the drag, while a finger is down.
+  dragged_from: Duration? = none,
+  // When the last request has to have been acted on, if the player is free.
+  deadline: MonotonicTime,
 }
 
 pub fn Referee.new(first: Report, options: Options) -> Referee {
@@ -32,6 +42,7 @@ pub fn Referee.new(first: Report, options: Options) -> Referee {
     report: first,
     picture: Picture { thumb: first.position, is_scrubbing: false },
     played_to: first.position,
+    deadline: first.taken_at,
   }
 }
 
@@ -48,10 +59,32 @@ pub fn Referee.judge(
     return none
   }
 
-  @note_event(event, now)
+  request = @request(event)
+  @note_event(event, now, picture)
   if command is some(:seek(time)) and @judge_seek(time) is some(foul) { return foul }
+  if request is some(time) and @is_lost(time, picture) { return :lost_request }
   @note_answer(command, picture)
-  none
+  if @is_stalled() { :stalled } else { none }
+}
+
+// The place that an event asks for, or that an earlier one is still asking for. It's none if that
+// depends on the finger or the chapters.
+fn Referee.request(self, event: Event) -> Duration? {
+  thumb = @picture.thumb
+  if @dragged_from is some(start) {
+    return match event {
+      :release => thumb
+      :cancel => start
+      else => none
+    }
+  }
+
+  match event {
+    :jump(time) => time
+    :skip(amount) if thumb + amount != thumb => thumb + amount
+    :press(_) | :next_chapter | :previous_chapter => none
+    else => if @picture.is_scrubbing { thumb } else { none }
+  }
 }
 
 // Reports are ordered by their count, then by their time, and then by their position.
@@ -62,12 +95,21 @@ fn Referee.is_fresh(self, report: Report) -> Bool {
     or (report.taken_at == @report.taken_at and report.position >= @report.position)
 }
 
-fn Referee.note_event(edit self, event: Event, now: MonotonicTime) {
+fn Referee.note_event(edit self, event: Event, now: MonotonicTime, picture: Picture) {
   @now = max(@now, now)
-  if event is :unskippable(sections) { @sections = sections }
-  if event is :report(report) {
-    @report = report
-    if @sought is none { @played_to = report.position }
+  match event {
+    :report(report) => {
+      @report = report
+      if @sought is none { @played_to = report.position }
+    }
+    :unskippable(sections) => @sections = sections
+    :press(_) => @dragged_from = @dragged_from else @picture.thumb
+    :release | :cancel => if @dragged_from.take() is not none { @deadline = @now }
+    :jump(_) => @deadline = @now
+    :skip(_) | :next_chapter | :previous_chapter => if picture.thumb != @picture.thumb {
+      @deadline = @now + @options.key_delay
+    }
+    :chapters(_) | :buffered(_) | :move(_) | :pause | :tick => {}
   }
 }
 
@@ -82,11 +124,24 @@ fn Referee.note_answer(edit self, command: Command?, picture: Picture) {
 }
 
 fn Referee.judge_seek(self, time: Duration) -> Foul? {
-  if @report.commands_done != @commands_sent { return :overlapping_seek }
+  if @is_player_busy() { return :overlapping_seek }
   if not @is_available(time) { return :outside_window }
   if @passes_a_section(@played_to + @options.position_slack, time) { return :passed_section }
   none
 }
+
+// An allowed request holds the thumb for as long as the scrub lasts, and is the scrub's last seek.
+fn Referee.is_lost(self, time: Duration, picture: Picture) -> Bool {
+  if not @is_available(time) or @passes_a_section(@played_to, time) { return false }
+  if picture.is_scrubbing { picture.thumb != time } else { @sought != time }
+}
+
+// A scrub may wait for the finger, the player or another key, and for nothing else.
+fn Referee.is_stalled(self) -> Bool {
+  @picture.is_scrubbing and @dragged_from is none and not @is_player_busy() and @now >= @deadline
+}
+
+fn Referee.is_player_busy(self) -> Bool { @report.commands_done != @commands_sent }
 
 // The earliest time that won't expire before a seek can land.
 fn Referee.earliest(self) -> Duration {

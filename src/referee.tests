@@ -1,5 +1,6 @@
 // The proof that there's no foul is only worth something if the referee would call one. Here it
 // watches made-up bars that go wrong.
+import ../scrubbar { Touch }
 import ./helpers { at, playing }
 
 fn referee_at(position: Duration) -> Referee { Referee(playing(position), Options {}) }
@@ -53,4 +54,40 @@ test "a seek past any listed section that lay ahead is a foul" {
   referee.allow(:unskippable([Span(400s, 430s), Span(100s, 130s)]), idle(900s))
   referee.allow(:report(playing(position, taken: 1s)), idle(position))
   expect referee.jump(time) == if is_foul { :passed_section } else { none }
+}
+
+test "ignoring an allowed request is a foul, and ignoring one that's out of reach isn't" {
+  (event, is_foul) = each(
+    (Event.jump(300s), true),
+    (Event.skip(-10s), true),
+    (Event.jump(301s), false),
+    (Event.skip(-101s), false),
+  )
+
+  var referee = referee_at(100s)
+  referee.allow(:unskippable([Span(300s, 330s)]), idle(100s))
+  expect referee.judge(event, at(0s), none, idle(100s))
+    == if is_foul { :lost_request } else { none }
+}
+
+test "moving a waiting target, or ending its scrub with no seek, is a foul" {
+  var referee = referee_at(100s)
+  referee.allow(:skip(10s), scrubbing(110s))
+  expect referee.judge(:tick, at(0s), none, each(scrubbing(109s), idle(110s))) == :lost_request
+}
+
+test "a release has to keep the thumb, and a cancel has to put it back" {
+  (event, wrong) = each((Event.release, 100s), (Event.cancel, 500s))
+  var referee = referee_at(100s)
+  referee.allow(:press(Touch { along: 0.5 }), scrubbing(500s))
+  expect referee.judge(event, at(0s), :seek(wrong), scrubbing(wrong)) == :lost_request
+}
+
+test "waiting longer than the key delay for a free player is a foul" {
+  var referee = referee_at(100s)
+  referee.allow(:skip(10s), scrubbing(110s))
+
+  // A key that does nothing buys no more time.
+  expect referee.judge(each(Event.tick, :next_chapter), at(299ms), none, scrubbing(110s)) is none
+  expect referee.judge(:tick, at(300ms), none, scrubbing(110s)) == :stalled
 }
