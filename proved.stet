@@ -1,5 +1,6 @@
 // Laws about several calls in a row, as a caller sees them. This file is only here for its proofs.
 import ./scrubbar { Event, Options, Report, ScrubBar }
+import ./src/pause_referee { PauseFoul, PauseReferee }
 import ./src/referee { Foul, Picture, Referee }
 
 // Whatever a caller sends, a referee that keeps its own records never sees the bar break a rule.
@@ -37,6 +38,43 @@ fn handle_and_judge(
   command = bar.handle(event, now) catch _ { none }
   picture = Picture { thumb: bar.thumb(), is_scrubbing: bar.preview() is not none }
   referee.judge(event, now, command, picture)
+}
+
+// The same goes for a referee of its pauses and resumes.
+pub fn first_pause_foul(
+  first: Report,
+  options: Options,
+  events: [(Event, MonotonicTime)],
+) -> PauseFoul? {
+  claim result is none
+
+  var bar = ScrubBar(first, options), referee = PauseReferee(first)
+  for (event, now) in events {
+    invariant bar.agrees_on_pauses(referee)
+
+    if handle_and_judge_pauses(edit bar, edit referee, event, now) is some(foul) { return foul }
+  }
+
+  none
+}
+
+fn handle_and_judge_pauses(
+  edit bar: ScrubBar,
+  edit referee: PauseReferee,
+  event: Event,
+  now: MonotonicTime,
+) -> PauseFoul? {
+  proved require bar.agrees_on_pauses(referee)
+
+  claim result is not some(:resumed_a_stopped_player)
+  claim result is not some(:resumed_during_scrub)
+  claim result is not some(:uncalled_for)
+  claim result is not some(:left_paused)
+  claim result is not some(:left_playing)
+  claim bar.agrees_on_pauses(referee)
+
+  command = bar.handle(event, now) catch _ { none }
+  referee.judge(event, command, bar.preview() is not none, bar.is_dragging())
 }
 
 // Nothing that a viewer does with the bar starts a player that was never seen playing.

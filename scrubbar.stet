@@ -13,6 +13,7 @@ import ./src/chapters
 import ./src/drag as dragging { Drag }
 import ./src/limits
 import ./src/options as tuning
+import ./src/pause_referee { PauseReferee }
 import ./src/player as playback { Player }
 import ./src/previews { Preview }
 import ./src/referee { Referee }

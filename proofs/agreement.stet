@@ -18,3 +18,7 @@ internal spec fn ScrubBar.agrees_with(self, referee: Referee) -> Bool {
     and referee.deadline <= @now + @options.key_delay
     and if @scrub?.phase is some(:waiting(due)) { due <= referee.deadline }
 }
+
+internal spec fn ScrubBar.agrees_on_pauses(self, referee: PauseReferee) -> Bool {
+  @is_up_to_date() and @player.agrees_with(referee)
+}

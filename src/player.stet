@@ -2,6 +2,7 @@
 //
 // Each report counts the commands that the player had finished when it was taken. That says exactly
 // which reports are stale, where comparing positions could only guess.
+import ./pause_referee { PauseReferee }
 import ./span { Span }
 
 // Something for the caller to pass on to the player.
@@ -146,3 +147,14 @@ pub spec fn Player.has_moved_past(self, report: Report) -> Bool {
 pub spec fn Player.is_held(self) -> Bool { @hold is not none }
 
 pub spec fn Player.is_stopped(self) -> Bool { not @state.is_playing and @hold is none }
+
+// How the play state matches a referee's records. Only proved.stet's proof uses it.
+pub spec fn Player.agrees_with(self, referee: PauseReferee) -> Bool {
+  @commands_sent == referee.commands_sent
+    and @state.since_command == referee.last_toggle
+    and @state.known_at <= referee.newest_report_at
+    and @is_held() == referee.is_paused_for_drag
+    and (not referee.is_known_playing or @state.is_playing)
+    and (not referee.is_resume_owed or @hold?.before.is_playing == true)
+    and if referee.stopped_at is some(time) { @is_stopped() and time <= @state.known_at }
+}

@@ -1,0 +1,102 @@
+// Judges a bar's pauses and resumes, from what a caller sees. Like referee.stet, it keeps its own
+// records and shares no logic with the bar.
+import ../scrubbar { Command, Event, Report }
+
+pub type PauseFoul =
+  // The player was known to have stopped, by the pause button or by a report.
+  | resumed_a_stopped_player
+  | resumed_during_scrub
+  // The bar resumed without having paused, or paused with no drag or pause button.
+  | uncalled_for
+  // A scrub ended with the player still paused for it, though nothing says it had stopped before.
+  | left_paused
+  // The pause button sent no pause, or a press sent none to a player that was known to be playing.
+  | left_playing
+
+pub data PauseReferee {
+  commands_sent: Int,
+  // The number of the last pause or resume. A report that misses it is out of date.
+  last_toggle: Int,
+  newest_report_at: MonotonicTime,
+  // Set while the player is known to be stopped. A report from before this time can't change that.
+  stopped_at: MonotonicTime?,
+  // The player may be known neither to be stopped nor to be playing, if reports come out of order.
+  is_known_playing: Bool,
+  is_paused_for_drag: Bool = false,
+  is_resume_owed: Bool = false,
+}
+
+pub fn PauseReferee.new(first: Report) -> PauseReferee {
+  PauseReferee {
+    commands_sent: first.commands_done,
+    last_toggle: first.commands_done,
+    newest_report_at: first.taken_at,
+    stopped_at: if first.is_playing { none } else { first.taken_at },
+    is_known_playing: first.is_playing,
+  }
+}
+
+// Takes in one call of the bar: its event, its command, and what it said it was doing afterward.
+pub fn PauseReferee.judge(
+  edit self,
+  event: Event,
+  command: Command?,
+  is_scrubbing: Bool,
+  is_dragging: Bool,
+) -> PauseFoul? {
+  if event is :report(report) and report.commands_done <= @commands_sent { @note_report(report) }
+  if @needs_pause(event) and command is not some(:pause) { return :left_playing }
+  if command is some(sent) { @note_command(sent) }
+  if event is :pause {
+    @stopped_at = MonotonicTime.distant_past()
+    @end_pause()
+  } else if command is some(:pause) {
+    if @is_paused_for_drag or @stopped_at is not none or not is_dragging { return :uncalled_for }
+    @is_paused_for_drag = true
+    @is_resume_owed = true
+  } else if command is some(:resume) {
+    if @stopped_at is not none { return :resumed_a_stopped_player }
+    if is_scrubbing { return :resumed_during_scrub }
+    if not @is_paused_for_drag { return :uncalled_for }
+    @end_pause()
+  } else if not is_scrubbing {
+    if @is_resume_owed { return :left_paused }
+    @end_pause()
+  }
+
+  none
+}
+
+fn PauseReferee.needs_pause(self, event: Event) -> Bool {
+  event is :pause or (event is :press(_) and @is_known_playing and not @is_paused_for_drag)
+}
+
+fn PauseReferee.note_command(edit self, command: Command) {
+  @commands_sent += 1
+  if command is :seek(_) { return }
+  @last_toggle = @commands_sent
+  @is_known_playing = command is :resume
+}
+
+fn PauseReferee.note_report(edit self, report: Report) {
+  @newest_report_at = max(@newest_report_at, report.taken_at)
+  if report.commands_done < @last_toggle {
+    // This may be late news that the player had stopped before the drag paused it.
+    if not report.is_playing { @is_resume_owed = false }
+    return
+  }
+
+  is_newest = report.taken_at == @newest_report_at
+  if report.is_playing {
+    if is_newest { @is_known_playing = true }
+    if @stopped_at is some(time) and report.taken_at >= time { @stopped_at = none }
+  } else {
+    @is_known_playing = false
+    if is_newest and not @is_paused_for_drag { @stopped_at = report.taken_at }
+  }
+}
+
+fn PauseReferee.end_pause(edit self) {
+  @is_paused_for_drag = false
+  @is_resume_owed = false
+}
