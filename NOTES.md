@@ -22,8 +22,9 @@
 - Keys and jumps don't pause playback, and are ignored during a drag.
 - A press puts the thumb under the finger, and so does coming back to the bar after fine scrubbing.
 - A resting finger keeps its media time while a live window moves.
-- A drag doesn't snap to a chapter at either end of its reach.
+- A drag doesn't snap to a chapter at either end of its reach. Halfway between two, it snaps to the earlier.
 - Before the first chapter, the previous one is the window's start. After the last, there's no next.
+- Once a drag has sent its pause, only a report from before that can call off the resume, since a later one may show the pause itself.
 - A release sends no seek if the last preview already took the player to that place.
 - A sliding window's start moves on between reports, and its end doesn't. If reports stop for the window's whole length, seeks go to its last known end.
 - A fresh report can move the thumb back, as when a seek fails or the media loops.

@@ -36,3 +36,5 @@ test "a report of a command that wasn't sent is refused" {
   expect player.hear(playing(20s, done: 8), 0s) fails Miscounted { sent: 7, done: 8 }
   expect player.position == 10s
 }
+
+expect "{Miscounted { sent: 7, done: 8 }}" == "the player reports 8 commands done, but was sent 7"

@@ -1,6 +1,6 @@
-import scrubbar { Event, Span }
+import scrubbar { Event, Report, Span }
 import ../src/helpers { paused }
-import ./rig { Rig }
+import ./rig { Rig, live }
 
 fn with_chapters(position: Duration) -> Rig {
   var rig = Rig(paused(position))
@@ -70,4 +70,35 @@ test "a new list of chapters replaces the old one" {
   rig.send(:chapters([]))
   rig.press(0.595)
   expect rig.bar.thumb() == 595s
+}
+
+test "a chapter hides neither end of the reach from a finger that's beyond it" {
+  (along, thumb) = each((-0.001, 0s), (0.304, 300s))
+  var rig = Rig(paused(100s))
+  rig.send(:chapters([5s, 295s]))
+  rig.send(:unskippable([Span(300s, 330s)]))
+  rig.press(along)
+  expect rig.bar.thumb() == thumb
+  rig.move(along)
+  expect rig.bar.thumb() == thumb
+}
+
+test "halfway between two chapters, a drag sticks to the earlier, whatever their order" {
+  var rig = Rig(paused(0s))
+  rig.send(:chapters(each([495s, 505s], [505s, 495s])))
+  rig.press(0.5)
+  expect rig.bar.thumb() == 495s
+}
+
+test "before the first chapter, going back goes to the window's start, even if it's negative" {
+  var rig = Rig(Report { ..paused(50s), window: Span(-20s, 100s) })
+  rig.send(:previous_chapter)
+  expect rig.bar.thumb() == -20s
+}
+
+test "going back doesn't go forward when the window has left playback behind" {
+  var rig = Rig(live(90s, Span(100s, 160s)))
+  rig.send(each(Event.previous_chapter, :skip(-10s)))
+  rig.wait(1s)
+  expect rig.sent == [] and rig.bar.thumb() == 90s
 }

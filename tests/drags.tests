@@ -1,6 +1,6 @@
-import scrubbar { Event, Span }
+import scrubbar { Event, Span, Touch }
 import ../src/helpers { paused, playing }
-import ./rig { Rig }
+import ./rig { Rig, live }
 
 test "a drag pauses, and resumes once its seek has landed" {
   var rig = Rig(playing(100s))
@@ -55,6 +55,18 @@ test "late news that playback had already stopped calls off the resume" {
   rig.send(:release)
   rig.settle()
   expect rig.sent == [:pause, :seek(500s)]
+}
+
+test "a report that may show the drag's own pause doesn't call off the resume" {
+  var rig = Rig(playing(100s))
+  rig.wait(1s)
+  rig.press(0.5)
+
+  // One was taken as the pause was sent. The other counts the pause, though its clock is behind.
+  rig.send(:report(each(paused(101s, taken: 1s), paused(101s, done: 1, taken: 0.9s))))
+  rig.send(:release)
+  rig.settle()
+  expect rig.sent == [:pause, :seek(500s), :resume]
 }
 
 test "late news that playback had started pauses it for the rest of the drag" {
@@ -118,4 +130,14 @@ test "a drag stops at an unskippable section" {
   expect rig.bar.thumb() == 300s
   rig.send(:release)
   expect rig.sent == [:seek(300s)]
+}
+
+test "a press on a live bar is measured against the whole window" {
+  var rig = Rig(live(150s, Span(100s, 160s)))
+  rig.press(0.5)
+  expect rig.bar.thumb() == 130s
+}
+
+test "only a finite touch can be made" (touch: Touch) {
+  expect touch.along.is_finite() and touch.away.is_finite()
 }

@@ -41,3 +41,11 @@ test "pushing against a limit doesn't have to be undone" {
   rig.move(0.8, 60.0)
   expect rig.bar.thumb() == 250s
 }
+
+test "a limit that moves during a drag doesn't have to be undone either" {
+  var rig = Rig(paused(0s))
+  rig.press(0.9)
+  rig.send(:unskippable([Span(300s, 330s)]))
+  rig.move(0.8, 60.0)
+  expect rig.bar.thumb() == 250s
+}

@@ -81,3 +81,29 @@ test "a forward skip doesn't go back when playback is ahead of the reported wind
   rig.wait(1s)
   expect rig.sent == [] and rig.bar.thumb() == 161s
 }
+
+test "a key's target is previewed until its seek has landed" {
+  var rig = Rig(playing(100s))
+  rig.send(:skip(10s))
+  expect rig.bar.preview() == 110s
+  rig.wait(1s)
+  expect rig.bar.preview() == 110s
+  rig.report()
+  expect rig.bar.preview() is none
+}
+
+test "a key that can't move the thumb sends no seek" {
+  (position, amount) = each((0s, -10s), (1000s, 10s), (500s, 0s), (-1s, 0s), (1001s, 0s))
+  var rig = Rig(playing(position))
+  rig.send(:skip(amount))
+  rig.wait(1s)
+  expect rig.sent == [] and rig.bar.thumb() == position
+}
+
+test "a time that goes back doesn't bring expired media back" {
+  var rig = Rig(live(150s, Span(100s, 160s)))
+  rig.wait(10s)
+  rig.wait(-10s)
+  rig.send(:jump(0s))
+  expect rig.sent == [:seek(112s)]
+}

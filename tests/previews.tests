@@ -101,3 +101,13 @@ test "media that's no longer buffered is no longer favored" {
   rig.send(:buffered([]))
   expect rig.bar.preview() == 500s
 }
+
+test "a release seeks again if the preview's seek failed" {
+  var rig = Rig(paused(100s))
+  rig.press(0.5)
+  rig.wait(1s)
+  rig.player.position = 100s
+  rig.report()
+  rig.send(:release)
+  expect rig.sent == [:seek(500s), :seek(500s)]
+}
