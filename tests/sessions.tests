@@ -1,7 +1,7 @@
 // Long random sessions with a slow player, whose reports are late, repeated, lost and reordered.
 // The rules are judged by what really happens in the player, and not by what the bar believes.
 import random
-import scrubbar { Command, Event, Report, ScrubBar, Span, Touch }
+import scrubbar { Command, Event, Options, Report, ScrubBar, Span, Touch }
 import ../src/helpers { at, playing }
 
 const frame = 20ms
@@ -21,13 +21,22 @@ data Session {
   mail: List<Letter> = [],
   furthest_played: Duration = 0s,
   last_sought: Duration? = none,
+  // Sections that are short enough to play through. Each is taken off the list once it has been.
+  short_ads: List<Span> = [],
+  // The furthest that the player has got, by playing or by seeking.
+  furthest: Duration = 0s,
 }
 
-fn Session.new(seed: Int, is_playing: Bool, is_sliding: Bool) -> Session {
+fn Session.new(
+  seed: Int,
+  is_playing: Bool,
+  is_sliding: Bool,
+  options: Options = Options {},
+) -> Session {
   truth = Report { ..playing(500s), is_playing, is_sliding }
   var session = Session {
     rng: random.new(seed),
-    bar: ScrubBar(truth),
+    bar: ScrubBar(truth, options),
     truth,
     should_play: is_playing,
   }
@@ -45,6 +54,7 @@ fn Session.send(edit self, event: Event) {
     :seek(time) => {
       expect not @jobs.any(job => job.command is :seek(_))
       expect time <= max(ad.start, @furthest_played)
+      expect @short_ads.all(short => time <= max(short.start, @furthest))
       @last_sought = time
       longest_ms = 1500
     }
@@ -72,6 +82,11 @@ fn Session.finish_a_job(edit self) {
   }
 }
 
+fn Session.list_short_ads(edit self, ads: [Span]) {
+  @short_ads = ads
+  @send(:unskippable([ad] + ads))
+}
+
 fn Session.deliver(edit self, report: Report) {
   thumb = @bar.thumb()
   @send(:report(report))
@@ -90,6 +105,11 @@ fn Session.run_frame(edit self) {
   }
 
   @finish_a_job()
+  @furthest = max(@furthest, @truth.position)
+  if @short_ads.any(short => short.end <= @furthest) {
+    @list_short_ads(@short_ads.filter(short => short.end > @furthest))
+  }
+
   while @rng.below(5) == 0 {
     @mail.push(Letter { report: @truth, arrives: @elapsed + @rng.below(400) * 1ms })
   }
@@ -127,24 +147,51 @@ fn Session.random_input(edit self) -> Event {
   }
 }
 
+// A session is shorter than the long ad, so nobody can have watched that to its end.
+fn Session.scrub_at_random(edit self) {
+  for _ in 0..100 {
+    event = @random_input()
+    if event is :pause { @should_play = false }
+    @send(event)
+    gap = @rng.below(450) * 1ms
+    @run_for(gap)
+  }
+}
+
+fn Session.expect_last_drag_to_land(edit self) {
+  @send(:press(Touch { along: 0.295 }))
+  requested = @bar.thumb()
+  @send(:release)
+  @run_for(10s)
+  expect @last_sought == requested and @jobs.is_empty()
+  expect @truth.is_playing == @should_play
+  expect @bar.preview() is none
+  expect @truth.position - 2s <= @bar.thumb() <= @truth.position
+}
+
 test "every rule holds with a slow player and unreliable reports" {
   var session = Session(each(0..50), each(true, false), each(true, false))
+  session.scrub_at_random()
+  session.expect_last_drag_to_land()
+}
 
-  // A session is shorter than the ad, so nobody can have watched it to its end.
-  for _ in 0..100 {
-    event = session.random_input()
-    if event is :pause { session.should_play = false }
-    session.send(event)
-    gap = session.rng.below(450) * 1ms
-    session.run_for(gap)
-  }
+const eager = Options {
+  buffered_interval: 0s,
+  unbuffered_interval: 0s,
+  key_delay: 0s,
+  position_slack: 0s,
+}
 
-  session.send(:press(Touch { along: 0.295 }))
-  requested = session.bar.thumb()
-  session.send(:release)
-  session.run_for(10s)
-  expect session.last_sought == requested and session.jobs.is_empty()
-  expect session.truth.is_playing == session.should_play
-  expect session.bar.preview() is none
-  expect session.truth.position - 2s <= session.bar.thumb() <= session.truth.position
+const patient = Options {
+  chapter_radius: 0.2,
+  preview_radius: 0.3,
+  key_delay: 2s,
+  live_margin: 20s,
+}
+
+test "they also hold with other options, and short sections that playback enters and leaves" {
+  var session = Session(each(0..25), true, each(true, false), each(eager, patient))
+  session.list_short_ads([Span(600s, 601s), Span(500.2s, 500.5s), Span(540s, 540.4s)])
+  session.scrub_at_random()
+  session.expect_last_drag_to_land()
 }
