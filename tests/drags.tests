@@ -57,6 +57,15 @@ test "late news that playback had already stopped calls off the resume" {
   expect rig.sent == [:pause, :seek(500s)]
 }
 
+test "a report from before the bar was made doesn't make a paused player resume" {
+  var rig = Rig(paused(100s))
+  rig.send(:report(playing(99s, taken: -1s)))
+  rig.press(0.5)
+  rig.send(:release)
+  rig.settle()
+  expect rig.sent == [:seek(500s)]
+}
+
 test "a report that may show the drag's own pause doesn't call off the resume" {
   var rig = Rig(playing(100s))
   rig.wait(1s)

@@ -107,3 +107,11 @@ test "a time that goes back doesn't bring expired media back" {
   rig.send(:jump(0s))
   expect rig.sent == [:seek(112s)]
 }
+
+test "a stale report doesn't move a target that waits at a sliding window's start" {
+  var rig = Rig(live(150s, Span(100s, 160s)))
+  rig.send(:skip(-1h))
+  rig.elapsed += 1s
+  rig.send(:report(live(149s, Span(100s, 160s))))
+  expect rig.sent == [] and rig.bar.thumb() == 102s
+}
