@@ -9,6 +9,7 @@ pub fn first_foul(first: Report, options: Options, events: [(Event, MonotonicTim
 
   var bar = ScrubBar(first, options), referee = Referee(first, options)
   for (event, now) in events {
+    // The referee keeps in step with the bar, as proofs/agreement.stet spells out.
     invariant bar.agrees_with(referee)
 
     if handle_and_judge(edit bar, edit referee, event, now) is some(foul) { return foul }
@@ -50,6 +51,7 @@ pub fn first_pause_foul(
 
   var bar = ScrubBar(first, options), referee = PauseReferee(first)
   for (event, now) in events {
+    // Whatever the referee is sure of about playback, the bar believes too.
     invariant bar.agrees_on_pauses(referee)
 
     if handle_and_judge_pauses(edit bar, edit referee, event, now) is some(foul) { return foul }
