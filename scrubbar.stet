@@ -135,7 +135,7 @@ pub fn ScrubBar.handle(edit self, event: Event, now: MonotonicTime) -> Command? 
   }
 
   // A jump replaces the target, and only the limits can move one that's waiting to be sought.
-  claim if event is :jump(time) and not (old self).is_dragging() and @scrub is not none {
+  claim if event is :jump(time) and not (old self).is_dragging() {
     @thumb() == @reach().nearest(time)
   }
 
