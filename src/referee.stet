@@ -151,7 +151,10 @@ fn Referee.earliest(self) -> Duration {
   min(window.start + (age + @options.live_margin), window.end)
 }
 
-fn Referee.is_available(self, time: Duration) -> Bool { @earliest() <= time <= @report.window.end }
+fn Referee.is_available(self, time: Duration) -> Bool {
+  is_gone = @report.is_sliding and time < @report.window.start + (@now - @report.taken_at)
+  not is_gone and @earliest() <= time <= @report.window.end
+}
 
 // Whether any media that hasn't expired is both between two times and in a section.
 fn Referee.passes_a_section(self, from: Duration, to: Duration) -> Bool {

@@ -39,6 +39,12 @@ test "a seek beyond the window, or to what may have expired, is a foul" {
   expect referee.jump(time, elapsed: 5s) == if is_foul { :outside_window } else { none }
 }
 
+test "a seek to the window's end is a foul once that has expired too" {
+  var referee = Referee(Report { ..playing(100s), is_sliding: true }, Options {})
+  (elapsed, is_foul) = each((1000s, false), (1000s + 1us, true))
+  expect referee.jump(1000s, elapsed) == if is_foul { :outside_window } else { none }
+}
+
 test "a seek past any listed section that lay ahead is a foul" {
   (position, time, is_foul) = each(
     (50s, 100s, false),
