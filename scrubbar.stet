@@ -136,7 +136,7 @@ pub fn ScrubBar.handle(edit self, event: Event, now: MonotonicTime) -> Command? 
 
   // A jump replaces the target, and only the limits can move one that's waiting to be sought.
   claim if event is :jump(time) and not (old self).is_dragging() {
-    @thumb() == @reach().nearest(time)
+    @thumb() == @reach().nearest(time) or (@has_window_expired() and @scrub is none)
   }
 
   claim if event is :report(_) | :release | :tick
@@ -145,8 +145,8 @@ pub fn ScrubBar.handle(edit self, event: Event, now: MonotonicTime) -> Command? 
     @thumb() == scrub.target or @thumb() == @reach().nearest(scrub.target)
   }
 
-  // Outside a drag, each seek is to the thumb. A scrub ends only once its target has been sought,
-  // and waits for nothing but a busy player or the key delay.
+  // Outside a drag, each seek is to the thumb. A scrub ends only once its target has been sought or
+  // the window has expired, and waits for nothing but a busy player or the key delay.
   claim if succeeds and result is some(:seek(time)) {
     @scrub?.last_sought == time and (@is_dragging() or time == @thumb())
   } else {
@@ -154,7 +154,7 @@ pub fn ScrubBar.handle(edit self, event: Event, now: MonotonicTime) -> Command? 
   }
 
   claim if (old self).is_up_to_date() and old @scrub is some(scrub) and @scrub is none {
-    scrub.last_sought == @final_target(scrub, event)
+    scrub.last_sought == @final_target(scrub, event) or @has_window_expired()
   }
 
   claim if (old self).is_up_to_date() { @is_up_to_date() }
@@ -236,6 +236,12 @@ fn ScrubBar.available(self) -> Span {
   limits.unexpired(report.window, max(@now - report.taken_at, 0s) + @options.live_margin)
 }
 
+// Whether the last fresh report is older than its window is long, which leaves nowhere to seek.
+fn ScrubBar.has_window_expired(self) -> Bool {
+  report = @player.report
+  report.is_sliding and report.window.start + (@now - report.taken_at) > report.window.end
+}
+
 fn ScrubBar.previous_chapter(self) -> Duration {
   chapters.previous(@chapter_starts, @thumb(), @options.chapter_grace)
     else min(@window().start, @thumb())
@@ -289,9 +295,10 @@ fn ScrubBar.keep_target_in_reach(edit self) {
 }
 
 fn ScrubBar.next_command(edit self) -> Command? {
-  // A target is kept until it has been sought.
+  // A target is kept until it has been sought, or there's nowhere to seek.
   claim if old @scrub is some(scrub) {
-    @scrub?.target == scrub.target or (@scrub is none and scrub.last_sought == scrub.target)
+    @scrub?.target == scrub.target
+      or (@scrub is none and (scrub.last_sought == scrub.target or @has_window_expired()))
   }
 
   if @is_dragging() and @player.start_hold(@now) is some(command) { return command }
@@ -300,6 +307,8 @@ fn ScrubBar.next_command(edit self) -> Command? {
   match scrub.phase {
     :dragging(drag) => @seek_preview(scrub, drag)
     :waiting(due) if @now < due => none
+    // Waiting for a better report would never end, if the window is shorter than their lag.
+    :waiting(_) if @has_window_expired() => @finish()
     :waiting(_) if scrub.last_sought == scrub.target and @player.position == scrub.target =>
       @finish()
     :waiting(_) => @seek(scrub, scrub.target, :landing)
@@ -314,6 +323,8 @@ fn ScrubBar.drag_preview(self, drag: Drag) -> Preview {
 
 // When a preview can be sought, or none if it's not worth a seek.
 fn ScrubBar.preview_due(self, drag: Drag, preview: Preview) -> MonotonicTime? {
+  if @has_window_expired() { return none }
+
   // Without `nearest`, a finger resting on a sliding window's start would seek again and again.
   if @scrub?.last_sought is some(time) and @available().nearest(time) == preview.time {
     return none
