@@ -120,6 +120,14 @@ pub fn ScrubBar.handle(edit self, event: Event, now: MonotonicTime) -> Command? 
     report.taken_at <= old @player.report.taken_at or @player.report == report
   }
 
+  // The window keeps up with newer reports, even while the player is busy. Only a fresh one can
+  // take either of its ends back.
+  claim if succeeds and event is :report(report) and report.taken_at > old @player.report.taken_at {
+    report.commands_done < old @player.report.commands_done or @has_window_reached(report.window)
+  }
+
+  claim @has_window_reached((old self).window()) or event == :report(@player.report)
+
   // A seek is in the window, ahead of what may have expired, and passes no unskippable section.
   claim if succeeds and result is some(:seek(time)) { @now >= now and @allows(time) }
   claim if succeeds and result is some(:seek(_)) and @origin() != (old self).origin() {
@@ -381,6 +389,10 @@ spec fn ScrubBar.final_target(self, scrub: Scrub, event: Event) -> Duration {
     :skip(_) | :next_chapter | :previous_chapter | :cancel => @thumb()
     else => if scrub.phase is :landing { scrub.target } else { reach.nearest(scrub.target) }
   }
+}
+
+spec fn ScrubBar.has_window_reached(self, window: Span) -> Bool {
+  @window().start >= window.start and @window().end >= window.end
 }
 
 spec fn ScrubBar.has_sought(self) -> Bool { @scrub?.last_sought is not none }
