@@ -215,7 +215,7 @@ pub fn ScrubBar.is_dragging(self) -> Bool { @drag() is not none }
 pub fn ScrubBar.speed(self) -> Speed? { @drag()?.speed }
 
 // The times at the two ends of the bar.
-pub fn ScrubBar.window(self) -> Span { @player.report.window }
+pub fn ScrubBar.window(self) -> Span { @player.window }
 
 // The part of the window that the viewer may seek to, as of the last event.
 pub fn ScrubBar.reach(self) -> Span { limits.reachable(@available(), @unskippable, @origin()) }
@@ -240,8 +240,9 @@ fn ScrubBar.origin(self) -> Duration { @scrub?.origin else @player.position }
 // The reported window, less whatever may expire before a seek that's sent now can land.
 fn ScrubBar.available(self) -> Span {
   report = @player.report
-  if not report.is_sliding { return report.window }
-  limits.unexpired(report.window, max(@now - report.taken_at, 0s) + @options.live_margin)
+  if not report.is_sliding { return @window() }
+  expiring = max(@now - report.taken_at, 0s) + @options.live_margin
+  limits.unexpired(@window(), report.window.start + expiring)
 }
 
 // Whether the last fresh report is older than its window is long, which leaves nowhere to seek.
@@ -326,7 +327,10 @@ fn ScrubBar.next_command(edit self) -> Command? {
 
 fn ScrubBar.drag_preview(self, drag: Drag) -> Preview {
   radius = @window().share(@options.preview_radius * drag.speed.rate)
-  previews.choose(@buffered, @thumb(), radius, @reach())
+
+  // A stale report can move the window past the thumb, which follows at the next event.
+  reach = @reach()
+  previews.choose(@buffered, reach.nearest(@thumb()), radius, reach)
 }
 
 // When a preview can be sought, or none if it's not worth a seek.

@@ -8,6 +8,7 @@ internal spec fn ScrubBar.agrees_with(self, referee: Referee) -> Bool {
     and @now == referee.now
     and @player.commands_sent == referee.commands_sent
     and @player.report == referee.report
+    and @window() == referee.window
     and @unskippable == referee.sections
     and @thumb() == referee.picture.thumb
     and (@scrub is not none) == referee.picture.is_scrubbing

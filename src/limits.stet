@@ -1,13 +1,13 @@
 // Decides where a seek may go.
 import ./span { Span }
 
-// Returns what's left of a live window once its start has moved on by `elapsed`. Its end stays
+// Returns what's left of a live window once its start has moved on to `start`. Its end stays
 // put, since only the player knows whether more media has really arrived.
-pub fn unexpired(window: Span, elapsed: Duration) -> Span {
+pub fn unexpired(window: Span, start: Duration) -> Span {
   claim window.start <= result.start and result.end == window.end
-  claim result.start >= min(window.start + elapsed, window.end)
+  claim result.start >= min(start, window.end)
 
-  Span(window.nearest(window.start + elapsed), window.end)
+  Span(window.nearest(start), window.end)
 }
 
 // Returns the part of the window that a viewer at `origin` can seek to without missing any of an

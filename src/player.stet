@@ -37,10 +37,13 @@ pub type Player {
   pub readonly report: Report,
   // Where the player is, or will be once it has finished its commands.
   pub readonly position: Duration,
+  // The report's window, moved on by any newer ones that have come while the player was busy.
+  pub readonly window: Span,
   state: PlayState,
   hold: Hold? = none,
 }
   claim @report.commands_done <= @commands_sent
+  claim if @report.commands_done == @commands_sent { @window == @report.window }
 
 // Whether the player is playing. This is kept apart from its position, because a report from the
 // middle of a slow seek is still right about it.
@@ -66,6 +69,7 @@ pub fn Player.new(report: Report) -> Player {
     commands_sent: report.commands_done,
     report,
     position: report.position,
+    window: report.window,
     state: PlayState {
       is_playing: report.is_playing,
       since_command: report.commands_done,
@@ -101,9 +105,21 @@ pub fn Player.hear(edit self, report: Report, slack: Duration) {
   }
 
   @state.hear(report)
-  if @is_stale(report) { return }
+  if @is_stale(report) {
+    @advance_window(report)
+    return
+  }
+
   @report = report
+  @window = report.window
   if not (@position - slack <= report.position <= @position) { @position = report.position }
+}
+
+// A live window moves on during a slow seek. Taking it back could pull a waiting thumb back too.
+fn Player.advance_window(edit self, report: Report) {
+  if @is_busy() and report.taken_at > @report.taken_at {
+    @window = Span(max(@window.start, report.window.start), max(@window.end, report.window.end))
+  }
 }
 
 pub fn Player.seek(edit self, target: Duration) -> Command {

@@ -22,6 +22,8 @@ pub data Referee {
   commands_sent: Int,
   // The last report that was fresh when it came.
   report: Report,
+  // Its window, or the furthest that each end has got in newer reports from a busy player.
+  window: Span,
   sections: List<Span> = [],
   picture: Picture,
   // The last reported position, or the last before this scrub's first seek.
@@ -40,6 +42,7 @@ pub fn Referee.new(first: Report, options: Options) -> Referee {
     now: first.taken_at,
     commands_sent: first.commands_done,
     report: first,
+    window: first.window,
     picture: Picture { thumb: first.position, is_scrubbing: false },
     played_to: first.position,
     deadline: first.taken_at,
@@ -56,6 +59,7 @@ pub fn Referee.judge(
 ) -> Foul? {
   if event is :report(report) and not @is_fresh(report) {
     if picture != @picture or command is not none { return :moved_by_stale_report }
+    @note_stale_report(report)
     return none
   }
 
@@ -95,11 +99,18 @@ fn Referee.is_fresh(self, report: Report) -> Bool {
     or (report.taken_at == @report.taken_at and report.position >= @report.position)
 }
 
+fn Referee.note_stale_report(edit self, report: Report) {
+  if not @is_player_busy() or report.commands_done > @commands_sent { return }
+  if report.taken_at <= @report.taken_at { return }
+  @window = Span(max(report.window.start, @window.start), max(report.window.end, @window.end))
+}
+
 fn Referee.note_event(edit self, event: Event, now: MonotonicTime, picture: Picture) {
   @now = max(@now, now)
   match event {
     :report(report) => {
       @report = report
+      @window = report.window
       if @sought is none { @played_to = report.position }
     }
     :unskippable(sections) => @sections = sections
@@ -145,15 +156,14 @@ fn Referee.is_player_busy(self) -> Bool { @report.commands_done != @commands_sen
 
 // The earliest time that won't expire before a seek can land.
 fn Referee.earliest(self) -> Duration {
-  window = @report.window
-  if not @report.is_sliding { return window.start }
+  if not @report.is_sliding { return @window.start }
   age = max(@now - @report.taken_at, 0s)
-  min(window.start + (age + @options.live_margin), window.end)
+  max(@window.start, min(@report.window.start + (age + @options.live_margin), @window.end))
 }
 
 fn Referee.is_available(self, time: Duration) -> Bool {
   is_gone = @report.is_sliding and time < @report.window.start + (@now - @report.taken_at)
-  not is_gone and @earliest() <= time <= @report.window.end
+  not is_gone and @earliest() <= time <= @window.end
 }
 
 // Whether any media that hasn't expired is both between two times and in a section.
