@@ -17,10 +17,9 @@ pub data PauseReferee {
   commands_sent: Int,
   // The number of the last pause or resume. A report that misses it is out of date.
   last_toggle: Int,
-  newest_report_at: MonotonicTime,
-  // Set while the player is known to be stopped. A report from before this time can't change that.
-  stopped_at: MonotonicTime?,
-  // The player may be known neither to be stopped nor to be playing, if reports come out of order.
+  newest_report: Report,
+  // Neither of these is set by a drag's own pause.
+  is_known_stopped: Bool,
   is_known_playing: Bool,
   is_paused_for_drag: Bool = false,
   is_resume_owed: Bool = false,
@@ -30,8 +29,8 @@ pub fn PauseReferee.new(first: Report) -> PauseReferee {
   PauseReferee {
     commands_sent: first.commands_done,
     last_toggle: first.commands_done,
-    newest_report_at: first.taken_at,
-    stopped_at: if first.is_playing { none } else { first.taken_at },
+    newest_report: first,
+    is_known_stopped: not first.is_playing,
     is_known_playing: first.is_playing,
   }
 }
@@ -48,14 +47,14 @@ pub fn PauseReferee.judge(
   if @needs_pause(event) and command is not some(:pause) { return :left_playing }
   if command is some(sent) { @note_command(sent) }
   if event is :pause {
-    @stopped_at = MonotonicTime.distant_past()
+    @is_known_stopped = true
     @end_pause()
   } else if command is some(:pause) {
-    if @is_paused_for_drag or @stopped_at is not none or not is_dragging { return :uncalled_for }
+    if @is_paused_for_drag or @is_known_stopped or not is_dragging { return :uncalled_for }
     @is_paused_for_drag = true
     @is_resume_owed = true
   } else if command is some(:resume) {
-    if @stopped_at is not none { return :resumed_a_stopped_player }
+    if @is_known_stopped { return :resumed_a_stopped_player }
     if is_scrubbing { return :resumed_during_scrub }
     if not @is_paused_for_drag { return :uncalled_for }
     @end_pause()
@@ -79,21 +78,31 @@ fn PauseReferee.note_command(edit self, command: Command) {
 }
 
 fn PauseReferee.note_report(edit self, report: Report) {
-  @newest_report_at = max(@newest_report_at, report.taken_at)
+  is_newest = @is_newest(report)
+  is_tied = report.commands_done == @newest_report.commands_done
+    and report.taken_at == @newest_report.taken_at
+
+  if is_newest { @newest_report = report }
   if report.commands_done < @last_toggle {
     // This may be late news that the player had stopped before the drag paused it.
     if not report.is_playing { @is_resume_owed = false }
     return
   }
 
-  is_newest = report.taken_at == @newest_report_at
-  if report.is_playing {
-    if is_newest { @is_known_playing = true }
-    if @stopped_at is some(time) and report.taken_at >= time { @stopped_at = none }
-  } else {
+  if report.is_playing and is_newest {
+    @is_known_playing = true
+    @is_known_stopped = false
+  } else if not report.is_playing and (is_newest or is_tied) {
     @is_known_playing = false
-    if is_newest and not @is_paused_for_drag { @stopped_at = report.taken_at }
+    if not @is_paused_for_drag { @is_known_stopped = true }
   }
+}
+
+// Reports are ordered by their count, then by their time, and then by their position.
+fn PauseReferee.is_newest(self, report: Report) -> Bool {
+  newest = @newest_report
+  (report.commands_done, report.taken_at, report.position)
+    >= (newest.commands_done, newest.taken_at, newest.position)
 }
 
 fn PauseReferee.end_pause(edit self) {

@@ -168,9 +168,9 @@ pub spec fn Player.is_stopped(self) -> Bool { not @state.is_playing and @hold is
 pub spec fn Player.agrees_with(self, referee: PauseReferee) -> Bool {
   @commands_sent == referee.commands_sent
     and @state.since_command == referee.last_toggle
-    and @state.known_at <= referee.newest_report_at
+    and @state.known_at <= referee.newest_report.taken_at
     and @is_held() == referee.is_paused_for_drag
     and (not referee.is_known_playing or @state.is_playing)
     and (not referee.is_resume_owed or @hold?.before.is_playing == true)
-    and if referee.stopped_at is some(time) { @is_stopped() and time <= @state.known_at }
+    and (not referee.is_known_stopped or @is_stopped())
 }
