@@ -25,6 +25,7 @@
 - A drag doesn't snap to a chapter at either end of its reach. Halfway between two, it snaps to the earlier.
 - Before the first chapter, the previous one is the window's start. After the last, there's no next.
 - Once a drag has sent its pause, only a report from before that can call off the resume, since a later one may show the pause itself.
+- A report of a stop is believed if it has the same count and time as the newest, even if it's further back, since a player may rewind as it stops.
 - A release sends no seek if the last preview already took the player to that place.
 - A sliding window's start moves on between reports, and its end doesn't. If less than `live_margin` of it is left, seeks go to its end. If none is left, a scrub ends with no seek, and still resumes.
 - A fresh report can move the thumb back, as when a seek fails or the media loops.

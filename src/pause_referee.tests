@@ -35,7 +35,7 @@ test "a pause or a resume with no drag is a foul" {
 test "resuming after a report of a stop is a foul, even if an older report says it's playing" {
   var referee = PauseReferee(playing(0s))
   expect referee.idle(:report(paused(2s, taken: 2s)), none) is none
-  expect referee.idle(:report(playing(1s, taken: 1s)), none) is none
+  expect referee.idle(:report(playing(1s, taken: each(1s, 2s))), none) is none
   expect referee.idle(:tick, :resume) == :resumed_a_stopped_player
 }
 

@@ -22,6 +22,13 @@ pub data Report {
   is_sliding: Bool = false,
 }
 
+// A coarse clock can give two reports the same time, and then playback's progress orders them.
+fn Report.is_before(self, other: Report) -> Bool {
+  if @commands_done != other.commands_done { return @commands_done < other.commands_done }
+  if @taken_at != other.taken_at { return @taken_at < other.taken_at }
+  @position < other.position
+}
+
 // A report counted more commands than the bar had sent. Believing it could overlap two seeks.
 pub data Miscounted { sent: Int, done: Int }
 
@@ -51,16 +58,20 @@ type PlayState {
   is_playing: Bool,
   // The number of the last pause or resume. A report has to count that one to be believed.
   since_command: Int,
-  known_at: MonotonicTime = MonotonicTime.distant_past(),
+  newest: Report,
 }
 
 // A pause that was sent for a drag, and the state just before it.
 type Hold { sent_at: MonotonicTime, before: PlayState }
 
 fn PlayState.hear(edit self, report: Report) {
-  if report.commands_done >= @since_command and report.taken_at >= @known_at {
+  if report.commands_done < @since_command { return }
+  if not report.is_before(@newest) {
     @is_playing = report.is_playing
-    @known_at = report.taken_at
+    @newest = report
+  } else if report.commands_done == @newest.commands_done and report.taken_at == @newest.taken_at {
+    // A player may rewind as it stops, so being further back doesn't show that a stop came first.
+    if not report.is_playing { @is_playing = false }
   }
 }
 
@@ -73,7 +84,7 @@ pub fn Player.new(report: Report) -> Player {
     state: PlayState {
       is_playing: report.is_playing,
       since_command: report.commands_done,
-      known_at: report.taken_at,
+      newest: report,
     },
   }
 }
@@ -82,12 +93,7 @@ pub fn Player.is_busy(self) -> Bool { @report.commands_done < @commands_sent }
 
 // Whether a report was taken before the last command finished, or before one that came earlier.
 pub fn Player.is_stale(self, report: Report) -> Bool {
-  if report.commands_done < @commands_sent { return true }
-  if @is_busy() { return false }
-
-  // A coarse clock can give two reports the same time.
-  if report.taken_at == @report.taken_at { return report.position < @report.position }
-  report.taken_at < @report.taken_at
+  report.commands_done < @commands_sent or report.is_before(@report)
 }
 
 // Believes a report's position unless it's stale. One that falls short by no more than `slack` is
@@ -150,7 +156,7 @@ pub fn Player.pause(edit self) -> Command {
 
 fn Player.set_playing(edit self, is_playing: Bool) -> Command {
   @commands_sent += 1
-  @state = PlayState { is_playing, since_command: @commands_sent }
+  @state = PlayState { ..@state, is_playing, since_command: @commands_sent }
   if is_playing { :resume } else { :pause }
 }
 
@@ -168,9 +174,11 @@ pub spec fn Player.is_stopped(self) -> Bool { not @state.is_playing and @hold is
 pub spec fn Player.agrees_with(self, referee: PauseReferee) -> Bool {
   @commands_sent == referee.commands_sent
     and @state.since_command == referee.last_toggle
-    and @state.known_at <= referee.newest_report.taken_at
+    and @state.newest.commands_done <= referee.newest_report.commands_done <= @commands_sent
+    and (@state.newest == referee.newest_report
+      or referee.newest_report.commands_done < referee.last_toggle)
     and @is_held() == referee.is_paused_for_drag
-    and (not referee.is_known_playing or @state.is_playing)
+    and @state.is_playing == referee.is_known_playing
     and (not referee.is_resume_owed or @hold?.before.is_playing == true)
     and (not referee.is_known_stopped or @is_stopped())
 }
