@@ -81,3 +81,50 @@ test "after going back over a section, the way forward is open only until the sc
   rig.settle()
   expect rig.sent == [:seek(50s), :seek(stop)]
 }
+
+test "playing out of a section frees the viewer, even after the scrub's first seek" {
+  var rig = with_an_ad(129.9s)
+  rig.send(:jump(500s))
+  rig.send(:skip(-1s))
+  rig.player.is_playing = each(true, false)
+  play_to(edit rig, 130.1s)
+  rig.send(:jump(500s))
+  expect rig.sent == [:seek(129.9s), :seek(500s)]
+}
+
+test "a section that plays out under a resting finger doesn't have to be watched again" {
+  var rig = with_an_ad(50s)
+  rig.press(0.5)
+  rig.report()
+  rig.wait(1s)
+
+  // The viewer presses play, which goes straight to the player.
+  rig.player.is_playing = true
+  rig.wait(31s)
+  play_to(edit rig, 131s)
+  rig.move(0.6)
+  rig.send(:release)
+  rig.settle()
+  expect rig.sent == [:pause, :seek(100s), :seek(600s), :resume]
+}
+
+test "a section that's listed behind playback doesn't turn a forward skip back" {
+  var rig = Rig(playing(50s))
+  rig.send(:jump(500s))
+  rig.send(:skip(10s))
+  rig.report()
+  rig.send(:unskippable([Span(100s, 130s)]))
+  rig.wait(1s)
+  expect rig.sent == [:seek(500s), :seek(510s)]
+}
+
+test "a drag's preview is no way past a section that's listed after it" {
+  var rig = Rig(playing(50s))
+  rig.press(0.5)
+  rig.report()
+  rig.wait(1s)
+  rig.report()
+  rig.send(:unskippable([Span(100s, 130s)]))
+  rig.send(:release)
+  expect rig.sent == [:pause, :seek(500s), :seek(100s)]
+}
