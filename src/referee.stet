@@ -26,10 +26,12 @@ pub data Referee {
   window: Span,
   sections: List<Span> = [],
   picture: Picture,
-  // The last reported position, or the last before this scrub's first seek.
+  // The last reported position, or the furthest since the last before this scrub's first seek.
   played_to: Duration,
   // This scrub's last seek.
   sought: Duration? = none,
+  // Whether a drag in this scrub has sought. If so, a paused player may only be showing a preview.
+  has_previewed: Bool = false,
   // Where the thumb was before the drag, while a finger is down.
   dragged_from: Duration? = none,
   // When the last request has to have been acted on, if the player is free.
@@ -111,7 +113,10 @@ fn Referee.note_event(edit self, event: Event, now: MonotonicTime, picture: Pict
     :report(report) => {
       @report = report
       @window = report.window
-      if @sought is none { @played_to = report.position }
+      is_watching = report.is_playing or not @has_previewed
+      if @sought is none or (is_watching and report.position > @played_to) {
+        @played_to = report.position
+      }
     }
     :unskippable(sections) => @sections = sections
     :press(_) => @dragged_from = @dragged_from else @picture.thumb
@@ -127,9 +132,14 @@ fn Referee.note_event(edit self, event: Event, now: MonotonicTime, picture: Pict
 fn Referee.note_answer(edit self, command: Command?, picture: Picture) {
   @picture = picture
   if command is not none { @commands_sent += 1 }
-  if command is some(:seek(time)) { @sought = time }
+  if command is some(:seek(time)) {
+    @sought = time
+    if @dragged_from is not none { @has_previewed = true }
+  }
+
   if not picture.is_scrubbing {
     @sought = none
+    @has_previewed = false
     @played_to = @report.position
   }
 }
