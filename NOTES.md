@@ -15,7 +15,7 @@
 
 ## Other rules
 - A forward seek stops at the start of the first unskippable section. Inside one, the viewer can only go back.
-- Sections are judged from where playback has got to, even while a key waits. A scrub's first seek fixes that place until the scrub ends.
+- Sections are judged from where playback has got to, even while a key waits. From a scrub's first seek until it ends, that place only moves forward, and a drag's paused preview doesn't move it.
 - A viewer who goes back over an unskippable section can return in the same scrub, but not once it has ended.
 - A request that's out of reach goes to the nearest allowed place. It's checked again until its seek is sent.
 - A key does nothing if the limits would leave the thumb in place, or send it the other way.

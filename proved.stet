@@ -33,7 +33,9 @@ fn handle_and_judge(
   claim result is not some(:passed_section)
   claim result is not some(:stalled)
   claim result is not some(:lost_request)
-  claim bar.agrees_with(referee)
+  claim bar.agrees_on_inputs(referee)
+  claim bar.agrees_on_scrub(referee)
+  claim bar.agrees_on_origin(referee)
 
   // A refused report counts as a call that did nothing.
   command = bar.handle(event, now) catch _ { none }

@@ -65,14 +65,19 @@ pub type ScrubBar {
 
 // A run of input, which lasts until the player has finished its last seek.
 type Scrub {
-  // Where playback had got to before the scrub's first seek. Unskippable sections are judged from
-  // here, so that a viewer who goes back over one can still change their mind.
+  // Where playback has got to, which unskippable sections are judged from. After the first seek it
+  // only moves forward, so that a viewer who goes back over one can still change their mind.
   origin: Duration,
   target: Duration,
   last_sought: Duration? = none,
+  has_previewed: Bool = false,
   phase: Phase,
 }
   claim if @phase is :landing { @last_sought == @target }
+
+// Whether a report shows where the viewer has got to. If a paused preview counted, it would be a
+// way past a section that's listed late.
+fn Scrub.is_watched(self, report: Report) -> Bool { report.is_playing or not @has_previewed }
 
 type Phase =
   | dragging(Drag)
@@ -134,12 +139,20 @@ pub fn ScrubBar.handle(edit self, event: Event, now: MonotonicTime) -> Command? 
     event is :report(report) and @origin() <= report.position + @options.position_slack
   }
 
-  // Sections are judged from the reported position, until a scrub's first seek fixes that place.
+  // Sections are judged from the reported position, which a scrub's seeks can't take back.
+  spec is_ignored = event is :report(report)
+    and (report.commands_done > old @player.commands_sent or (old @player).is_stale(report))
+
   claim if (old self).follows_reports() { @follows_reports() }
-  claim if (old self).has_sought() and @scrub is not none {
-    @origin() == (old self).origin()
+  claim if old @scrub is some(scrub) and scrub.last_sought is not none and @scrub is not none {
+    @origin() == if is_ignored { scrub.origin } else { scrub.origin_after(event) }
   } else if (old self).follows_reports() {
     @is_reported(@origin())
+  }
+
+  claim if succeeds and @scrub is some(scrub) {
+    scrub.has_previewed
+      == ((old @scrub)?.has_previewed == true or (@is_dragging() and result is some(:seek(_))))
   }
 
   // A jump replaces the target, and only the limits can move one that's waiting to be sought.
@@ -181,7 +194,7 @@ pub fn ScrubBar.handle(edit self, event: Event, now: MonotonicTime) -> Command? 
 
   @now = max(@now, now)
   match event {
-    :report(_) => @follow_playback()
+    :report(report) => @follow_playback(report)
     :chapters(starts) => @chapter_starts = starts
     :buffered(ranges) => @buffered = ranges
     :unskippable(sections) => @unskippable = sections
@@ -256,8 +269,13 @@ fn ScrubBar.previous_chapter(self) -> Duration {
     else min(@window().start, @thumb())
 }
 
-fn ScrubBar.follow_playback(edit self) {
-  if edit @scrub is some(scrub) and scrub.last_sought is none { scrub.origin = @player.position }
+fn ScrubBar.follow_playback(edit self, report: Report) {
+  edit scrub = @scrub else return
+  if scrub.last_sought is none {
+    scrub.origin = @player.position
+  } else if scrub.is_watched(report) {
+    scrub.origin = max(scrub.origin, report.position)
+  }
 }
 
 fn ScrubBar.press(edit self, touch: Touch) {
@@ -295,7 +313,11 @@ fn ScrubBar.request(edit self, time: Duration, phase: Phase) {
   proved require phase is not :landing
 
   target = @reach().nearest(time)
-  @scrub = Scrub { origin: @origin(), target, last_sought: @scrub?.last_sought, phase }
+  @scrub = if @scrub is some(scrub) {
+    Scrub { ..scrub, target, phase }
+  } else {
+    Scrub { origin: @player.position, target, phase }
+  }
 }
 
 // The window and the sections can change while a target waits to be sought.
@@ -357,7 +379,8 @@ fn ScrubBar.seek_preview(edit self, scrub: Scrub, drag: Drag) -> Command? {
   preview = @drag_preview(drag)
   due = try @preview_due(drag, preview)
   if @now < due { return none }
-  @seek(scrub, preview.time, :dragging(Drag { ..drag, paced_from: @now }))
+  phase = Phase.dragging(Drag { ..drag, paced_from: @now })
+  @seek(Scrub { ..scrub, has_previewed: true }, preview.time, phase)
 }
 
 fn ScrubBar.seek(edit self, scrub: Scrub, time: Duration, phase: Phase) -> Command {
@@ -384,9 +407,17 @@ spec fn ScrubBar.allows(self, time: Duration) -> Bool {
     and every section in @unskippable { not limits.misses(section, max(@origin(), earliest), time) }
 }
 
+// Where an event that isn't ignored leaves the origin of a scrub that has already sought.
+spec fn Scrub.origin_after(self, event: Event) -> Duration {
+  match event {
+    :report(report) if @is_watched(report) => max(@origin, report.position)
+    else => @origin
+  }
+}
+
 // Where a scrub has to have sought, if this event ends it.
 spec fn ScrubBar.final_target(self, scrub: Scrub, event: Event) -> Duration {
-  reach = limits.reachable(@available(), @unskippable, scrub.origin)
+  reach = limits.reachable(@available(), @unskippable, scrub.origin_after(event))
   match event {
     :jump(time) => reach.nearest(time)
     // These choose a new target, which `next_command`'s claim covers.

@@ -1,23 +1,35 @@
 part of scrubbar
 
 // How the bar's state matches a referee's records, between calls. Only proved.stet's proof uses it.
+// It has three parts, since the search for all of it at once is too long.
 internal spec fn ScrubBar.agrees_with(self, referee: Referee) -> Bool {
-  @is_up_to_date()
-    and @follows_reports()
-    and identical(@options, referee.options)
+  @agrees_on_inputs(referee) and @agrees_on_scrub(referee) and @agrees_on_origin(referee)
+}
+
+internal spec fn ScrubBar.agrees_on_inputs(self, referee: Referee) -> Bool {
+  identical(@options, referee.options)
     and @now == referee.now
     and @player.commands_sent == referee.commands_sent
     and @player.report == referee.report
     and @window() == referee.window
     and @unskippable == referee.sections
+}
+
+internal spec fn ScrubBar.agrees_on_scrub(self, referee: Referee) -> Bool {
+  @is_up_to_date()
     and @thumb() == referee.picture.thumb
     and (@scrub is not none) == referee.picture.is_scrubbing
     and @scrub?.last_sought == referee.sought
-    and (referee.sought is not none or referee.played_to == referee.report.position)
-    and referee.played_to <= @origin() <= referee.played_to + @options.position_slack
+    and (@scrub?.has_previewed == true) == referee.has_previewed
     and @drag()?.thumb_before == referee.dragged_from
     and referee.deadline <= @now + @options.key_delay
     and if @scrub?.phase is some(:waiting(due)) { due <= referee.deadline }
+}
+
+internal spec fn ScrubBar.agrees_on_origin(self, referee: Referee) -> Bool {
+  @follows_reports()
+    and (referee.sought is not none or referee.played_to == referee.report.position)
+    and referee.played_to <= @origin() <= referee.played_to + @options.position_slack
 }
 
 internal spec fn ScrubBar.agrees_on_pauses(self, referee: PauseReferee) -> Bool {
