@@ -34,6 +34,22 @@ test "a second drag still resumes, however far the first had got" {
   expect rig.sent.last_items(2) == [:seek(700s), :resume]
 }
 
+test "a second drag pauses a player that the viewer started while the first was landing" {
+  var rig = Rig(playing(100s))
+  rig.press(0.5)
+  rig.report()
+  rig.send(:release)
+  rig.wait(1s)
+  rig.player.is_playing = true
+  rig.send(:report(playing(100s, done: 1, taken: 1s)))
+  rig.press(0.7)
+  rig.settle()
+  expect not rig.player.is_playing
+  rig.send(:release)
+  rig.settle()
+  expect rig.sent == [:pause, :seek(500s), :pause, :seek(700s), :resume]
+}
+
 test "the pause button overrides the resume, just before a drag or during it" {
   var rig = Rig(playing(100s))
   moment = each(0..3)
