@@ -44,13 +44,15 @@ pub fn PauseReferee.judge(
   is_dragging: Bool,
 ) -> PauseFoul? {
   if event is :report(report) and report.commands_done <= @commands_sent { @note_report(report) }
-  if @needs_pause(event) and command is not some(:pause) { return :left_playing }
+  needs_pause = event is :pause or (event is :press(_) and @is_known_playing)
+  if needs_pause and command is not some(:pause) { return :left_playing }
   if command is some(sent) { @note_command(sent) }
   if event is :pause {
     @is_known_stopped = true
     @end_pause()
   } else if command is some(:pause) {
-    if @is_paused_for_drag or @is_known_stopped or not is_dragging { return :uncalled_for }
+    is_repeat = @is_paused_for_drag and not needs_pause
+    if is_repeat or @is_known_stopped or not is_dragging { return :uncalled_for }
     @is_paused_for_drag = true
     @is_resume_owed = true
   } else if command is some(:resume) {
@@ -64,10 +66,6 @@ pub fn PauseReferee.judge(
   }
 
   none
-}
-
-fn PauseReferee.needs_pause(self, event: Event) -> Bool {
-  event is :pause or (event is :press(_) and @is_known_playing and not @is_paused_for_drag)
 }
 
 fn PauseReferee.note_command(edit self, command: Command) {

@@ -27,6 +27,15 @@ test "a drag of a playing player needs one pause, and a resume when it's all ove
   }
 }
 
+test "a press needs another pause if the player has started since the last" {
+  var referee = PauseReferee(playing(0s))
+  expect referee.press(:pause) is none
+  started = Event.report(playing(0s, done: 1))
+  expect referee.judge(started, none, is_scrubbing: true, is_dragging: false) is none
+  expect referee.press(none) == :left_playing
+  expect referee.press(:pause) is none
+}
+
 test "a pause or a resume with no drag is a foul" {
   var referee = PauseReferee(playing(0s))
   expect referee.idle(:tick, each(Command.pause, :resume)) == :uncalled_for
