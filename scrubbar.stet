@@ -180,6 +180,24 @@ pub fn ScrubBar.handle(edit self, event: Event, now: MonotonicTime) -> Command? 
 
   claim if (old self).is_up_to_date() { @is_up_to_date() }
 
+  // A drag lasts from a press until its release or cancel, and remembers where the thumb was.
+  claim @drag()?.thumb_before == match event {
+    :press(_) => some((old self).drag()?.thumb_before else (old self).thumb())
+    :release | :cancel => none
+    else => (old self).drag()?.thumb_before
+  }
+
+  // Only a key that moves the thumb puts a seek off.
+  claim if @due() is some(due) {
+    match event {
+      :skip(_) | :next_chapter | :previous_chapter if @thumb() != (old self).thumb() =>
+        due == @now + @options.key_delay or (old self).due() == due
+      :release | :cancel if (old self).is_dragging() => due == @now
+      :jump(_) => due == @now
+      else => (old self).due() == due
+    }
+  }
+
   // A resume needs a hold, and only pausing a playing player for a drag starts one.
   claim if succeeds and result is some(:resume) { (old @player).is_held() and @scrub is none }
   claim if @player.is_held() and not (old @player).is_held() {
@@ -279,6 +297,7 @@ fn ScrubBar.follow_playback(edit self, report: Report) {
 }
 
 fn ScrubBar.press(edit self, touch: Touch) {
+  @player.drop_broken_hold()
   @follow_finger(Drag {
     thumb_before: @drag()?.thumb_before else @thumb(),
     paced_from: @now,
@@ -428,6 +447,10 @@ spec fn ScrubBar.final_target(self, scrub: Scrub, event: Event) -> Duration {
 
 spec fn ScrubBar.has_window_reached(self, window: Span) -> Bool {
   @window().start >= window.start and @window().end >= window.end
+}
+
+spec fn ScrubBar.due(self) -> MonotonicTime? {
+  if @scrub?.phase is some(:waiting(due)) { due } else { none }
 }
 
 spec fn ScrubBar.has_sought(self) -> Bool { @scrub?.last_sought is not none }

@@ -23,7 +23,7 @@ internal spec fn ScrubBar.agrees_on_scrub(self, referee: Referee) -> Bool {
     and (@scrub?.has_previewed == true) == referee.has_previewed
     and @drag()?.thumb_before == referee.dragged_from
     and referee.deadline <= @now + @options.key_delay
-    and if @scrub?.phase is some(:waiting(due)) { due <= referee.deadline }
+    and if @due() is some(due) { due <= referee.deadline }
 }
 
 internal spec fn ScrubBar.agrees_on_origin(self, referee: Referee) -> Bool {

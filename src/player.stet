@@ -143,6 +143,11 @@ pub fn Player.start_hold(edit self, now: MonotonicTime) -> Command? {
   @set_playing(false)
 }
 
+// Lets a new drag pause a player that has been playing despite an earlier one's pause.
+pub fn Player.drop_broken_hold(edit self) {
+  if @state.is_playing { @hold = none }
+}
+
 pub fn Player.end_hold(edit self) -> Command? {
   hold = try @hold.take()
   if hold.before.is_playing { @set_playing(true) } else { none }
