@@ -180,6 +180,12 @@ pub fn ScrubBar.handle(edit self, event: Event, now: MonotonicTime) -> Command? 
 
   claim if (old self).is_up_to_date() { @is_up_to_date() }
 
+  // Outside a drag, a request gets one seek. Only the viewer can start a scrub, or ask for another.
+  claim if succeeds and result is some(:seek(_)) { @is_dragging() or @is_landing() }
+  claim if not is_request(event) and (old @scrub is none or (old self).is_landing()) {
+    (@scrub is none or identical(@scrub, old @scrub)) and (fails or result is not some(:seek(_)))
+  }
+
   // A drag lasts from a press until its release or cancel, and remembers where the thumb was.
   claim @drag()?.thumb_before == match event {
     :press(_) => some((old self).drag()?.thumb_before else (old self).thumb())
@@ -451,6 +457,12 @@ spec fn ScrubBar.has_window_reached(self, window: Span) -> Bool {
 
 spec fn ScrubBar.due(self) -> MonotonicTime? {
   if @scrub?.phase is some(:waiting(due)) { due } else { none }
+}
+
+spec fn ScrubBar.is_landing(self) -> Bool { @scrub?.phase is some(:landing) }
+
+spec fn is_request(event: Event) -> Bool {
+  event is :press(_) | :skip(_) | :jump(_) | :next_chapter | :previous_chapter
 }
 
 spec fn ScrubBar.has_sought(self) -> Bool { @scrub?.last_sought is not none }
