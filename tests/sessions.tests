@@ -21,6 +21,9 @@ data Session {
   mail: List<Letter> = [],
   furthest_played: Duration = 0s,
   last_sought: Duration? = none,
+  has_long_ad: Bool = true,
+  // The furthest end of any window that the bar has been told of.
+  live_edge: Duration = 0s,
   // Sections that are short enough to play through. Each is taken off the list once it has been.
   short_ads: List<Span> = [],
   // The furthest that the player has got, by playing or by seeking.
@@ -53,7 +56,7 @@ fn Session.send(edit self, event: Event) {
   match command {
     :seek(time) => {
       expect not @jobs.any(job => job.command is :seek(_))
-      expect time <= max(ad.start, @furthest_played)
+      if @has_long_ad { expect time <= max(ad.start, @furthest_played) }
       expect @short_ads.all(short => time <= max(short.start, @furthest))
       @last_sought = time
       longest_ms = 1500
@@ -90,6 +93,7 @@ fn Session.list_short_ads(edit self, ads: [Span]) {
 fn Session.deliver(edit self, report: Report) {
   thumb = @bar.thumb()
   @send(:report(report))
+  @live_edge = max(@live_edge, report.window.end)
 
   // This player never fails a seek, so not even a fresh report has reason to move the thumb back.
   expect @bar.thumb() >= thumb
@@ -194,4 +198,16 @@ test "they also hold with other options, and short sections that playback enters
   session.list_short_ads([Span(600s, 601s), Span(500.2s, 500.5s), Span(540s, 540.4s)])
   session.scrub_at_random()
   session.expect_last_drag_to_land()
+}
+
+test "they also hold with no ad before the live edge, and going live goes to its latest place" {
+  var session = Session(each(0..25), each(true, false), true)
+  session.has_long_ad = false
+  session.send(:unskippable([]))
+  session.scrub_at_random()
+  session.send(:release)
+  requested = session.live_edge
+  session.send(:jump(session.bar.window().end))
+  session.run_for(10s)
+  expect session.last_sought == requested and session.truth.is_playing == session.should_play
 }
