@@ -2,8 +2,12 @@
 
 ## Open questions
 - **Is a section still unskippable once it has been watched?** Here it is, until the caller takes it off the list.
-- **What if the live window moves into or past an unskippable section?** Here the window wins: the part that has expired no longer holds the viewer back.
+- **What if the live window moves into or past an unskippable section?** Here the window wins: the part that has expired, or is within `live_margin` of expiring, no longer holds the viewer back. So with a margin of 20 s, a viewer at the window's start can skip a whole 15 s ad. The bar could instead refuse every seek until it has played.
 - **What if the player never finishes a seek?** Here the bar waits, since giving up could leave two seeks outstanding. The caller ends the wait by counting the seek as done.
+- **What if the media loops after a scrub's first seek?** Here the viewer can still go forward to where they were, past any sections, until the scrub ends. Following a report back would also trap a viewer whose seek only landed short.
+- **What if all of a live window expires before the next report?** Here the request is dropped. The bar could instead wait for a report and seek to the new start, but with a very short window it would wait for ever.
+- **Does a stop that's reported after a drag's pause was sent call off the resume?** Here it doesn't, even if the report doesn't count that pause, since it may show the pause itself. So a player that stopped just before a press, and wasn't reported in time, is resumed. Send `:pause` for any stop that you know of.
+- **Should a drag stay on a chapter as the finger leaves the bar?** Here the radius shrinks, so the thumb can jump by up to 1% of the bar, to where the finger was. Fine scrubbing could instead start from the chapter.
 
 ## Rules that must always hold
 1. The player is never given a seek while it's still working on another.
@@ -24,7 +28,6 @@
 - A resting finger keeps its media time while a live window moves.
 - A drag doesn't snap to a chapter at either end of its reach. Halfway between two, it snaps to the earlier.
 - Before the first chapter, the previous one is the window's start. After the last, there's no next.
-- Once a drag has sent its pause, only a report from before that can call off the resume, since a later one may show the pause itself.
 - A report of a stop is believed if it has the same count and time as the newest, even if it's further back, since a player may rewind as it stops.
 - A release sends no seek if the last preview already took the player to that place.
 - A sliding window's start moves on between reports, and its end doesn't. If less than `live_margin` of it is left, seeks go to its end. If none is left, a scrub ends with no seek, and still resumes.

@@ -254,7 +254,8 @@ pub fn ScrubBar.speed(self) -> Speed? { @drag()?.speed }
 // The times at the two ends of the bar.
 pub fn ScrubBar.window(self) -> Span { @player.window }
 
-// The part of the window that the viewer may seek to, as of the last event.
+// The part of the window that the viewer may seek to, as of the last event. If all of a sliding
+// window has expired, this is just its end, and not even that is sought.
 pub fn ScrubBar.reach(self) -> Span { limits.reachable(@available(), @unskippable, @origin()) }
 
 // When the bar next needs a `:tick`, if no other event comes first.
