@@ -1,4 +1,3 @@
-import arrays
 import scrubbar { Event, Report, Touch }
 import ../src/helpers { paused, playing }
 import ./rig { Rig }
@@ -28,11 +27,12 @@ fn does_drag_resume(history: [Report; 3]) -> Bool {
   rig.sent.has(:resume)
 }
 
-test "the last report before a drag decides its resume, whenever each one arrives" {
-  history = arrays.map([0.5s, 1s, 2s], taken => {
-    Report { ..playing(100s, taken: taken), is_playing: each(true, false) }
-  })
+fn in_each_state(taken: Duration) -> Report {
+  Report { ..playing(100s, taken: taken), is_playing: each(true, false) }
+}
 
+test "the last report before a drag decides its resume, whenever each one arrives" {
+  history = [in_each_state(0.5s), in_each_state(1s), in_each_state(2s)]
   expect does_drag_resume(history) == history[2].is_playing
 }
 
