@@ -1,4 +1,4 @@
-import scrubbar { Span, Speed }
+import scrubbar { Report, Span, Speed }
 import ../src/helpers { paused }
 import ./rig { Rig }
 
@@ -48,4 +48,54 @@ test "a limit that moves during a drag doesn't have to be undone either" {
   rig.send(:unskippable([Span(300s, 330s)]))
   rig.move(0.8, 60.0)
   expect rig.bar.thumb() == 250s
+}
+
+fn with_a_chapter() -> Rig {
+  var rig = Rig(paused(100s))
+  rig.send(:chapters([500s]))
+  rig
+}
+
+// Makes each move, given as (along, away, thumb), and checks where it leaves the thumb.
+fn expect_moves(edit rig: Rig, moves: [(F64, F64, Duration)]) {
+  for (along, away, thumb) in moves {
+    rig.move(along, away)
+    expect rig.bar.thumb() == thumb
+  }
+}
+
+test "sliding straight off the bar keeps the thumb on its chapter" {
+  var rig = with_a_chapter()
+  rig.press(0.509)
+  expect rig.bar.thumb() == 500s
+  expect_moves(edit rig, [(0.509, 60.0, 500s), (0.509, 120.0, 500s), (0.509, 200.0, 500s)])
+  expect_moves(edit rig, [(0.549, 200.0, 502s), (0.549, 0.0, 549s)])
+}
+
+test "so does sliding off the bar of a two-hour film" {
+  var rig = Rig(Report { ..paused(100s), window: Span(0s, 2h) })
+  rig.send(:chapters([3600s]))
+  rig.press(0.509)
+  expect_moves(edit rig, [(0.509, 60.0, 3600s), (0.509, 200.0, 3600s)])
+}
+
+test "a move that changes speed goes on from the chapter, at the new speed" {
+  var rig = with_a_chapter()
+  rig.press(0.504)
+  expect rig.bar.thumb() == 500s
+  expect_moves(edit rig, [(0.524, 60.0, 510s)])
+}
+
+test "a chapter that the thumb has left only catches it on the way back" {
+  var rig = with_a_chapter()
+  rig.press(0.5)
+  expect_moves(edit rig, [(0.56, 200.0, 503s), (0.56, 60.0, 503s)])
+  expect_moves(edit rig, [(0.561, 60.0, 503.5s), (0.56, 60.0, 500s)])
+}
+
+test "a chapter that's caught off the bar keeps the thumb as it slows further" {
+  var rig = with_a_chapter()
+  rig.press(0.48)
+  expect rig.bar.thumb() == 480s
+  expect_moves(edit rig, [(0.512, 60.0, 500s), (0.512, 200.0, 500s), (0.492, 200.0, 499s)])
 }
