@@ -193,6 +193,21 @@ pub fn ScrubBar.handle(edit self, event: Event, now: MonotonicTime) -> Command? 
     else => (old self).drag()?.thumb_before
   }
 
+  // Off the bar, the thumb only goes the way that the finger does, or where the limits push it.
+  claim if event is :move(touch) and (old self).drag() is some(drag) and @speed() != :full {
+    from = @reach().nearest((old self).thumb())
+    (@thumb() <= from or touch.along > drag.along) and (@thumb() >= from or touch.along < drag.along)
+  }
+
+  // A drag's place and speed are those of its last touch.
+  claim if @drag() is some(drag) {
+    match event {
+      :press(touch) | :move(touch) =>
+        drag.along == touch.along and drag.speed == touch.speed(@options.band_height)
+      else => identical(some(drag.along), (old self).drag()?.along) and drag.speed == (old self).speed()
+    }
+  }
+
   // Only a key that moves the thumb puts a seek off.
   claim if @due() is some(due) {
     match event {
