@@ -7,7 +7,6 @@
 - **What if the media loops after a scrub's first seek?** Here the viewer can still go forward to where they were, past any sections, until the scrub ends. Following a report back would also trap a viewer whose seek only landed short.
 - **What if all of a live window expires before the next report?** Here the request is dropped. The bar could instead wait for a report and seek to the new start, but with a very short window it would wait for ever.
 - **Does a stop that's reported after a drag's pause was sent call off the resume?** Here it doesn't, even if the report doesn't count that pause, since it may show the pause itself. So a player that stopped just before a press, and wasn't reported in time, is resumed. Send `:pause` for any stop that you know of.
-- **Should a drag stay on a chapter as the finger leaves the bar?** Here the radius shrinks, so the thumb can jump by up to 1% of the bar, to where the finger was. Fine scrubbing could instead start from the chapter.
 
 ## Rules that must always hold
 1. The player is never given a seek while it's still working on another.
@@ -16,6 +15,7 @@
 4. Playback resumes after scrubbing only if it was playing before.
 5. No seek goes outside the available window.
 6. No seek takes me past any part of an unskippable section that lay ahead of me.
+7. Off the bar, my finger never moves the thumb the opposite way, and changing speed alone never moves it.
 
 ## Other rules
 - A forward seek stops at the start of the first unskippable section. Inside one, the viewer can only go back.
@@ -25,6 +25,9 @@
 - A key does nothing if the limits would leave the thumb in place, or send it the other way.
 - Keys and jumps don't pause playback, and are ignored during a drag.
 - A press puts the thumb under the finger, and so does coming back to the bar after fine scrubbing.
+- Off the bar means at any speed but full. A move that changes to such a speed steers on from the thumb, even if that's snapped to a chapter, and its sideways part counts at the new speed.
+- Off the bar, the thumb snaps only to a chapter that it's on, or that lies in the direction of the move. The window and unskippable sections may still push it either way.
+- If the chapter or limit that held the thumb goes away, a move off the bar that would send the thumb the wrong way leaves it in place, and steering goes on from there.
 - A resting finger keeps its media time while a live window moves.
 - A drag doesn't snap to a chapter at either end of its reach. Halfway between two, it snaps to the earlier.
 - Before the first chapter, the previous one is the window's start. After the last, there's no next.

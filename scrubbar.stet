@@ -196,7 +196,8 @@ pub fn ScrubBar.handle(edit self, event: Event, now: MonotonicTime) -> Command? 
   // Off the bar, the thumb only goes the way that the finger does, or where the limits push it.
   claim if event is :move(touch) and (old self).drag() is some(drag) and @speed() != :full {
     from = @reach().nearest((old self).thumb())
-    (@thumb() <= from or touch.along > drag.along) and (@thumb() >= from or touch.along < drag.along)
+    (@thumb() <= from or touch.along > drag.along)
+      and (@thumb() >= from or touch.along < drag.along)
   }
 
   // A drag's place and speed are those of its last touch.
@@ -204,7 +205,8 @@ pub fn ScrubBar.handle(edit self, event: Event, now: MonotonicTime) -> Command? 
     match event {
       :press(touch) | :move(touch) =>
         drag.along == touch.along and drag.speed == touch.speed(@options.band_height)
-      else => identical(some(drag.along), (old self).drag()?.along) and drag.speed == (old self).speed()
+      else =>
+        identical(some(drag.along), (old self).drag()?.along) and drag.speed == (old self).speed()
     }
   }
 
@@ -320,23 +322,34 @@ fn ScrubBar.follow_playback(edit self, report: Report) {
 
 fn ScrubBar.press(edit self, touch: Touch) {
   @player.drop_broken_hold()
-  @follow_finger(Drag {
+  drag = Drag {
     thumb_before: @drag()?.thumb_before else @thumb(),
     paced_from: @now,
     along: touch.along,
     speed: touch.speed(@options.band_height),
     aim: @reach().nearest(@window().time_at(touch.along)),
-  })
+  }
+
+  @follow_finger(drag, @reach())
 }
 
 fn ScrubBar.move(edit self, touch: Touch) {
   drag = @drag() else return
-  @follow_finger(drag.moved(touch.along, touch.speed(@options.band_height), @window(), @reach()))
+  speed = touch.speed(@options.band_height)
+  reach = @reach()
+  leeway = drag.leeway(touch.along, speed, @thumb(), reach)
+  @follow_finger(drag.moved(touch.along, speed, @thumb(), @window(), reach), leeway)
 }
 
-fn ScrubBar.follow_finger(edit self, drag: Drag) {
+fn ScrubBar.follow_finger(edit self, drag: Drag, leeway: Span) {
   radius = @window().share(@options.chapter_radius * drag.speed.rate)
-  @request(chapters.snap(@chapter_starts, drag.aim, radius, @reach()), :dragging(drag))
+  snapped = chapters.snap(@chapter_starts, drag.aim, radius, @reach(), leeway)
+  target = leeway.nearest(snapped)
+
+  // The aim is on the wrong side if the chapter or limit that held the thumb has gone. Left there,
+  // it would keep the thumb still until the finger had made up the gap.
+  aim = if target == snapped { drag.aim } else { target }
+  @request(target, :dragging(Drag { ..drag, aim }))
 }
 
 // Moves the thumb for a key, unless the limits would leave it in place or send it the other way.

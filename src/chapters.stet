@@ -1,11 +1,17 @@
 // Finds chapter stops. Each function takes the chapters' start times, in any order.
 import ./span { Span }
 
-// Returns the closest reachable start within `radius` of the aim, or else the aim.
-pub fn snap(starts: [Duration], aim: Duration, radius: Duration, reach: Span) -> Duration {
+// Returns the closest start that's in `leeway` and within `radius` of the aim, or else the aim.
+pub fn snap(
+  starts: [Duration],
+  aim: Duration,
+  radius: Duration,
+  reach: Span,
+  leeway: Span,
+) -> Duration {
   // Otherwise a chapter near the live edge would make the edge impossible to drag to.
   if aim == reach.start or aim == reach.end { return aim }
-  nearby = starts.filter(start => reach.has(start) and (start - aim).abs() <= radius)
+  nearby = starts.filter(start => leeway.has(start) and (start - aim).abs() <= radius)
   nearby.min_by(start => ((start - aim).abs(), start)) else aim
 }
 

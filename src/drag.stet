@@ -33,14 +33,32 @@ pub fn Touch.speed(self, band_height: F64) -> Speed {
   if bands < 3.0 { :quarter } else { :fine }
 }
 
-// At full speed the aim is under the finger. At any other it moves on from where it was, so that
-// leaving the bar doesn't disturb it.
-pub fn Drag.moved(self, along: F64, speed: Speed, window: Span, reach: Span) -> Drag {
+// At full speed the aim is under the finger. At any other it moves on from where it was, or from
+// the thumb if the speed has changed, since a new radius might not hold the thumb on its chapter.
+pub fn Drag.moved(
+  self,
+  along: F64,
+  speed: Speed,
+  thumb: Duration,
+  window: Span,
+  reach: Span,
+) -> Drag {
   aim = if speed is :full {
     window.time_at(along)
   } else {
-    reach.nearest(@aim) + window.share((along - @along) * speed.rate)
+    from = if speed == @speed { @aim } else { thumb }
+    reach.nearest(from) + window.share((along - @along) * speed.rate)
   }
 
   Drag { ..self, along, speed, aim: reach.nearest(aim) }
+}
+
+// Where a move may put the thumb. Off the bar, that's only in the direction that the finger went.
+pub fn Drag.leeway(self, along: F64, speed: Speed, thumb: Duration, reach: Span) -> Span {
+  if speed is :full { return reach }
+  from = reach.nearest(thumb)
+  Span(
+    if along < @along { reach.start } else { from },
+    if along > @along { reach.end } else { from },
+  )
 }

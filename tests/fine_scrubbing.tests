@@ -1,6 +1,6 @@
 import scrubbar { Report, Span, Speed }
 import ../src/helpers { paused }
-import ./rig { Rig }
+import ./rig { Rig, live }
 
 test "each band slows the thumb further, on either side of the bar" {
   (away, speed, thumb) = each(
@@ -98,4 +98,28 @@ test "a chapter that's caught off the bar keeps the thumb as it slows further" {
   rig.press(0.48)
   expect rig.bar.thumb() == 480s
   expect_moves(edit rig, [(0.512, 60.0, 500s), (0.512, 200.0, 500s), (0.492, 200.0, 499s)])
+}
+
+test "taking away the thumb's chapter doesn't send it against the finger" {
+  var rig = with_a_chapter()
+  rig.press(0.48)
+  expect_moves(edit rig, [(0.512, 60.0, 500s)])
+  rig.send(:chapters([]))
+  expect_moves(edit rig, [(each(0.512, 0.514), 60.0, 500s)])
+}
+
+test "lifting a limit doesn't send the thumb against the finger, or leave it stuck" {
+  var rig = Rig(paused(0s))
+  rig.press(0.9)
+  rig.move(0.9, 60.0)
+  rig.send(:unskippable([Span(300s, 330s)]))
+  rig.send(:unskippable([]))
+  expect_moves(edit rig, [(0.898, 60.0, 300s), (0.896, 60.0, 299s)])
+}
+
+test "a sliding window still pushes the thumb, against the finger or with none" {
+  var rig = Rig(live(150s, Span(100s, 160s)))
+  rig.press(0.05)
+  rig.elapsed += 5s
+  expect_moves(edit rig, [(each(0.04, 0.05), 60.0, 107s)])
 }
