@@ -33,6 +33,8 @@ fn handle_and_judge(
   claim result is not some(:passed_section)
   claim result is not some(:stalled)
   claim result is not some(:lost_request)
+  claim result is not some(:needless_seek)
+  claim result is not some(:strayed_from_playback)
   claim bar.agrees_on_inputs(referee)
   claim bar.agrees_on_scrub(referee)
   claim bar.agrees_on_origin(referee)

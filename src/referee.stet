@@ -11,6 +11,8 @@ pub type Foul =
   | outside_window
   | passed_section
   | lost_request
+  | needless_seek
+  | strayed_from_playback
   | stalled
 
 // What the bar says to draw. It's scrubbing while it has a preview.
@@ -32,6 +34,8 @@ pub data Referee {
   sought: Duration? = none,
   // Whether a drag in this scrub has sought. If so, a paused player may only be showing a preview.
   has_previewed: Bool = false,
+  // Whether a key, a jump or a release has asked for a place in this scrub.
+  has_asked: Bool = false,
   // Where the thumb was before the drag, while a finger is down.
   dragged_from: Duration? = none,
   // When the last request has to have been acted on, if the player is free.
@@ -67,6 +71,11 @@ pub fn Referee.judge(
 
   request = @request(event)
   @note_event(event, now, picture)
+  if @dragged_from is none and @is_undisturbed() {
+    if command is some(:seek(_)) { return :needless_seek }
+    if not @is_at_playback(picture.thumb) { return :strayed_from_playback }
+  }
+
   if command is some(:seek(time)) and @judge_seek(time) is some(foul) { return foul }
   if request is some(time) and @is_lost(time, picture) { return :lost_request }
   @note_answer(command, picture)
@@ -80,7 +89,7 @@ fn Referee.request(self, event: Event) -> Duration? {
   if @dragged_from is some(start) {
     return match event {
       :release => thumb
-      :cancel => start
+      :cancel if not @is_undisturbed() => start
       else => none
     }
   }
@@ -89,8 +98,22 @@ fn Referee.request(self, event: Event) -> Duration? {
     :jump(time) => time
     :skip(amount) if thumb + amount != thumb => thumb + amount
     :press(_) | :next_chapter | :previous_chapter => none
-    else => if @picture.is_scrubbing { thumb } else { none }
+    else => if @picture.is_scrubbing and not @is_undisturbed() { thumb } else { none }
   }
+}
+
+// Whether nothing has moved the player in this scrub, and nothing is waiting to.
+fn Referee.is_undisturbed(self) -> Bool { @sought is none and not @has_asked }
+
+fn Referee.is_at_playback(self, thumb: Duration) -> Bool {
+  @report.position <= thumb <= @report.position + @options.position_slack
+}
+
+// Keys and jumps are ignored during a drag, and a key that leaves the thumb in place does nothing.
+fn Referee.is_asking(self, event: Event, picture: Picture) -> Bool {
+  if @dragged_from is not none { return event is :release }
+  is_key = event is :skip(_) | :next_chapter | :previous_chapter
+  event is :jump(_) or (is_key and picture.thumb != @picture.thumb)
 }
 
 // Reports are ordered by their count, then by their time, and then by their position.
@@ -109,6 +132,7 @@ fn Referee.note_stale_report(edit self, report: Report) {
 
 fn Referee.note_event(edit self, event: Event, now: MonotonicTime, picture: Picture) {
   @now = max(@now, now)
+  if @is_asking(event, picture) { @has_asked = true }
   match event {
     :report(report) => {
       @report = report
@@ -140,6 +164,7 @@ fn Referee.note_answer(edit self, command: Command?, picture: Picture) {
   if not picture.is_scrubbing {
     @sought = none
     @has_previewed = false
+    @has_asked = false
     @played_to = @report.position
   }
 }

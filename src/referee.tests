@@ -82,11 +82,48 @@ test "moving a waiting target, or ending its scrub with no seek, is a foul" {
   expect referee.judge(:tick, at(0s), none, each(scrubbing(109s), idle(110s))) == :lost_request
 }
 
-test "a release has to keep the thumb, and a cancel has to put it back" {
-  (event, wrong) = each((Event.release, 100s), (Event.cancel, 500s))
+fn Referee.press(edit self) { @allow(:press(Touch { along: 0.5 }), scrubbing(500s)) }
+
+test "a release has to keep the thumb" {
   var referee = referee_at(100s)
-  referee.allow(:press(Touch { along: 0.5 }), scrubbing(500s))
-  expect referee.judge(event, at(0s), :seek(wrong), scrubbing(wrong)) == :lost_request
+  referee.press()
+  expect referee.judge(:release, at(0s), :seek(100s), scrubbing(100s)) == :lost_request
+}
+
+test "a cancel has to undo a preview" {
+  var referee = referee_at(100s)
+  referee.press()
+  expect referee.judge(:tick, at(0s), :seek(500s), scrubbing(500s)) is none
+  expect referee.judge(:cancel, at(0s), none, each(scrubbing(500s), idle(100s))) == :lost_request
+}
+
+test "a cancel has to keep a key that was waiting" {
+  var referee = referee_at(100s)
+  referee.allow(:skip(10s), scrubbing(110s))
+  referee.press()
+  expect referee.judge(:cancel, at(0s), none, each(scrubbing(100s), idle(100s))) == :lost_request
+}
+
+test "any other cancel has to put the thumb back at playback, with no seek" {
+  (command, picture, foul) = each<(Command?, Picture, Foul?)>(
+    (:seek(100s), scrubbing(100s), :needless_seek),
+    (:seek(500s), scrubbing(500s), :needless_seek),
+    (none, idle(500s), :strayed_from_playback),
+    (none, scrubbing(100s), :stalled),
+    (none, idle(100s), none),
+  )
+
+  var referee = referee_at(100s)
+  referee.press()
+  expect referee.judge(:cancel, at(0s), command, picture) == foul
+}
+
+test "a seek that's put off until the canceled drag's pause is reported is a foul too" {
+  var referee = referee_at(100s)
+  expect referee.judge(:press(Touch { along: 0.5 }), at(0s), :pause, scrubbing(500s)) is none
+  referee.allow(:cancel, scrubbing(100s))
+  report = Event.report(playing(100.9s, done: 1))
+  expect referee.judge(report, at(0s), :seek(100s), scrubbing(100s)) == :needless_seek
 }
 
 test "waiting longer than the key delay for a free player is a foul" {
