@@ -16,6 +16,8 @@
 5. No seek goes outside the available window.
 6. No seek takes me past any part of an unskippable section that lay ahead of me.
 7. Off the bar, my finger never moves the thumb the opposite way, and changing speed alone never moves it.
+8. A canceled drag sends no seek if nothing had moved the player or was waiting to.
+9. A cancel never loses a place that I asked for before the drag, and never leaves the player on a preview. Rules 5 and 6 still limit where it goes back to.
 
 ## Other rules
 - A forward seek stops at the start of the first unskippable section. Inside one, the viewer can only go back.
@@ -33,5 +35,6 @@
 - Before the first chapter, the previous one is the window's start. After the last, there's no next.
 - A report of a stop is believed if it has the same count and time as the newest, even if it's further back, since a player may rewind as it stops.
 - A release sends no seek if the last preview already took the player to that place.
+- If the scrub has sent no seek, and no key, jump or release was waiting to be sought at the press, a cancel withdraws the drag. There's no seek, even if playback is out of reach, and the thumb follows playback. The scrub, with its preview, lasts until the player has finished its commands, and then resumes as any other does.
 - A sliding window's start moves on between reports, and its end doesn't. If less than `live_margin` of it is left, seeks go to its end. If none is left, a scrub ends with no seek, and still resumes.
 - A fresh report can move the thumb back, as when a seek fails or the media loops.

@@ -40,7 +40,8 @@ pub type Event =
   | press(Touch)
   | move(Touch)
   | release
-  // Ends a drag, and puts the thumb back where it was.
+  // Ends a drag, and puts the thumb back where it was. If nothing has moved the player or was
+  // waiting to, there's no seek.
   | cancel
   // Moves from the thumb, and backward if it's negative.
   | skip(Duration)
@@ -74,6 +75,7 @@ type Scrub {
   phase: Phase,
 }
   claim if @phase is :landing { @last_sought == @target }
+  claim if @phase is :withdrawn { @last_sought is none }
 
 // Whether a report shows where the viewer has got to. If a paused preview counted, it would be a
 // way past a section that's listed late.
@@ -85,6 +87,8 @@ type Phase =
   | waiting(MonotonicTime)
   // That seek has been sent. The target is fixed, or it would chase a sliding window forever.
   | landing
+  // A canceled drag left nothing to seek. The target is playback, until the player is free.
+  | withdrawn
 
 // Starts from the player's current state. Commands are counted on from the report's count.
 pub fn ScrubBar.new(report: Report, options: Options = Options {}) -> ScrubBar {
@@ -166,8 +170,9 @@ pub fn ScrubBar.handle(edit self, event: Event, now: MonotonicTime) -> Command? 
     @thumb() == scrub.target or @thumb() == @reach().nearest(scrub.target)
   }
 
-  // Outside a drag, each seek is to the thumb. A scrub ends only once its target has been sought or
-  // the window has expired, and waits for nothing but a busy player or the key delay.
+  // Outside a drag, each seek is to the thumb. A scrub ends only once its target has been sought,
+  // the window has expired or its drag is withdrawn, and waits for nothing but a busy player or the
+  // key delay.
   claim if succeeds and result is some(:seek(time)) {
     @scrub?.last_sought == time and (@is_dragging() or time == @thumb())
   } else {
@@ -175,7 +180,9 @@ pub fn ScrubBar.handle(edit self, event: Event, now: MonotonicTime) -> Command? 
   }
 
   claim if (old self).is_up_to_date() and old @scrub is some(scrub) and @scrub is none {
-    scrub.last_sought == @final_target(scrub, event) or @has_window_expired()
+    scrub.last_sought == @final_target(scrub, event)
+      or @has_window_expired()
+      or ((old self).is_undisturbed() and event is not :release | :jump(_))
   }
 
   claim if (old self).is_up_to_date() { @is_up_to_date() }
@@ -191,6 +198,19 @@ pub fn ScrubBar.handle(edit self, event: Event, now: MonotonicTime) -> Command? 
     :press(_) => some((old self).drag()?.thumb_before else (old self).thumb())
     :release | :cancel => none
     else => (old self).drag()?.thumb_before
+  }
+
+  // A cancel needs a seek from when a scrub first seeks or is asked for a place, until it ends.
+  claim if succeeds and @scrub is not none {
+    asks = match event {
+      :release => (old self).is_dragging()
+      :jump(_) => not @is_dragging()
+      :skip(_) | :next_chapter | :previous_chapter =>
+        not @is_dragging() and @thumb() != (old self).thumb()
+      else => false
+    }
+
+    @is_undisturbed() == ((old self).is_undisturbed() and not asks and result is not some(:seek(_)))
   }
 
   // Off the bar, the thumb only goes the way that the finger does, or where the limits push it.
@@ -242,7 +262,7 @@ pub fn ScrubBar.handle(edit self, event: Event, now: MonotonicTime) -> Command? 
     :press(touch) => @press(touch)
     :move(touch) => @move(touch)
     :release => if @is_dragging() { @request(@thumb(), :waiting(@now)) }
-    :cancel => if @drag() is some(drag) { @request(drag.thumb_before, :waiting(@now)) }
+    :cancel => @cancel()
     :skip(amount) => @step_to(@thumb() + amount)
     :jump(time) => if not @is_dragging() { @request(time, :waiting(@now)) }
     :next_chapter => if chapters.next(@chapter_starts, @thumb()) is some(start) { @step_to(start) }
@@ -282,7 +302,7 @@ pub fn ScrubBar.wake_at(self) -> MonotonicTime? {
   match scrub.phase {
     :dragging(drag) => @preview_due(drag, @drag_preview(drag))
     :waiting(due) => due
-    :landing => none
+    :landing | :withdrawn => none
   }
 }
 
@@ -324,6 +344,7 @@ fn ScrubBar.press(edit self, touch: Touch) {
   @player.drop_broken_hold()
   drag = Drag {
     thumb_before: @drag()?.thumb_before else @thumb(),
+    was_seek_waiting: @drag()?.was_seek_waiting else (@scrub?.phase is some(:waiting(_))),
     paced_from: @now,
     along: touch.along,
     speed: touch.speed(@options.band_height),
@@ -352,6 +373,16 @@ fn ScrubBar.follow_finger(edit self, drag: Drag, leeway: Span) {
   @request(target, :dragging(Drag { ..drag, aim }))
 }
 
+fn ScrubBar.cancel(edit self) {
+  scrub = @scrub else return
+  :dragging(drag) = scrub.phase else return
+  if drag.was_seek_waiting or scrub.last_sought is not none {
+    @request(drag.thumb_before, :waiting(@now))
+  } else {
+    @scrub = Scrub { ..scrub, target: @player.position, phase: :withdrawn }
+  }
+}
+
 // Moves the thumb for a key, unless the limits would leave it in place or send it the other way.
 fn ScrubBar.step_to(edit self, time: Duration) {
   if @is_dragging() { return }
@@ -364,7 +395,7 @@ fn ScrubBar.step_to(edit self, time: Duration) {
 
 // Moves the thumb as near to a time as is allowed, and starts a scrub if there isn't one.
 fn ScrubBar.request(edit self, time: Duration, phase: Phase) {
-  proved require phase is not :landing
+  proved require phase is :dragging(_) | :waiting(_)
 
   target = @reach().nearest(time)
   @scrub = if @scrub is some(scrub) {
@@ -376,12 +407,14 @@ fn ScrubBar.request(edit self, time: Duration, phase: Phase) {
 
 // The window and the sections can change while a target waits to be sought.
 fn ScrubBar.keep_target_in_reach(edit self) {
-  if @scrub is some(scrub) and scrub.phase is not :landing { @request(scrub.target, scrub.phase) }
+  if @scrub is some(scrub) and scrub.phase is :dragging(_) | :waiting(_) {
+    @request(scrub.target, scrub.phase)
+  }
 }
 
 fn ScrubBar.next_command(edit self) -> Command? {
   // A target is kept until it has been sought, or there's nowhere to seek.
-  claim if old @scrub is some(scrub) {
+  claim if old @scrub is some(scrub) and scrub.phase is not :withdrawn {
     @scrub?.target == scrub.target
       or (@scrub is none and (scrub.last_sought == scrub.target or @has_window_expired()))
   }
@@ -397,7 +430,7 @@ fn ScrubBar.next_command(edit self) -> Command? {
     :waiting(_) if scrub.last_sought == scrub.target and @player.position == scrub.target =>
       @finish()
     :waiting(_) => @seek(scrub, scrub.target, :landing)
-    :landing => @finish()
+    :landing | :withdrawn => @finish()
   }
 }
 
@@ -439,7 +472,7 @@ fn ScrubBar.seek_preview(edit self, scrub: Scrub, drag: Drag) -> Command? {
 
 fn ScrubBar.seek(edit self, scrub: Scrub, time: Duration, phase: Phase) -> Command {
   proved require not @player.is_busy()
-  proved require if phase is :landing { time == scrub.target }
+  proved require phase is :dragging(_) or (phase is :landing and time == scrub.target)
 
   @scrub = Scrub { ..scrub, last_sought: time, phase }
   @player.seek(time)
@@ -490,6 +523,11 @@ spec fn ScrubBar.due(self) -> MonotonicTime? {
 
 spec fn ScrubBar.is_landing(self) -> Bool { @scrub?.phase is some(:landing) }
 
+// Whether nothing has moved the player in this scrub, and nothing but a drag is waiting to.
+spec fn ScrubBar.is_undisturbed(self) -> Bool {
+  not @has_sought() and @due() is none and @drag()?.was_seek_waiting != true
+}
+
 spec fn is_request(event: Event) -> Bool {
   event is :press(_) | :skip(_) | :jump(_) | :next_chapter | :previous_chapter
 }
@@ -514,6 +552,7 @@ spec fn ScrubBar.is_up_to_date(self) -> Bool {
     :dragging(_) => true
     :waiting(due) => @player.is_busy() or @now < due
     :landing => @player.is_busy()
+    :withdrawn => @player.is_busy() and scrub.target == @player.position
   }
 }
 

@@ -21,6 +21,7 @@ internal spec fn ScrubBar.agrees_on_scrub(self, referee: Referee) -> Bool {
     and (@scrub is not none) == referee.picture.is_scrubbing
     and @scrub?.last_sought == referee.sought
     and (@scrub?.has_previewed == true) == referee.has_previewed
+    and @is_undisturbed() == (referee.sought is none and not referee.has_asked)
     and @drag()?.thumb_before == referee.dragged_from
     and referee.deadline <= @now + @options.key_delay
     and if @due() is some(due) { due <= referee.deadline }

@@ -18,6 +18,8 @@ pub table Speed | rate: F64 {
 
 pub data Drag {
   thumb_before: Duration,
+  // Whether that place had been asked for, and was still to be sought, when the finger came down.
+  was_seek_waiting: Bool,
   // When the drag began or last sought a preview.
   paced_from: MonotonicTime,
   along: F64,
