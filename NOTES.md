@@ -1,12 +1,7 @@
 # Notes
 
 ## Open questions
-- **Is a section still unskippable once it has been watched?** Here it is, until the caller takes it off the list.
-- **What if the live window moves into or past an unskippable section?** Here the window wins: the part that has expired, or is within `live_margin` of expiring, no longer holds the viewer back. So with a margin of 20 s, a viewer at the window's start can skip a whole 15 s ad. The bar could instead refuse every seek until it has played.
-- **What if the player never finishes a seek?** Here the bar waits, since giving up could leave two seeks outstanding. The caller ends the wait by counting the seek as done.
-- **What if the media loops after a scrub's first seek?** Here the viewer can still go forward to where they were, past any sections, until the scrub ends. Following a report back would also trap a viewer whose seek only landed short.
-- **What if all of a live window expires before the next report?** Here the request is dropped. The bar could instead wait for a report and seek to the new start, but with a very short window it would wait for ever.
-- **Does a stop that's reported after a drag's pause was sent call off the resume?** Here it doesn't, even if the report doesn't count that pause, since it may show the pause itself. So a player that stopped just before a press, and wasn't reported in time, is resumed. Send `:pause` for any stop that you know of.
+None.
 
 ## Rules that must always hold
 1. The player is never given a seek while it's still working on another.
@@ -14,14 +9,16 @@
 3. An out-of-date report never pulls the thumb back.
 4. Playback resumes after scrubbing only if it was playing before.
 5. No seek goes outside the available window.
-6. No seek takes me past any part of an unskippable section that lay ahead of me.
+6. No seek takes me past any part of an unskippable section that lay ahead of me, unless that part has expired or is within `live_margin` of it.
 7. Off the bar, my finger never moves the thumb the opposite way, and changing speed alone never moves it.
 8. A canceled drag sends no seek if nothing had moved the player or was waiting to.
 9. A cancel never loses a place that I asked for before the drag, and never leaves the player on a preview. Rules 5 and 6 still limit where it goes back to.
 
 ## Other rules
 - A forward seek stops at the start of the first unskippable section. Inside one, the viewer can only go back.
-- Sections are judged from where playback has got to, even while a key waits. From a scrub's first seek until it ends, that place only moves forward, and a drag's paused preview doesn't move it.
+- A watched section stays unskippable until the caller removes it.
+- The live window wins over a section that has expired, or is within `live_margin` of it. So with a margin of 20 s, a viewer at the window's start can skip a whole 15 s ad.
+- Sections are judged from where playback has got to, even while a key waits. From a scrub's first seek until it ends, that place only moves forward, and a drag's paused preview doesn't move it. So a loop during a scrub doesn't take back how far the viewer may go.
 - A viewer who goes back over an unskippable section can return in the same scrub, but not once it has ended.
 - A request that's out of reach goes to the nearest allowed place. It's checked again until its seek is sent.
 - A key does nothing if the limits would leave the thumb in place, or send it the other way.
@@ -34,7 +31,9 @@
 - A drag doesn't snap to a chapter at either end of its reach. Halfway between two, it snaps to the earlier.
 - Before the first chapter, the previous one is the window's start. After the last, there's no next.
 - A report of a stop is believed if it has the same count and time as the newest, even if it's further back, since a player may rewind as it stops.
+- A stop that's first seen in a report taken after the drag's pause was sent doesn't call off the resume, even if the report doesn't count that pause.
 - A release sends no seek if the last preview already took the player to that place.
 - If the scrub has sent no seek, and no key, jump or release was waiting to be sought at the press, a cancel withdraws the drag. There's no seek, even if playback is out of reach, and the thumb follows playback. The scrub, with its preview, lasts until the player has finished its commands, and then resumes as any other does.
-- A sliding window's start moves on between reports, and its end doesn't. If less than `live_margin` of it is left, seeks go to its end. If none is left, a scrub ends with no seek, and still resumes.
+- A sliding window's start moves on between reports, and its end doesn't. If less than `live_margin` of it is left, seeks go to its end. If none is left, the request is dropped: its scrub ends with no seek, and still resumes.
+- The bar never gives up on an unfinished seek. The caller ends the wait by counting the seek as done.
 - A fresh report can move the thumb back, as when a seek fails or the media loops.

@@ -48,7 +48,8 @@ pub type Event =
   | jump(Duration)
   | next_chapter
   | previous_chapter
-  // The viewer's pause button. Playback stays paused, even if a scrub would have resumed it.
+  // The viewer's pause button, or any other stop, such as the end of the media. Playback stays
+  // paused, even if a scrub would have resumed it.
   | pause
   // Time has passed. Send one on each frame, or at `wake_at`.
   | tick

@@ -1,4 +1,4 @@
-import scrubbar { Event, Span, Touch }
+import scrubbar { Command, Event, Span, Touch }
 import ../src/helpers { paused, playing }
 import ./rig { Rig, live }
 
@@ -92,6 +92,22 @@ test "a report that may show the drag's own pause doesn't call off the resume" {
   rig.send(:release)
   rig.settle()
   expect rig.sent == [:pause, :seek(500s), :resume]
+}
+
+test "a stop that's first seen after the drag's pause was sent is resumed, unless the caller says" {
+  (is_told, commands) = each<(Bool, List<Command>)>(
+    (false, [:pause, :seek(500s), :resume]),
+    (true, [:pause, :pause, :seek(500s)]),
+  )
+
+  var rig = Rig(playing(999.9s))
+  rig.press(0.5)
+  rig.wait(200ms)
+  rig.send(:report(paused(1000s, taken: 200ms)))
+  if is_told { rig.send(:pause) }
+  rig.send(:release)
+  rig.settle()
+  expect rig.sent == commands
 }
 
 test "late news that playback had started pauses it for the rest of the drag" {

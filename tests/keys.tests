@@ -115,3 +115,13 @@ test "a stale report doesn't move a target that waits at a sliding window's star
   rig.send(:report(live(149s, Span(100s, 160s))))
   expect rig.sent == [] and rig.bar.thumb() == 102s
 }
+
+test "the bar waits for an unfinished seek, however long it takes" {
+  var rig = Rig(playing(100s))
+  rig.send(:jump(200s))
+  rig.send(:jump(300s))
+  rig.wait(24h)
+  expect rig.sent == [:seek(200s)] and rig.bar.thumb() == 300s and rig.bar.wake_at() is none
+  rig.report()
+  expect rig.sent == [:seek(200s), :seek(300s)]
+}

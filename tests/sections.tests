@@ -1,6 +1,6 @@
-import scrubbar { Span }
+import scrubbar { Options, Span }
 import ../src/helpers { paused, playing }
-import ./rig { Rig }
+import ./rig { Rig, live }
 
 test "every section counts, wherever it is in the list" {
   (position, stop) = each((50s, 100s), (200s, 400s), (500s, 700s), (800s, 900s))
@@ -127,4 +127,29 @@ test "a drag's preview is no way past a section that's listed after it" {
   rig.send(:unskippable([Span(100s, 130s)]))
   rig.send(:release)
   expect rig.sent == [:pause, :seek(500s), :seek(100s)]
+}
+
+test "a watched section still holds the viewer back while it's listed" {
+  var rig = with_an_ad(99s)
+  play_to(edit rig, 131s)
+  rig.send(:jump(50s))
+  rig.settle()
+  rig.send(:jump(500s))
+  expect rig.sent == [:seek(50s), :seek(100s)]
+}
+
+test "a section that's within the live margin doesn't hold the viewer back" {
+  var rig = Rig(live(100s, Span(100s, 700s)), Options { live_margin: 20s })
+  rig.send(:unskippable([Span(100s, 115s)]))
+  rig.send(:jump(500s))
+  expect rig.sent == [:seek(500s)]
+}
+
+test "a loop after a scrub's first seek doesn't take back how far the viewer may go" {
+  var rig = with_an_ad(990s)
+  rig.send(:jump(999.9s))
+  rig.send(:skip(-10s))
+  play_to(edit rig, 0.1s)
+  rig.wait(1s)
+  expect rig.sent == [:seek(999.9s), :seek(989.9s)]
 }
