@@ -14,6 +14,12 @@ None.
 8. A canceled drag sends no seek if nothing had moved the player or was waiting to.
 9. A cancel never loses a place that I asked for before the drag, and never leaves the player on a preview. Rules 5 and 6 still limit where it goes back to.
 
+With `carries_on`, these hold too:
+
+10. I ask once. Unless I ask for something else or choose to stay, I reach my destination, or the nearest available place, once the sections are out of the way.
+11. Carrying on never takes me past any of a section that I'd have had to watch, never takes me backward, and never starts a paused player.
+12. Carrying on sends one seek for each stop, even if that seek fails or lands short, or the window slides.
+
 ## Other rules
 - A forward seek stops at the start of the first unskippable section. Inside one, the viewer can only go back.
 - A watched section stays unskippable until the caller removes it.
@@ -37,3 +43,17 @@ None.
 - A sliding window's start moves on between reports, and its end doesn't. If less than `live_margin` of it is left, seeks go to its end. If none is left, the request is dropped: its scrub ends with no seek, and still resumes.
 - The bar never gives up on an unfinished seek. The caller ends the wait by counting the seek as done.
 - A fresh report can move the thumb back, as when a seek fails or the media loops.
+
+## Other rules with `carries_on`
+These take the place of any above that they differ from.
+- A jump, key or drag picks its place as if there were no sections. Steering and snapping work on that place. Until its seek is sent, the window limits it, and the thumb shows the nearest allowed place.
+- If a section holds the thumb short, that place is the destination. After the seek it keeps its media time, even outside the window.
+- Only a jump can mean live, and only its destination follows the window's end. A key that moves a live destination makes it a fixed one.
+- A key counts from the destination, and does nothing if the window would leave that in place or send it the other way. If a section would leave the thumb in place, or send it back from a forward key, only the destination moves.
+- A request with a destination sends no seek if playback is already in the section that stops it, and the scrub has sent none. That goes for a drag's previews too, and nor is a preview sought while playback is carrying the held thumb along.
+- A cancel goes back to where the thumb was, with the destination from before the drag. A request that was waiting at the press is taken up again, so a section that was listed during the drag can give it a destination.
+- The viewer waits while a section covers the latest of playback, where the request was stopped, and the start of the reach. So if the seek to a section fails, they play on to it. If the seek to the destination fails, it isn't sent again.
+- The bar's own jump is a scrub. If the player is busy, the thumb moves at once, but the destination stays and the jump is decided afresh until its seek is sent. So `:stay` still calls it off.
+- `:stay` doesn't call off the seek that the viewer's own request has waiting, which goes to the thumb.
+- While all of a sliding window has expired, a destination waits for a fresh report. A request that hadn't yet been sought is dropped, as ever.
+- If the window's end has come back to playback by the time the way is clear, the destination is dropped with no seek.
