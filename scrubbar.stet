@@ -11,7 +11,8 @@ part proofs/agreement
 
 import ./src/chapters
 import ./src/drag as dragging { Drag }
-import ./src/limits
+import ./src/goal { Goal }
+import ./src/limits { covers }
 import ./src/options as tuning
 import ./src/pause_referee { PauseReferee }
 import ./src/player as playback { Player }
@@ -48,6 +49,8 @@ pub type Event =
   | jump(Duration)
   | next_chapter
   | previous_chapter
+  // Drops the destination, unless there's a drag.
+  | stay
   // The viewer's pause button, or any other stop, such as the end of the media. Playback stays
   // paused, even if a scrub would have resumed it.
   | pause
@@ -63,6 +66,8 @@ pub type ScrubBar {
   unskippable: List<Span> = [],
   // While there's a scrub, the thumb follows the viewer and not the player.
   scrub: Scrub? = none,
+  // With `carries_on`, the last place asked for, until the player is sent there.
+  goal: Goal? = none,
 }
 
 // A run of input, which lasts until the player has finished its last seek.
@@ -265,9 +270,10 @@ pub fn ScrubBar.handle(edit self, event: Event, now: MonotonicTime) -> Command? 
     :release => if @is_dragging() { @request(@thumb(), :waiting(@now)) }
     :cancel => @cancel()
     :skip(amount) => @step_to(@thumb() + amount)
-    :jump(time) => if not @is_dragging() { @request(time, :waiting(@now)) }
+    :jump(time) => @jump(time)
     :next_chapter => if chapters.next(@chapter_starts, @thumb()) is some(start) { @step_to(start) }
     :previous_chapter => @step_to(@previous_chapter())
+    :stay => if not @is_dragging() { @goal = none }
     :pause | :tick => {}
   }
 
@@ -278,11 +284,16 @@ pub fn ScrubBar.handle(edit self, event: Event, now: MonotonicTime) -> Command? 
 // The time at which to draw the thumb.
 pub fn ScrubBar.thumb(self) -> Duration { @scrub?.target else @player.position }
 
-// The time to show a picture of, or none unless the viewer is scrubbing. In a drag, it may be a
-// buffered place near the thumb.
+// The time to show a picture of, or none unless the viewer is scrubbing. It's the destination if
+// there is one. Otherwise, in a drag, it may be a buffered place near the thumb.
 pub fn ScrubBar.preview(self) -> Duration? {
-  if @drag() is some(drag) { @drag_preview(drag).time } else { @scrub?.target }
+  scrub = try @scrub
+  if @destination() is some(time) { return time }
+  if @drag() is some(drag) { @drag_preview(drag).time } else { scrub.target }
 }
+
+// With `carries_on`, the place that the viewer asked for, if a section has held them short of it.
+pub fn ScrubBar.destination(self) -> Duration? { (try @goal).destination(@thumb(), @window()) }
 
 pub fn ScrubBar.is_dragging(self) -> Bool { @drag() is not none }
 
@@ -312,6 +323,9 @@ fn ScrubBar.drag(self) -> Drag? {
 }
 
 fn ScrubBar.origin(self) -> Duration { @scrub?.origin else @player.position }
+
+// The place that the viewer has picked, which the next key or move goes on from.
+fn ScrubBar.place(self) -> Duration { @destination() else @thumb() }
 
 // The reported window, less whatever may expire before a seek that's sent now can land.
 fn ScrubBar.available(self) -> Span {
@@ -384,6 +398,12 @@ fn ScrubBar.cancel(edit self) {
   }
 }
 
+fn ScrubBar.jump(edit self, time: Duration) {
+  if @is_dragging() { return }
+  @pick(time, is_live: @player.report.is_sliding and time >= @window().end)
+  @request(time, :waiting(@now))
+}
+
 // Moves the thumb for a key, unless the limits would leave it in place or send it the other way.
 fn ScrubBar.step_to(edit self, time: Duration) {
   if @is_dragging() { return }
@@ -392,6 +412,11 @@ fn ScrubBar.step_to(edit self, time: Duration) {
   if (time > thumb and target > thumb) or (time < thumb and target < thumb) {
     @request(target, :waiting(@now + @options.key_delay))
   }
+}
+
+// Replaces the goal, if the bar keeps one.
+fn ScrubBar.pick(edit self, time: Duration, is_live: Bool = false) {
+  if @options.carries_on { @goal = Goal { time: @available().nearest(time), is_live } }
 }
 
 // Moves the thumb as near to a time as is allowed, and starts a scrub if there isn't one.
@@ -408,7 +433,13 @@ fn ScrubBar.request(edit self, time: Duration, phase: Phase) {
 
 // The window and the sections can change while a target waits to be sought.
 fn ScrubBar.keep_target_in_reach(edit self) {
-  if @scrub is some(scrub) and scrub.phase is :dragging(_) | :waiting(_) {
+  scrub = @scrub else return
+  if scrub.phase is not :dragging(_) | :waiting(_) { return }
+  if @goal is some(goal) and goal.stop is none {
+    place = @place()
+    @pick(place, goal.is_live)
+    @request(place, scrub.phase)
+  } else {
     @request(scrub.target, scrub.phase)
   }
 }
@@ -428,11 +459,26 @@ fn ScrubBar.next_command(edit self) -> Command? {
     :waiting(due) if @now < due => none
     // Waiting for a better report would never end, if the window is shorter than their lag.
     :waiting(_) if @has_window_expired() => @finish()
-    :waiting(_) if scrub.last_sought == scrub.target and @player.position == scrub.target =>
-      @finish()
-    :waiting(_) => @seek(scrub, scrub.target, :landing)
+    :waiting(_) => @seek_target(scrub)
     :landing | :withdrawn => @finish()
   }
+}
+
+// Sends a scrub's last seek, or ends it if the player is already there.
+fn ScrubBar.seek_target(edit self, scrub: Scrub) -> Command? {
+  proved require not @player.is_busy()
+
+  is_there = (scrub.last_sought == scrub.target and @player.position == scrub.target)
+    or @is_already_in_section(scrub)
+
+  if @goal is some(goal) { @goal = goal.after_seek(scrub.target, @window()) }
+  if is_there { @finish() } else { @seek(scrub, scrub.target, :landing) }
+}
+
+// Whether playback is in the section that holds the thumb short, and no seek has disturbed it.
+fn ScrubBar.is_already_in_section(self, scrub: Scrub) -> Bool {
+  if @destination() is none or scrub.last_sought is not none { return false }
+  @unskippable.any(section => covers(section, @player.position) and covers(section, scrub.target))
 }
 
 fn ScrubBar.drag_preview(self, drag: Drag) -> Preview {
@@ -482,6 +528,7 @@ fn ScrubBar.seek(edit self, scrub: Scrub, time: Duration, phase: Phase) -> Comma
 // Resuming only after the last seek has landed avoids a burst of sound from the wrong place.
 fn ScrubBar.finish(edit self) -> Command? {
   @scrub = none
+  if @goal?.stop is none { @goal = none }
   @player.end_hold()
 }
 

@@ -12,7 +12,13 @@ test "no events or options, however odd, cause a panic or a seek outside the win
       if command is :seek(time) { expect bar.window().has(time) }
     }
 
-    if bar.is_dragging() { expect bar.preview() is some(time) and bar.reach().has(time) }
+    expect options.carries_on or bar.destination() is none
+    if bar.is_dragging() and bar.destination() is some(destination) {
+      expect bar.preview() == destination
+    } else if bar.is_dragging() {
+      expect bar.preview() is some(time) and bar.reach().has(time)
+    }
+
     _ = bar.wake_at()
   }
 }

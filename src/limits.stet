@@ -31,6 +31,9 @@ pub fn reachable(window: Span, unskippable: [Span], origin: Duration) -> Span {
   Span(window.start, end)
 }
 
+// A section covers its start, but not its end.
+pub fn covers(section: Span, time: Duration) -> Bool { section.start <= time < section.end }
+
 // Whether a jump passes over some of a section.
 pub spec fn misses(section: Span, from: Duration, to: Duration) -> Bool {
   from < to and from < section.end and section.start < to and section.start < section.end

@@ -21,4 +21,6 @@ pub data Options {
   live_margin: Delay = 2s,
   // How far a fresh report can be behind the thumb without moving it back.
   position_slack: Delay = 500ms,
+  // Whether a request that meets an unskippable section goes on to its place afterward.
+  carries_on: Bool = false,
 }

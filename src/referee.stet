@@ -149,7 +149,7 @@ fn Referee.note_event(edit self, event: Event, now: MonotonicTime, picture: Pict
     :skip(_) | :next_chapter | :previous_chapter => if picture.thumb != @picture.thumb {
       @deadline = @now + @options.key_delay
     }
-    :chapters(_) | :buffered(_) | :move(_) | :pause | :tick => {}
+    :chapters(_) | :buffered(_) | :move(_) | :stay | :pause | :tick => {}
   }
 }
 

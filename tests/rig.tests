@@ -43,3 +43,30 @@ pub fn Rig.settle(edit self) {
     if @sent.size == count { return }
   }
 }
+
+pub const ad_breaks = [Span(300s, 330s), Span(600s, 630s)]
+
+// A bar that carries the viewer on past these sections.
+pub fn carrying(report: Report, sections: [Span] = ad_breaks) -> Rig {
+  var rig = Rig(report, Options { carries_on: true })
+  rig.send(:unskippable(sections))
+  rig
+}
+
+// Sends an event to a player that finishes each command at once, and reports that.
+pub fn Rig.act(edit self, event: Event) {
+  count = @sent.size
+  @send(event)
+  if @sent.size > count { @settle() }
+}
+
+// Reports a position some time later, by when a sliding window has moved on.
+pub fn Rig.play_to(edit self, position: Duration, after: Duration = 200ms) {
+  @elapsed += after
+  @player.position = position
+  if @player.is_sliding {
+    @player.window = Span(@player.window.start + after, @player.window.end + after)
+  }
+
+  @report()
+}
