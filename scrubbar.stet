@@ -41,10 +41,10 @@ pub type Event =
   | press(Touch)
   | move(Touch)
   | release
-  // Ends a drag, and puts the thumb back where it was. If nothing has moved the player or was
-  // waiting to, there's no seek.
+  // Ends a drag, and puts the thumb and the destination back where they were. If nothing has moved
+  // the player or was waiting to, there's no seek.
   | cancel
-  // Moves from the thumb, and backward if it's negative.
+  // Moves from the destination, or else the thumb, and backward if it's negative.
   | skip(Duration)
   | jump(Duration)
   | next_chapter
@@ -269,9 +269,9 @@ pub fn ScrubBar.handle(edit self, event: Event, now: MonotonicTime) -> Command? 
     :move(touch) => @move(touch)
     :release => if @is_dragging() { @request(@thumb(), :waiting(@now)) }
     :cancel => @cancel()
-    :skip(amount) => @step_to(@thumb() + amount)
+    :skip(amount) => @step_to(@place() + amount)
     :jump(time) => @jump(time)
-    :next_chapter => if chapters.next(@chapter_starts, @thumb()) is some(start) { @step_to(start) }
+    :next_chapter => if chapters.next(@chapter_starts, @place()) is some(start) { @step_to(start) }
     :previous_chapter => @step_to(@previous_chapter())
     :stay => if not @is_dragging() { @goal = none }
     :pause | :tick => {}
@@ -322,10 +322,17 @@ fn ScrubBar.drag(self) -> Drag? {
   if @scrub is some(scrub) and scrub.phase is :dragging(drag) { drag } else { none }
 }
 
+fn ScrubBar.is_seek_waiting(self) -> Bool { @scrub?.phase is some(:waiting(_)) }
+
 fn ScrubBar.origin(self) -> Duration { @scrub?.origin else @player.position }
 
 // The place that the viewer has picked, which the next key or move goes on from.
 fn ScrubBar.place(self) -> Duration { @destination() else @thumb() }
+
+// Where a key or a drag may pick its place.
+fn ScrubBar.pickable(self) -> Span {
+  if @options.carries_on { @available() } else { @reach() }
+}
 
 // The reported window, less whatever may expire before a seek that's sent now can land.
 fn ScrubBar.available(self) -> Span {
@@ -342,8 +349,8 @@ fn ScrubBar.has_window_expired(self) -> Bool {
 }
 
 fn ScrubBar.previous_chapter(self) -> Duration {
-  chapters.previous(@chapter_starts, @thumb(), @options.chapter_grace)
-    else min(@window().start, @thumb())
+  chapters.previous(@chapter_starts, @place(), @options.chapter_grace)
+    else min(@window().start, @place())
 }
 
 fn ScrubBar.follow_playback(edit self, report: Report) {
@@ -359,38 +366,41 @@ fn ScrubBar.press(edit self, touch: Touch) {
   @player.drop_broken_hold()
   drag = Drag {
     thumb_before: @drag()?.thumb_before else @thumb(),
-    was_seek_waiting: @drag()?.was_seek_waiting else (@scrub?.phase is some(:waiting(_))),
+    was_seek_waiting: @drag()?.was_seek_waiting else @is_seek_waiting(),
+    goal_before: if @drag() is some(earlier) { earlier.goal_before } else { @goal },
     paced_from: @now,
     along: touch.along,
     speed: touch.speed(@options.band_height),
-    aim: @reach().nearest(@window().time_at(touch.along)),
+    aim: @pickable().nearest(@window().time_at(touch.along)),
   }
 
-  @follow_finger(drag, @reach())
+  @follow_finger(drag, @pickable())
 }
 
 fn ScrubBar.move(edit self, touch: Touch) {
   drag = @drag() else return
   speed = touch.speed(@options.band_height)
-  reach = @reach()
-  leeway = drag.leeway(touch.along, speed, @thumb(), reach)
-  @follow_finger(drag.moved(touch.along, speed, @thumb(), @window(), reach), leeway)
+  pickable = @pickable()
+  leeway = drag.leeway(touch.along, speed, @place(), pickable)
+  @follow_finger(drag.moved(touch.along, speed, @place(), @window(), pickable), leeway)
 }
 
 fn ScrubBar.follow_finger(edit self, drag: Drag, leeway: Span) {
   radius = @window().share(@options.chapter_radius * drag.speed.rate)
-  snapped = chapters.snap(@chapter_starts, drag.aim, radius, @reach(), leeway)
+  snapped = chapters.snap(@chapter_starts, drag.aim, radius, @pickable(), leeway)
   target = leeway.nearest(snapped)
 
   // The aim is on the wrong side if the chapter or limit that held the thumb has gone. Left there,
   // it would keep the thumb still until the finger had made up the gap.
   aim = if target == snapped { drag.aim } else { target }
+  @pick(target)
   @request(target, :dragging(Drag { ..drag, aim }))
 }
 
 fn ScrubBar.cancel(edit self) {
   scrub = @scrub else return
   :dragging(drag) = scrub.phase else return
+  @goal = drag.goal_before
   if drag.was_seek_waiting or scrub.last_sought is not none {
     @request(drag.thumb_before, :waiting(@now))
   } else {
@@ -404,19 +414,29 @@ fn ScrubBar.jump(edit self, time: Duration) {
   @request(time, :waiting(@now))
 }
 
-// Moves the thumb for a key, unless the limits would leave it in place or send it the other way.
+// Moves the picked place for a key, unless the limits would leave it or send it the other way.
 fn ScrubBar.step_to(edit self, time: Duration) {
   if @is_dragging() { return }
-  thumb = @thumb()
-  target = @reach().nearest(time)
-  if (time > thumb and target > thumb) or (time < thumb and target < thumb) {
+  from = @place()
+  place = @pickable().nearest(time)
+  if not ((time > from and place > from) or (time < from and place < from)) { return }
+  @pick(place)
+  target = @reach().nearest(place)
+  if target > @thumb() or (target < @thumb() and place < from) {
     @request(target, :waiting(@now + @options.key_delay))
+  } else if not @is_seek_waiting() {
+    // Only the destination has moved, so there will be no seek.
+    @stop_at(@thumb())
   }
 }
 
 // Replaces the goal, if the bar keeps one.
 fn ScrubBar.pick(edit self, time: Duration, is_live: Bool = false) {
   if @options.carries_on { @goal = Goal { time: @available().nearest(time), is_live } }
+}
+
+fn ScrubBar.stop_at(edit self, target: Duration) {
+  if @goal is some(goal) { @goal = goal.after_seek(target, @window()) }
 }
 
 // Moves the thumb as near to a time as is allowed, and starts a scrub if there isn't one.
@@ -471,7 +491,7 @@ fn ScrubBar.seek_target(edit self, scrub: Scrub) -> Command? {
   is_there = (scrub.last_sought == scrub.target and @player.position == scrub.target)
     or @is_already_in_section(scrub)
 
-  if @goal is some(goal) { @goal = goal.after_seek(scrub.target, @window()) }
+  @stop_at(scrub.target)
   if is_there { @finish() } else { @seek(scrub, scrub.target, :landing) }
 }
 
@@ -491,12 +511,14 @@ fn ScrubBar.drag_preview(self, drag: Drag) -> Preview {
 
 // When a preview can be sought, or none if it's not worth a seek.
 fn ScrubBar.preview_due(self, drag: Drag, preview: Preview) -> MonotonicTime? {
-  if @has_window_expired() { return none }
+  scrub = try @scrub
+  if @has_window_expired() or @is_already_in_section(scrub) { return none }
+
+  // A held thumb moves on as its section plays, and seeking after it would make playback stutter.
+  if @destination() is not none and scrub.target == @player.position { return none }
 
   // Without `nearest`, a finger resting on a sliding window's start would seek again and again.
-  if @scrub?.last_sought is some(time) and @available().nearest(time) == preview.time {
-    return none
-  }
+  if scrub.last_sought is some(time) and @available().nearest(time) == preview.time { return none }
 
   interval = if preview.is_buffered {
     @options.buffered_interval

@@ -1,4 +1,5 @@
 // Turns a finger's movement into media time, more slowly the further the finger is from the bar.
+import ./goal { Goal }
 import ./span { Span }
 
 pub data Touch {
@@ -20,6 +21,7 @@ pub data Drag {
   thumb_before: Duration,
   // Whether that place had been asked for, and was still to be sought, when the finger came down.
   was_seek_waiting: Bool,
+  goal_before: Goal?,
   // When the drag began or last sought a preview.
   paced_from: MonotonicTime,
   along: F64,

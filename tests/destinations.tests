@@ -1,4 +1,4 @@
-import scrubbar { Span }
+import scrubbar { Event, Span, Touch }
 import ../src/helpers { playing }
 import ./rig { ad_breaks, carrying, live }
 
@@ -76,4 +76,125 @@ test "staying drops the destination, but not the seek to the section" {
   rig.send(:stay)
   rig.settle()
   expect rig.sent == [:pause, :seek(300s)] and rig.bar.destination() is none
+}
+
+test "chapter keys count from the destination" {
+  var rig = carrying(playing(310s))
+  rig.send(:chapters([200s, 500s, 700s]))
+  for _ in 0..3 { rig.send(:next_chapter) }
+  expect rig.bar.destination() == 700s
+  rig.send(:previous_chapter)
+  expect rig.bar.destination() == 500s and rig.bar.preview() is none
+  rig.send(:previous_chapter)
+  rig.wait(1s)
+  expect rig.bar.destination() is none and rig.sent == [:seek(200s)]
+}
+
+test "a key that moves only the destination puts off no seek" {
+  var rig = carrying(playing(295s))
+  rig.send(:skip(10s))
+  rig.wait(200ms)
+  rig.send(:skip(10s))
+  rig.wait(100ms)
+  expect rig.sent == [:seek(300s)] and rig.bar.destination() == 315s
+  rig.send(:skip(10s))
+  rig.wait(1s)
+  rig.settle()
+  expect rig.sent == [:seek(300s)] and rig.bar.destination() == 325s
+}
+
+test "a key back to the thumb leaves no destination, and sends no seek" {
+  var rig = carrying(playing(100s))
+  rig.send(:jump(310s))
+  if each(true, false) { rig.report() }
+  rig.send(:skip(-10s))
+  expect rig.bar.destination() is none
+  rig.wait(1s)
+  rig.settle()
+  expect rig.sent == [:seek(300s)]
+}
+
+test "a section that's listed behind a seek doesn't turn a forward key back" {
+  var rig = carrying(playing(100s))
+  rig.send(:jump(900s))
+  rig.send(:unskippable([Span(200s, 230s)] + ad_breaks))
+  rig.send(:skip(10s))
+  expect rig.bar.thumb() == 300s and rig.bar.destination() == 910s
+}
+
+test "a key back from live fixes the destination, and one forward leaves it live" {
+  (amount, destination) = each((-10s, 590s), (10s, 605s))
+  var rig = carrying(live(310s, Span(0s, 600s)))
+  rig.send(:jump(600s))
+  rig.send(:skip(amount))
+  rig.play_to(315s, after: 5s)
+  expect rig.bar.destination() == destination
+}
+
+test "a drag past a section previews its start, and staying is ignored" {
+  var rig = carrying(playing(100s))
+  rig.act(:press(Touch { along: 0.9 }))
+  rig.send(:buffered([Span(800s, 1000s)]))
+  rig.send(:stay)
+  rig.wait(1s)
+  expect rig.sent == [:pause, :seek(300s)] and rig.bar.preview() == 900s
+  rig.send(:release)
+  rig.settle()
+  expect rig.sent == [:pause, :seek(300s), :resume] and rig.bar.destination() == 900s
+}
+
+test "a drag from inside the section sends no seek, however long it rests" {
+  var rig = carrying(each(playing(301s), live(301s, Span(300s, 1000s))))
+  rig.act(:press(Touch { along: 1.0 }))
+  expect rig.bar.wake_at() is none
+  rig.wait(1s)
+  rig.act(:release)
+  expect rig.sent == [:pause, :resume] and rig.bar.destination() == 1000s
+}
+
+test "previews don't chase a section that plays under a resting finger" {
+  var rig = carrying(playing(100s))
+  rig.act(:press(Touch { along: 0.5 }))
+  rig.wait(1s)
+  rig.player.is_playing = true
+  for second in 301..330 { rig.play_to(second * 1s, after: 1s) }
+  expect rig.sent == [:pause, :seek(300s)] and rig.bar.thumb() == 329s
+  rig.play_to(330s, after: 1s)
+  expect rig.sent == [:pause, :seek(300s), :seek(500s)] and rig.bar.destination() is none
+}
+
+test "a cancel puts the destination back, and a release replaces it" {
+  var rig = carrying(playing(310s))
+  rig.act(:jump(900s))
+  expect rig.sent == []
+  rig.act(:press(Touch { along: 0.1 }))
+  rig.wait(1s)
+  rig.settle()
+  if each(true, false) {
+    rig.act(:cancel)
+    expect rig.sent == [:pause, :seek(100s), :seek(310s), :resume] and rig.bar.destination() == 900s
+  } else {
+    rig.act(:release)
+    expect rig.sent == [:pause, :seek(100s), :resume] and rig.bar.destination() is none
+  }
+}
+
+test "a cancel leaves no destination if there was none, however many presses came first" {
+  var rig = carrying(playing(100s))
+  for _ in 0..each(1, 2) { rig.press(0.9) }
+  rig.send(:cancel)
+  expect rig.bar.destination() is none
+  rig.settle()
+  expect rig.sent == [:pause, :resume]
+}
+
+test "a cancel takes up a key that was waiting, wherever the sections are by then" {
+  (watched, stop) = each((0, 300s), (1, 600s))
+  var rig = carrying(playing(100s), ad_breaks[each(0, 2)..])
+  rig.send(:skip(800s))
+  rig.press(0.2)
+  rig.send(:unskippable(ad_breaks[watched..]))
+  rig.send(:cancel)
+  rig.settle()
+  expect rig.sent == [:pause, :seek(stop), :resume] and rig.bar.destination() == 900s
 }

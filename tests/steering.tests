@@ -1,12 +1,12 @@
 // Drawn drags among close chapters, checked against a plain model of where the thumb goes.
-import scrubbar { Span, Speed }
-import ../src/helpers { paused }
+import scrubbar { Options, Span, Speed }
+import ../src/helpers { film, paused }
 import ./rig { Rig }
 
 // In thousandths of the bar, which are seconds. There are few, so that they often meet.
 type Place = Int where 485 <= it <= 515
 
-const limit = 512s
+const ad = Span(512s, 600s)
 
 table away(speed: Speed) -> F64 {
   :full    => 0.0
@@ -24,7 +24,7 @@ table slowdown(speed: Speed) -> Int {
 
 data Model { chapters: List<Duration>, place: Int, speed: Speed, aim: Duration, thumb: Duration }
 
-fn Model.move(edit self, place: Place, speed: Speed) {
+fn Model.move(edit self, place: Place, speed: Speed, limit: Duration) {
   sideways = (place - @place) * 1s / slowdown(speed)
   from = if speed == @speed { @aim } else { @thumb }
   @aim = min(if speed is :full { place * 1s } else { from + sideways }, limit)
@@ -49,15 +49,17 @@ test "a drag steers and snaps as the model does" (
   moves: List<(Place, Speed)>,
 ) {
   starts = chapters.map(place => place * 1s)
-  var rig = Rig(paused(100s))
+  carries_on = each(false, true)
+  var rig = Rig(paused(100s), Options { carries_on })
   rig.send(:chapters(starts))
-  rig.send(:unskippable([Span(limit, 600s)]))
+  rig.send(:unskippable([ad]))
   rig.press(0.47)
 
   var model = Model { chapters: starts, place: 470, speed: :full, aim: 470s, thumb: 470s }
   for (place, speed) in moves {
     rig.move(F64(place) / 1000.0, away(speed))
-    model.move(place, speed)
-    expect rig.bar.thumb() == model.thumb
+    model.move(place, speed, limit: if carries_on { film.end } else { ad.start })
+    expect rig.bar.thumb() == min(model.thumb, ad.start)
+    expect rig.bar.destination() == if model.thumb > ad.start { model.thumb } else { none }
   }
 }
