@@ -81,7 +81,7 @@ type Scrub {
   phase: Phase,
 }
   claim if @phase is :landing { @last_sought == @target }
-  claim if @phase is :withdrawn { @last_sought is none }
+  claim if @phase is :withdrawn | :carrying { @last_sought is none }
 
 // Whether a report shows where the viewer has got to. If a paused preview counted, it would be a
 // way past a section that's listed late.
@@ -95,6 +95,8 @@ type Phase =
   | landing
   // A canceled drag left nothing to seek. The target is playback, until the player is free.
   | withdrawn
+  // The bar's own jump to the destination is waiting for the player to be free.
+  | carrying
 
 // Starts from the player's current state. Commands are counted on from the report's count.
 pub fn ScrubBar.new(report: Report, options: Options = Options {}) -> ScrubBar {
@@ -278,7 +280,14 @@ pub fn ScrubBar.handle(edit self, event: Event, now: MonotonicTime) -> Command? 
   }
 
   @keep_target_in_reach()
-  if event is :pause { @player.pause() } else { @next_command() }
+
+  // The bar's own jump never shares a call with a key or a waiting seek, so it can't be taken for
+  // their doing. If it's due, `wake_at` asks for a tick.
+  is_viewers_turn = event is :skip(_) | :next_chapter | :previous_chapter or @is_seek_waiting()
+  var command: Command? = if event is :pause { @player.pause() } else { @next_command() }
+  if command is none and not is_viewers_turn { command = @carry_on() }
+  if @scrub is none and @destination() is some(time) and @has_played_to(time) { @goal = none }
+  command
 }
 
 // The time at which to draw the thumb.
@@ -309,12 +318,12 @@ pub fn ScrubBar.reach(self) -> Span { limits.reachable(@available(), @unskippabl
 
 // When the bar next needs a `:tick`, if no other event comes first.
 pub fn ScrubBar.wake_at(self) -> MonotonicTime? {
+  scrub = @scrub else return @carry_due()
   if @player.is_busy() { return none }
-  scrub = try @scrub
   match scrub.phase {
     :dragging(drag) => @preview_due(drag, @drag_preview(drag))
     :waiting(due) => due
-    :landing | :withdrawn => none
+    :landing | :withdrawn | :carrying => none
   }
 }
 
@@ -323,6 +332,8 @@ fn ScrubBar.drag(self) -> Drag? {
 }
 
 fn ScrubBar.is_seek_waiting(self) -> Bool { @scrub?.phase is some(:waiting(_)) }
+
+fn ScrubBar.is_carrying(self) -> Bool { @scrub?.phase is some(:carrying) }
 
 fn ScrubBar.origin(self) -> Duration { @scrub?.origin else @player.position }
 
@@ -420,13 +431,23 @@ fn ScrubBar.step_to(edit self, time: Duration) {
   from = @place()
   place = @pickable().nearest(time)
   if not ((time > from and place > from) or (time < from and place < from)) { return }
-  @pick(place)
   target = @reach().nearest(place)
   if target > @thumb() or (target < @thumb() and place < from) {
+    @pick(place)
     @request(target, :waiting(@now + @options.key_delay))
-  } else if not @is_seek_waiting() {
-    // Only the destination has moved, so there will be no seek.
-    @stop_at(@thumb())
+  } else {
+    @move_destination(place)
+  }
+}
+
+// This starts no scrub, and leaves any seek that's waiting as it is.
+fn ScrubBar.move_destination(edit self, place: Duration) {
+  if @is_carrying() and @goal is some(goal) {
+    // The thumb's place isn't a stop until the player has been sent there.
+    @goal = Goal { time: place, stop: goal.stop }
+  } else {
+    @pick(place)
+    if not @is_seek_waiting() { @stop_at(@thumb()) }
   }
 }
 
@@ -480,8 +501,47 @@ fn ScrubBar.next_command(edit self) -> Command? {
     // Waiting for a better report would never end, if the window is shorter than their lag.
     :waiting(_) if @has_window_expired() => @finish()
     :waiting(_) => @seek_target(scrub)
-    :landing | :withdrawn => @finish()
+    :landing | :withdrawn | :carrying => @finish()
   }
+}
+
+// Jumps to the destination, if there's no scrub and no section left to wait for.
+fn ScrubBar.carry_on(edit self) -> Command? {
+  // Until its seek is sent, the jump is decided afresh, since playback may yet overtake it.
+  if @is_carrying() { @scrub = none }
+  goal = try @goal
+  if @scrub is not none or @has_window_expired() or @awaited_section() is not none { return none }
+  place = @place()
+  if @has_played_to(min(place, @window().end)) {
+    @goal = none
+    return none
+  }
+
+  scrub = Scrub { origin: @player.position, target: @reach().nearest(place), phase: :carrying }
+  @scrub = scrub
+  if @player.is_busy() { return none }
+  @pick(place, goal.is_live)
+  @seek_target(scrub)
+}
+
+// A section that has to play out, expire or be removed before the viewer is carried on.
+fn ScrubBar.awaited_section(self) -> Span? {
+  // Without the stop, a seek that failed or landed short would be sent again.
+  latest = max(max(@player.position, try @goal?.stop), @available().start)
+  @unskippable.first_where(section => covers(section, latest))
+}
+
+// When time alone may clear the way to the destination.
+fn ScrubBar.carry_due(self) -> MonotonicTime? {
+  if @goal is none or @has_window_expired() { return none }
+  section = @awaited_section() else return @now
+  report = @player.report
+  if not report.is_sliding or section.end > @window().end { return none }
+  report.taken_at + (section.end - report.window.start - @options.live_margin)
+}
+
+fn ScrubBar.has_played_to(self, time: Duration) -> Bool {
+  time <= @player.position + @options.position_slack
 }
 
 // Sends a scrub's last seek, or ends it if the player is already there.
@@ -623,6 +683,7 @@ spec fn ScrubBar.is_up_to_date(self) -> Bool {
     :waiting(due) => @player.is_busy() or @now < due
     :landing => @player.is_busy()
     :withdrawn => @player.is_busy() and scrub.target == @player.position
+    :carrying => @player.is_busy() and not @player.is_held()
   }
 }
 
