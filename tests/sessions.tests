@@ -21,6 +21,7 @@ data Session {
   mail: List<Letter> = [],
   furthest_played: Duration = 0s,
   last_sought: Duration? = none,
+  seek_count: Int = 0,
   has_long_ad: Bool = true,
   // The furthest end of any window that the bar has been told of.
   live_edge: Duration = 0s,
@@ -59,6 +60,7 @@ fn Session.send(edit self, event: Event) {
       if @has_long_ad { expect time <= max(ad.start, @furthest_played) }
       expect @short_ads.all(short => time <= max(short.start, @furthest))
       @last_sought = time
+      @seek_count += 1
       longest_ms = 1500
     }
     :resume => { expect @should_play and not @bar.is_dragging() }
@@ -210,4 +212,25 @@ test "they also hold with no ad before the live edge, and going live goes to its
   session.send(:jump(session.bar.window().end))
   session.run_for(10s)
   expect session.last_sought == requested and session.truth.is_playing == session.should_play
+}
+
+const brief_ads = [Span(600s, 603s), Span(520s, 522s), Span(521s, 524s), Span(540s, 540.4s)]
+
+test "they also hold while the bar carries the viewer on" {
+  options = Options { ..each(Options {}, eager, patient), carries_on: true }
+  var session = Session(each(0..15), true, each(true, false), options)
+  session.list_short_ads(brief_ads)
+  session.scrub_at_random()
+  session.expect_last_drag_to_land()
+}
+
+test "one request gets a viewer with a slow player past three breaks, with a seek for each" {
+  var session = Session(each(0..25), true, each(true, false), Options { carries_on: true })
+  session.list_short_ads(brief_ads)
+  request =
+    each<List<Event>>([:jump(650s)], [:skip(150s)], [:press(Touch { along: 0.65 }), :release])
+  for event in request { session.send(event) }
+  session.run_for(30s)
+  expect session.last_sought == 650s and session.seek_count == 4
+  expect session.bar.destination() is none and session.truth.is_playing
 }
