@@ -1,5 +1,5 @@
 // A viewer scrubs a live stream. Each line shows the bar after an input or a command.
-import scrubbar { Event, ScrubBar, Span, Touch }
+import scrubbar { Event, Options, ScrubBar, Span, Touch }
 import ./player { Player }
 
 const frame = 100ms
@@ -28,12 +28,22 @@ fn App.wait(edit self, time: Duration) {
   }
 }
 
+fn App.column(self, time: Duration) -> Int {
+  (@bar.window().fraction_at(time) * F64(bar_width)).round().to_int_clamped(0, bar_width)
+}
+
+// The thumb is an O, and the destination is a >.
 fn App.draw(self, label: Str) {
-  fraction = @bar.window().fraction_at(@bar.thumb())
-  filled = (fraction * F64(bar_width)).round().to_int_clamped(0, bar_width)
-  track = "=".repeat(filled) + "O" + "-".repeat(bar_width - filled)
+  filled = @column(@bar.thumb())
+  marker = @bar.destination().map(time => @column(time))
+  var track = "=".repeat(filled) + "O"
+  for column in filled + 1..=bar_width {
+    track += if column == marker { ">" } else { "-" }
+  }
+
   var line = "{label.pad_end(20)} {track} {clock_face(@bar.thumb())}"
   if @bar.preview() is some(time) { line += ", preview {clock_face(time)}" }
+  if @bar.destination() is some(time) { line += ", then on to {clock_face(time)}" }
   if @bar.speed() is some(speed) { line += ", {speed} speed" }
   Console.print(line)
 }
@@ -46,6 +56,7 @@ fn describe(event: Event) -> Text? {
     :skip(amount) => "skip {amount}"
     :jump(time) => "jump to {time}"
     :next_chapter => "next chapter"
+    :stay => "stay"
     else => none
   }
 }
@@ -55,7 +66,7 @@ fn clock_face(time: Duration) -> Text { "{time / 1m}:{(time.seconds() % 60).zero
 fn main() {
   now = Clock.monotonic()
   player = Player(now)
-  var app = App { bar: ScrubBar(player.status), player, now }
+  var app = App { bar: ScrubBar(player.status, Options { carries_on: true }), player, now }
   app.send(:chapters([0s, 120s, 480s]))
   app.send(:buffered([Span(304s, 600s)]))
   app.send(:unskippable([Span(240s, 270s)]))
@@ -73,9 +84,17 @@ fn main() {
   for _ in 0..3 { app.send(:skip(10s)) }
   app.wait(1s)
 
-  // The unskippable section comes before the next chapter.
+  // The unskippable section comes before the next chapter, which becomes the destination.
   app.send(:next_chapter)
   app.wait(1s)
+
+  // The viewer chooses to stay, and then thinks again. Inside the section, that takes no seeks.
+  app.send(:stay)
+  app.send(:next_chapter)
+  app.send(:skip(10s))
+
+  // Once the section has played, the bar carries them on.
+  app.wait(31s)
 
   // The start of the stream has expired by now.
   app.send(:jump(0s))

@@ -7,5 +7,5 @@ test "the demo sends the commands that its comments describe" {
   lines = output.lines().filter(line => line.starts_with("  -> "))
   expect code == 0
   expect lines.filter_map(line => line.words().get(1)).join(" ")
-    == "pause seek(304s) seek(125.85s) resume seek(156.85s) seek(240s) seek(6.3s)"
+    == "pause seek(304s) seek(125.85s) resume seek(156.85s) seek(240s) seek(490s) seek(37.3s)"
 }
