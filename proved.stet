@@ -38,10 +38,16 @@ fn handle_and_judge(
   claim bar.agrees_on_inputs(referee)
   claim bar.agrees_on_scrub(referee)
   claim bar.agrees_on_origin(referee)
+  claim bar.agrees_on_goal(referee)
 
   // A refused report counts as a call that did nothing.
   command = bar.handle(event, now) catch _ { none }
-  picture = Picture { thumb: bar.thumb(), is_scrubbing: bar.preview() is not none }
+  picture = Picture {
+    thumb: bar.thumb(),
+    is_scrubbing: bar.preview() is not none,
+    has_destination: bar.destination() is not none,
+  }
+
   referee.judge(event, now, command, picture)
 }
 

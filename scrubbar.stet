@@ -82,6 +82,7 @@ type Scrub {
 }
   claim if @phase is :landing { @last_sought == @target }
   claim if @phase is :withdrawn | :carrying { @last_sought is none }
+  claim if @phase is :carrying { not @has_previewed }
 
 // Whether a report shows where the viewer has got to. If a paused preview counted, it would be a
 // way past a section that's listed late.
@@ -101,7 +102,7 @@ type Phase =
 // Starts from the player's current state. Commands are counted on from the report's count.
 pub fn ScrubBar.new(report: Report, options: Options = Options {}) -> ScrubBar {
   claim identical(result.options, options)
-  claim result.is_up_to_date() and result.follows_reports()
+  claim result.is_up_to_date() and result.follows_reports() and result.is_goal_in_step()
 
   ScrubBar { options, now: report.taken_at, player: Player(report) }
 }
@@ -145,9 +146,23 @@ pub fn ScrubBar.handle(edit self, event: Event, now: MonotonicTime) -> Command? 
 
   claim @has_window_reached((old self).window()) or event == :report(@player.report)
 
+  // Only a destination can cause a seek that isn't the viewer's, and only `carries_on` allows one.
+  spec was_in_step = (old self).is_goal_in_step()
+  spec is_carried = succeeds and result is some(:seek(_)) and not (old self).is_viewer_led(event)
+
+  claim if was_in_step { @is_goal_in_step() }
+  claim if was_in_step and (is_carried or @is_carrying()) {
+    (old self).standing_goal()?.stop is not none
+  }
+
+  claim if @is_dragging() { @standing_goal() == (old self).standing_goal() }
+
   // A seek is in the window, ahead of what may have expired, and passes no unskippable section.
   claim if succeeds and result is some(:seek(time)) { @now >= now and @allows(time) }
-  claim if succeeds and result is some(:seek(_)) and @origin() != (old self).origin() {
+  claim if succeeds
+      and result is some(:seek(_))
+      and not is_carried
+      and @origin() != (old self).origin() {
     event is :report(report) and @origin() <= report.position + @options.position_slack
   }
 
@@ -156,7 +171,10 @@ pub fn ScrubBar.handle(edit self, event: Event, now: MonotonicTime) -> Command? 
     and (report.commands_done > old @player.commands_sent or (old @player).is_stale(report))
 
   claim if (old self).follows_reports() { @follows_reports() }
-  claim if old @scrub is some(scrub) and scrub.last_sought is not none and @scrub is not none {
+  claim if old @scrub is some(scrub)
+      and scrub.last_sought is not none
+      and @scrub is not none
+      and not is_carried {
     @origin() == if is_ignored { scrub.origin } else { scrub.origin_after(event) }
   } else if (old self).follows_reports() {
     @is_reported(@origin())
@@ -164,40 +182,53 @@ pub fn ScrubBar.handle(edit self, event: Event, now: MonotonicTime) -> Command? 
 
   claim if succeeds and @scrub is some(scrub) {
     scrub.has_previewed
-      == ((old @scrub)?.has_previewed == true or (@is_dragging() and result is some(:seek(_))))
+      == (((old @scrub)?.has_previewed == true and not is_carried)
+        or (@is_dragging() and result is some(:seek(_))))
   }
 
   // A jump replaces the target, and only the limits can move one that's waiting to be sought.
-  claim if event is :jump(time) and not (old self).is_dragging() {
-    @thumb() == @reach().nearest(time) or (@has_window_expired() and @scrub is none)
+  claim if was_in_step and event is :jump(time) and not (old self).is_dragging() {
+    @thumb() == @reach().nearest(time)
+      or (@scrub is none and (@has_window_expired() or @needs_no_seek(old self)))
   }
 
-  claim if event is :report(_) | :release | :tick
+  claim if was_in_step
+      and event is :report(_) | :release | :tick
       and old @scrub is some(scrub)
+      and (old self).destination() is none
       and @scrub is not none {
     @thumb() == scrub.target or @thumb() == @reach().nearest(scrub.target)
   }
 
   // Outside a drag, each seek is to the thumb. A scrub ends only once its target has been sought,
-  // the window has expired or its drag is withdrawn, and waits for nothing but a busy player or the
-  // key delay.
+  // the window has expired, its drag is withdrawn or it's already in its section, and waits for
+  // nothing but a busy player or the key delay. The bar's own jump may be called off too.
   claim if succeeds and result is some(:seek(time)) {
     @scrub?.last_sought == time and (@is_dragging() or time == @thumb())
   } else {
     @scrub is none or @scrub?.last_sought == (old @scrub)?.last_sought
   }
 
-  claim if (old self).is_up_to_date() and old @scrub is some(scrub) and @scrub is none {
-    scrub.last_sought == @final_target(scrub, event)
+  claim if was_in_step
+      and (old self).is_up_to_date()
+      and old @scrub is some(scrub)
+      and @scrub is none {
+    scrub.last_sought == @final_target(scrub, old @goal, event)
       or @has_window_expired()
+      or @needs_no_seek(old self)
+      or (old self).is_carrying()
       or ((old self).is_undisturbed() and event is not :release | :jump(_))
   }
 
   claim if (old self).is_up_to_date() { @is_up_to_date() }
 
-  // Outside a drag, a request gets one seek. Only the viewer can start a scrub, or ask for another.
+  // Outside a drag, a request gets one seek. Only the viewer or their destination can start a
+  // scrub, or ask for another.
   claim if succeeds and result is some(:seek(_)) { @is_dragging() or @is_landing() }
-  claim if not is_request(event) and (old @scrub is none or (old self).is_landing()) {
+  claim if not is_request(event)
+      and (old @scrub is none or (old self).is_landing())
+      and not is_carried
+      and not @is_carrying() {
     (@scrub is none or identical(@scrub, old @scrub)) and (fails or result is not some(:seek(_)))
   }
 
@@ -209,21 +240,39 @@ pub fn ScrubBar.handle(edit self, event: Event, now: MonotonicTime) -> Command? 
   }
 
   // A cancel needs a seek from when a scrub first seeks or is asked for a place, until it ends.
-  claim if succeeds and @scrub is not none {
-    asks = match event {
-      :release => (old self).is_dragging()
-      :jump(_) => not @is_dragging()
-      :skip(_) | :next_chapter | :previous_chapter =>
-        not @is_dragging() and @thumb() != (old self).thumb()
-      else => false
-    }
+  claim if was_in_step and succeeds and @scrub is not none {
+    @is_undisturbed()
+      == ((old self).is_undisturbed()
+        and not @was_asked(old self, event)
+        and result is not some(:seek(_)))
+  }
 
-    @is_undisturbed() == ((old self).is_undisturbed() and not asks and result is not some(:seek(_)))
+  // The viewer is owed a seek from when they ask until it's sent, or they press again.
+  claim if was_in_step and succeeds and @scrub is not none {
+    is_owed = @was_seek_owed(old self, event)
+    if result is some(:seek(_)) {
+      @is_dragging() or is_carried != is_owed
+    } else {
+      (@due() is not none) == is_owed
+    }
+  }
+
+  // A place that's allowed holds the thumb, until the scrub ends with the player sent there.
+  claim if was_in_step
+      and (old self).is_up_to_date()
+      and (old self).follows_reports()
+      and not is_ignored
+      and (old self).asked_for(event) is some(time)
+      and @is_open((old self).played_to(event), time) {
+    if @scrub is none or is_carried { (old @scrub)?.last_sought == time } else { @thumb() == time }
   }
 
   // Off the bar, the thumb only goes the way that the finger does, or where the limits push it.
-  claim if event is :move(touch) and (old self).drag() is some(drag) and @speed() != :full {
-    from = @reach().nearest((old self).thumb())
+  claim if was_in_step
+      and event is :move(touch)
+      and (old self).drag() is some(drag)
+      and @speed() != :full {
+    from = @reach().nearest((old self).place())
     (@thumb() <= from or touch.along > drag.along)
       and (@thumb() >= from or touch.along < drag.along)
   }
@@ -239,7 +288,7 @@ pub fn ScrubBar.handle(edit self, event: Event, now: MonotonicTime) -> Command? 
   }
 
   // Only a key that moves the thumb puts a seek off.
-  claim if @due() is some(due) {
+  claim if was_in_step and @due() is some(due) {
     match event {
       :skip(_) | :next_chapter | :previous_chapter if @thumb() != (old self).thumb() =>
         due == @now + @options.key_delay or (old self).due() == due
@@ -280,10 +329,21 @@ pub fn ScrubBar.handle(edit self, event: Event, now: MonotonicTime) -> Command? 
   }
 
   @keep_target_in_reach()
+  prove if (old self).follows_reports() { @origin() >= (old self).played_to(event) }
+  prove if (old self).follows_reports()
+      and (old self).asked_for(event) is some(time)
+      and @is_open((old self).played_to(event), time) {
+    @reach().has(time)
+  }
 
-  // The bar's own jump never shares a call with a key or a waiting seek, so it can't be taken for
-  // their doing. If it's due, `wake_at` asks for a tick.
-  is_viewers_turn = event is :skip(_) | :next_chapter | :previous_chapter or @is_seek_waiting()
+  prove if was_in_step and (old self).asked_for(event) is some(time) and @reach().has(time) {
+    @scrub?.target == time and @destination() is none and not @is_undisturbed()
+  }
+
+  // The bar's own jump never shares a call with a key, a waiting seek or the end of a drag's pause,
+  // so that the caller sees how each of those turns out. If it's due, `wake_at` asks for a tick.
+  is_viewers_turn =
+    event is :skip(_) | :next_chapter | :previous_chapter or @is_seek_waiting() or @player.is_held()
   var command: Command? = if event is :pause { @player.pause() } else { @next_command() }
   if command is none and not is_viewers_turn { command = @carry_on() }
   if @scrub is none and @destination() is some(time) and @has_played_to(time) { @goal = none }
@@ -486,10 +546,11 @@ fn ScrubBar.keep_target_in_reach(edit self) {
 }
 
 fn ScrubBar.next_command(edit self) -> Command? {
-  // A target is kept until it has been sought, or there's nowhere to seek.
-  claim if old @scrub is some(scrub) and scrub.phase is not :withdrawn {
+  // A target is kept until it has been sought, or there's nowhere or no need to seek.
+  claim if old @scrub is some(scrub) and scrub.phase is not :withdrawn | :carrying {
     @scrub?.target == scrub.target
       or (@scrub is none and (scrub.last_sought == scrub.target or @has_window_expired()))
+      or (@scrub is none and (old self).is_already_in_section(scrub))
   }
 
   if @is_dragging() and @player.start_hold(@now) is some(command) { return command }
@@ -590,7 +651,7 @@ fn ScrubBar.preview_due(self, drag: Drag, preview: Preview) -> MonotonicTime? {
 }
 
 fn ScrubBar.seek_preview(edit self, scrub: Scrub, drag: Drag) -> Command? {
-  proved require not @player.is_busy()
+  proved require not @player.is_busy() and scrub.phase is :dragging(_)
 
   preview = @drag_preview(drag)
   due = try @preview_due(drag, preview)
@@ -633,13 +694,19 @@ spec fn Scrub.origin_after(self, event: Event) -> Duration {
 }
 
 // Where a scrub has to have sought, if this event ends it.
-spec fn ScrubBar.final_target(self, scrub: Scrub, event: Event) -> Duration {
+spec fn ScrubBar.final_target(self, scrub: Scrub, goal: Goal?, event: Event) -> Duration {
   reach = limits.reachable(@available(), @unskippable, scrub.origin_after(event))
+  picked = if goal is some(asked) and asked.stop is none and event is not :stay {
+    asked.destination(scrub.target, @window()) else scrub.target
+  } else {
+    scrub.target
+  }
+
   match event {
     :jump(time) => reach.nearest(time)
     // These choose a new target, which `next_command`'s claim covers.
     :skip(_) | :next_chapter | :previous_chapter | :cancel => @thumb()
-    else => if scrub.phase is :landing { scrub.target } else { reach.nearest(scrub.target) }
+    else => if scrub.phase is :landing { scrub.target } else { reach.nearest(picked) }
   }
 }
 
@@ -660,6 +727,92 @@ spec fn ScrubBar.is_undisturbed(self) -> Bool {
 
 spec fn is_request(event: Event) -> Bool {
   event is :press(_) | :skip(_) | :jump(_) | :next_chapter | :previous_chapter
+}
+
+// Whether any seek that this event leads to is for the viewer's drag, key, jump or cancel.
+spec fn ScrubBar.is_viewer_led(self, event: Event) -> Bool {
+  is_withdrawal = event is :cancel and @is_undisturbed()
+  is_request(event) or @due() is not none or (@is_dragging() and not is_withdrawal)
+}
+
+// The place that an event asks for or leaves asked for, if no finger, chapter or destination has a
+// say.
+spec fn ScrubBar.asked_for(self, event: Event) -> Duration? {
+  if @drag() is some(drag) {
+    return match event {
+      :release if @destination() is none => @thumb()
+      :cancel
+        if drag.goal_before is some(goal)
+          and goal.destination(drag.thumb_before, @window()) is not none => none
+      :cancel if not @is_undisturbed() => drag.thumb_before
+      else => none
+    }
+  }
+
+  match event {
+    :jump(time) => time
+    _ if @destination() is not none => none
+    :skip(amount) if @thumb() + amount != @thumb() => @thumb() + amount
+    :press(_) | :next_chapter | :previous_chapter => none
+    else => if @is_undisturbed() { none } else { @thumb() }
+  }
+}
+
+// Where sections are judged from after an event that isn't ignored, less any slack.
+spec fn ScrubBar.played_to(self, event: Event) -> Duration {
+  if @scrub is some(scrub) and scrub.last_sought is not none { return scrub.origin_after(event) }
+  if event is :report(report) { report.position } else { @player.report.position }
+}
+
+spec fn ScrubBar.is_open(self, from: Duration, to: Duration) -> Bool {
+  report = @player.report
+  (not report.is_sliding or to >= report.window.start + (@now - report.taken_at))
+    and @available().has(to)
+    and every section in @unskippable {
+      not limits.misses(section, max(from, @available().start), to)
+    }
+}
+
+spec fn ScrubBar.was_asked(self, before: ScrubBar, event: Event) -> Bool {
+  match event {
+    :release => before.is_dragging()
+    :jump(_) => not @is_dragging()
+    :skip(_) | :next_chapter | :previous_chapter =>
+      not @is_dragging() and @thumb() != before.thumb()
+    else => false
+  }
+}
+
+spec fn ScrubBar.was_seek_owed(self, before: ScrubBar, event: Event) -> Bool {
+  @was_asked(before, event)
+    or (before.due() is not none and not @is_dragging())
+    or (event is :cancel and before.is_dragging() and not before.is_undisturbed())
+}
+
+// The goal that would be left if any drag were canceled.
+spec fn ScrubBar.standing_goal(self) -> Goal? {
+  if @drag() is some(drag) { drag.goal_before } else { @goal }
+}
+
+// Whether there's a goal only with `carries_on`, and it lacks a stop only until its seek is due.
+spec fn ScrubBar.is_goal_in_step(self) -> Bool {
+  if not @options.carries_on {
+    return @goal is none and @standing_goal() is none and not @is_carrying()
+  }
+
+  is_waiting = @due() is not none or @drag()?.was_seek_waiting == true
+  (not @is_dragging() or (@goal is some(goal) and goal.stop is none and not goal.is_live))
+    and (not @is_carrying() or (@goal is not none and not @player.is_held()))
+    and (is_waiting or @standing_goal() is none or @standing_goal()?.stop is not none)
+}
+
+// Whether a request may end with no seek, as playback is in the section that stops it.
+spec fn ScrubBar.needs_no_seek(self, before: ScrubBar) -> Bool {
+  @options.carries_on and not before.has_sought() and @is_covered(@player.position)
+}
+
+spec fn ScrubBar.is_covered(self, time: Duration) -> Bool {
+  any section in @unskippable { section.start <= time < section.end }
 }
 
 spec fn ScrubBar.has_sought(self) -> Bool { @scrub?.last_sought is not none }
@@ -683,7 +836,7 @@ spec fn ScrubBar.is_up_to_date(self) -> Bool {
     :waiting(due) => @player.is_busy() or @now < due
     :landing => @player.is_busy()
     :withdrawn => @player.is_busy() and scrub.target == @player.position
-    :carrying => @player.is_busy() and not @player.is_held()
+    :carrying => @player.is_busy() and scrub.target >= @player.position
   }
 }
 

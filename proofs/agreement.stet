@@ -1,9 +1,12 @@
 part of scrubbar
 
 // How the bar's state matches a referee's records, between calls. Only proved.stet's proof uses it.
-// It has three parts, since the search for all of it at once is too long.
+// It has four parts, since the search for all of it at once is too long.
 internal spec fn ScrubBar.agrees_with(self, referee: Referee) -> Bool {
-  @agrees_on_inputs(referee) and @agrees_on_scrub(referee) and @agrees_on_origin(referee)
+  @agrees_on_inputs(referee)
+    and @agrees_on_scrub(referee)
+    and @agrees_on_origin(referee)
+    and @agrees_on_goal(referee)
 }
 
 internal spec fn ScrubBar.agrees_on_inputs(self, referee: Referee) -> Bool {
@@ -31,6 +34,15 @@ internal spec fn ScrubBar.agrees_on_origin(self, referee: Referee) -> Bool {
   @follows_reports()
     and (referee.sought is not none or referee.played_to == referee.report.position)
     and referee.played_to <= @origin() <= referee.played_to + @options.position_slack
+}
+
+internal spec fn ScrubBar.agrees_on_goal(self, referee: Referee) -> Bool {
+  thumb = @drag()?.thumb_before else @thumb()
+  @is_goal_in_step()
+    and (@destination() is not none) == referee.picture.has_destination
+    and (@standing_goal() is some(goal) and goal.destination(thumb, @window()) is not none)
+      == referee.had_destination
+    and (@due() is not none) == referee.is_seek_owed
 }
 
 internal spec fn ScrubBar.agrees_on_pauses(self, referee: PauseReferee) -> Bool {

@@ -91,6 +91,8 @@ pub fn Player.new(report: Report) -> Player {
 
 pub fn Player.is_busy(self) -> Bool { @report.commands_done < @commands_sent }
 
+pub fn Player.is_held(self) -> Bool { @hold is not none }
+
 // Whether a report was taken before the last command finished, or before one that came earlier.
 pub fn Player.is_stale(self, report: Report) -> Bool {
   report.commands_done < @commands_sent or report.is_before(@report)
@@ -170,8 +172,6 @@ pub spec fn Player.has_moved_past(self, report: Report) -> Bool {
   report.commands_done < @commands_sent
     or (report.commands_done == @report.commands_done and report.taken_at < @report.taken_at)
 }
-
-pub spec fn Player.is_held(self) -> Bool { @hold is not none }
 
 pub spec fn Player.is_stopped(self) -> Bool { not @state.is_playing and @hold is none }
 

@@ -16,7 +16,7 @@ pub type Foul =
   | stalled
 
 // What the bar says to draw. It's scrubbing while it has a preview.
-pub data Picture { thumb: Duration, is_scrubbing: Bool }
+pub data Picture { thumb: Duration, is_scrubbing: Bool, has_destination: Bool = false }
 
 pub data Referee {
   options: Options,
@@ -36,8 +36,13 @@ pub data Referee {
   has_previewed: Bool = false,
   // Whether a key, a jump or a release has asked for a place in this scrub.
   has_asked: Bool = false,
+  // Whether one of those, or a cancel, is still to be sought. A drag sets that aside.
+  is_seek_owed: Bool = false,
   // Where the thumb was before the drag, while a finger is down.
   dragged_from: Duration? = none,
+  // Whether a destination was showing, when there was last no finger down. It excuses nothing
+  // without `carries_on`.
+  had_destination: Bool = false,
   // When the last request has to have been acted on, if the player is free.
   deadline: MonotonicTime,
 }
@@ -69,11 +74,21 @@ pub fn Referee.judge(
     return none
   }
 
-  request = @request(event)
+  var request = @request(event)
   @note_event(event, now, picture)
-  if @dragged_from is none and @is_undisturbed() {
+  may_carry_on = @had_destination and @dragged_from is none and not @is_seek_owed
+  if may_carry_on and command is some(:seek(_)) {
+    // The bar's own jump is a new scrub, so any earlier one has to be fit to end.
+    if request is some(time) and @is_lost(time, Picture { ..picture, is_scrubbing: false }) {
+      return :lost_request
+    }
+
+    request = none
+    @end_scrub()
+  } else if @dragged_from is none and @is_undisturbed() {
     if command is some(:seek(_)) { return :needless_seek }
-    if not @is_at_playback(picture.thumb) { return :strayed_from_playback }
+    is_jump_waiting = may_carry_on and picture.is_scrubbing and picture.thumb >= @report.position
+    if not @is_at_playback(picture.thumb) and not is_jump_waiting { return :strayed_from_playback }
   }
 
   if command is some(:seek(time)) and @judge_seek(time) is some(foul) { return foul }
@@ -83,19 +98,21 @@ pub fn Referee.judge(
 }
 
 // The place that an event asks for, or that an earlier one is still asking for. It's none if that
-// depends on the finger or the chapters.
+// depends on the finger or the chapters, or if the thumb may yet move on to a destination.
 fn Referee.request(self, event: Event) -> Duration? {
   thumb = @picture.thumb
+  is_held = @options.carries_on and @picture.has_destination
   if @dragged_from is some(start) {
     return match event {
-      :release => thumb
-      :cancel if not @is_undisturbed() => start
+      :release if not is_held => thumb
+      :cancel if not @is_undisturbed() and not @had_destination => start
       else => none
     }
   }
 
   match event {
     :jump(time) => time
+    _ if is_held => none
     :skip(amount) if thumb + amount != thumb => thumb + amount
     :press(_) | :next_chapter | :previous_chapter => none
     else => if @picture.is_scrubbing and not @is_undisturbed() { thumb } else { none }
@@ -132,7 +149,11 @@ fn Referee.note_stale_report(edit self, report: Report) {
 
 fn Referee.note_event(edit self, event: Event, now: MonotonicTime, picture: Picture) {
   @now = max(@now, now)
-  if @is_asking(event, picture) { @has_asked = true }
+  if @is_asking(event, picture) {
+    @has_asked = true
+    @is_seek_owed = true
+  }
+
   match event {
     :report(report) => {
       @report = report
@@ -143,8 +164,14 @@ fn Referee.note_event(edit self, event: Event, now: MonotonicTime, picture: Pict
       }
     }
     :unskippable(sections) => @sections = sections
-    :press(_) => @dragged_from = @dragged_from else @picture.thumb
-    :release | :cancel => if @dragged_from.take() is not none { @deadline = @now }
+    :press(_) => {
+      @dragged_from = @dragged_from else @picture.thumb
+      @is_seek_owed = false
+    }
+    :release | :cancel => if @dragged_from.take() is not none {
+      @deadline = @now
+      @is_seek_owed = not @is_undisturbed()
+    }
     :jump(_) => @deadline = @now
     :skip(_) | :next_chapter | :previous_chapter => if picture.thumb != @picture.thumb {
       @deadline = @now + @options.key_delay
@@ -158,15 +185,23 @@ fn Referee.note_answer(edit self, command: Command?, picture: Picture) {
   if command is not none { @commands_sent += 1 }
   if command is some(:seek(time)) {
     @sought = time
+    @is_seek_owed = false
     if @dragged_from is not none { @has_previewed = true }
   }
 
-  if not picture.is_scrubbing {
-    @sought = none
-    @has_previewed = false
-    @has_asked = false
-    @played_to = @report.position
+  if @dragged_from is none {
+    @had_destination = @options.carries_on and picture.has_destination
   }
+
+  if not picture.is_scrubbing { @end_scrub() }
+}
+
+fn Referee.end_scrub(edit self) {
+  @sought = none
+  @has_previewed = false
+  @has_asked = false
+  @is_seek_owed = false
+  @played_to = @report.position
 }
 
 fn Referee.judge_seek(self, time: Duration) -> Foul? {

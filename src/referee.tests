@@ -134,3 +134,27 @@ test "waiting longer than the key delay for a free player is a foul" {
   expect referee.judge(each(Event.tick, :next_chapter), at(299ms), none, scrubbing(110s)) is none
   expect referee.judge(:tick, at(300ms), none, scrubbing(110s)) == :stalled
 }
+
+// A jump has been stopped at the first of two sections, and its seek is on the way.
+fn stopped_short(carries_on: Bool, has_destination: Bool) -> Referee {
+  var referee = Referee(playing(100s), Options { carries_on })
+  referee.allow(:unskippable([Span(300s, 330s), Span(600s, 630s)]), idle(100s))
+  picture = Picture { ..scrubbing(300s), has_destination }
+  expect referee.judge(:jump(900s), at(0s), :seek(300s), picture) is none
+  referee
+}
+
+test "the bar's own jump is a foul without the option, or without a destination" {
+  (carries_on, has_destination) = (each(true, false), each(true, false))
+  var referee = stopped_short(carries_on, has_destination)
+  referee.allow(:report(playing(300s, done: 1)), Picture { ..idle(300s), has_destination })
+  expect referee.judge(:report(playing(330s, done: 1)), at(0s), :seek(600s), scrubbing(600s))
+    == if carries_on and has_destination { none } else { some(Foul.needless_seek) }
+}
+
+test "the bar's own jump may pass no section either" {
+  (position, time) = each((329s, 600s), (330s, 900s))
+  var referee = stopped_short(true, true)
+  expect referee.judge(:report(playing(position, done: 1)), at(0s), :seek(time), scrubbing(time))
+    == :passed_section
+}
