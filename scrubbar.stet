@@ -304,6 +304,86 @@ pub fn ScrubBar.handle(edit self, event: Event, now: MonotonicTime) -> Command? 
     succeeds and result is some(:pause) and @is_dragging()
   }
 
+  // A jump that's held short leaves its place as the destination, and any other leaves none.
+  claim if was_in_step and @options.carries_on and event is :jump(time) and not @is_dragging() {
+    place = @available().nearest(time)
+    @is_bound_for(place) or @has_window_expired()
+  }
+
+  claim if was_in_step
+      and event is :jump(time)
+      and not @is_dragging()
+      and @destination() is some(place) {
+    place == @available().nearest(time)
+      and @goal?.is_live == (@player.report.is_sliding and time >= @window().end)
+  }
+
+  // A skip counts from the destination, as far as the window lets it go its own way.
+  claim if was_in_step and @options.carries_on and event is :skip(amount) and not @is_dragging() {
+    from = (old self).place()
+    place = @available().nearest(from + amount)
+    is_moved = (amount > 0s and place > from) or (amount < 0s and place < from)
+    if is_moved and from >= (old self).thumb() and (old self).is_up_to_date() {
+      @is_bound_for(place) or @has_window_expired()
+    }
+  }
+
+  // Staying leaves no destination, and a canceled drag leaves none of its own.
+  claim if event is :cancel and (old self).standing_goal() is none { @goal is none }
+  claim if event is :stay and not @is_dragging() { @goal is none and not is_carried }
+
+  // The viewer asks once. Nothing else loses a destination, not even a drag that's canceled.
+  claim if was_in_step and (old self).goal_kept_by(event) is some(goal) {
+    @is_bound_for(@time_of(goal)) or (goal.stop is none and @has_window_expired())
+  }
+
+  claim if was_in_step and (old self).goal_kept_by(event) is some(goal) and @goal is some(kept) {
+    kept.is_live == goal.is_live
+  }
+
+  // Once the way is clear, the bar has jumped or wants a tick now, and a tick is enough.
+  claim if was_in_step
+      and @scrub is none
+      and @goal?.stop is some(stop)
+      and not @has_window_expired()
+      and not @must_wait(@player.position, stop) {
+    @wake_at() == @now and (event is not :tick or old @scrub is not none or (old @player).is_held())
+  }
+
+  // The bar's own seek goes forward, and as near to the destination as is allowed.
+  claim if was_in_step
+      and is_carried
+      and result is some(:seek(time))
+      and (old self).standing_goal() is some(goal) {
+    time > @origin() and time == @reach().nearest(@time_of(goal))
+  }
+
+  // A stop gets one seek. The stop is where that was sent, whatever came of it, and while a section
+  // holds the viewer there, it isn't forgotten or sought again.
+  claim if was_in_step
+      and succeeds
+      and result is some(:seek(time))
+      and not @is_dragging()
+      and @goal is some(goal) {
+    goal.stop is some(stop)
+      and stop >= time
+      and (not is_carried or (stop == time and @is_covered(stop)))
+  }
+
+  claim if was_in_step
+      and is_carried
+      and result is some(:seek(time))
+      and (old self).standing_goal()?.stop is some(stop) {
+    not @must_wait(@origin(), stop) and (time > stop or not @is_covered(stop))
+  }
+
+  claim if was_in_step
+      and (old self).goal_kept_by(event)?.stop is some(stop)
+      and @is_covered(stop)
+      and @goal is some(goal) {
+    goal.stop is some(next) and next >= stop
+  }
+
   if event is :report(report) {
     is_stale = @player.is_stale(report)
     @player.hear(report, @options.position_slack)
@@ -473,7 +553,8 @@ fn ScrubBar.cancel(edit self) {
   :dragging(drag) = scrub.phase else return
   @goal = drag.goal_before
   if drag.was_seek_waiting or scrub.last_sought is not none {
-    @request(drag.thumb_before, :waiting(@now))
+    // The limits come later, since a goal needs the old thumb to tell whether it was held short.
+    @scrub = Scrub { ..scrub, target: drag.thumb_before, phase: :waiting(@now) }
   } else {
     @scrub = Scrub { ..scrub, target: @player.position, phase: :withdrawn }
   }
@@ -609,10 +690,10 @@ fn ScrubBar.has_played_to(self, time: Duration) -> Bool {
 fn ScrubBar.seek_target(edit self, scrub: Scrub) -> Command? {
   proved require not @player.is_busy()
 
+  @stop_at(scrub.target)
   is_there = (scrub.last_sought == scrub.target and @player.position == scrub.target)
     or @is_already_in_section(scrub)
 
-  @stop_at(scrub.target)
   if is_there { @finish() } else { @seek(scrub, scrub.target, :landing) }
 }
 
@@ -792,6 +873,32 @@ spec fn ScrubBar.was_seek_owed(self, before: ScrubBar, event: Event) -> Bool {
 // The goal that would be left if any drag were canceled.
 spec fn ScrubBar.standing_goal(self) -> Goal? {
   if @drag() is some(drag) { drag.goal_before } else { @goal }
+}
+
+// The goal behind a destination, unless this event replaces it or chooses to stay.
+spec fn ScrubBar.goal_kept_by(self, event: Event) -> Goal? {
+  if is_request(event) or event is :move(_) | :stay { return none }
+  if event is :cancel and @drag() is some(drag) {
+    goal = try drag.goal_before
+    return if goal.stop is none and goal.time <= drag.thumb_before { none } else { goal }
+  }
+
+  if @destination() is none { none } else { @goal }
+}
+
+spec fn ScrubBar.time_of(self, goal: Goal) -> Duration {
+  if goal.is_live { @window().end } else { goal.time }
+}
+
+// Whether a place, or the nearest that's available, is the destination or has been reached.
+spec fn ScrubBar.is_bound_for(self, place: Duration) -> Bool {
+  if @destination() is some(time) { return time == place or time == @available().nearest(place) }
+  slack = if @scrub is none { @options.position_slack } else { 0s }
+  min(place, @window().end) <= @thumb() + slack
+}
+
+spec fn ScrubBar.must_wait(self, playback: Duration, stop: Duration) -> Bool {
+  @is_covered(max(playback, max(stop, @available().start)))
 }
 
 // Whether there's a goal only with `carries_on`, and it lacks a stop only until its seek is due.

@@ -198,3 +198,15 @@ test "a cancel takes up a key that was waiting, wherever the sections are by the
   rig.settle()
   expect rig.sent == [:pause, :seek(stop), :resume] and rig.bar.destination() == 900s
 }
+
+test "a cancel takes up a waiting jump to live, even if the window has moved past its old end" {
+  var rig = carrying(live(290s, Span(280s, 340s)))
+  rig.send(:pause)
+  rig.send(:jump(340s))
+  rig.press(0.5)
+  rig.play_to(290s, after: 70s)
+  expect rig.sent == [:pause, :seek(352s)]
+  rig.send(:cancel)
+  rig.settle()
+  expect rig.sent == [:pause, :seek(352s), :seek(410s)]
+}
