@@ -679,7 +679,10 @@ fn ScrubBar.carry_due(self) -> MonotonicTime? {
   section = @awaited_section() else return @now
   report = @player.report
   if not report.is_sliding or section.end > @window().end { return none }
-  report.taken_at + (section.end - report.window.start - @options.live_margin)
+  expires_at = report.taken_at + (section.end - report.window.start - @options.live_margin)
+
+  // If that has passed, the true time is beyond the clock's range, and no tick would help.
+  if expires_at > @now { expires_at } else { none }
 }
 
 fn ScrubBar.has_played_to(self, time: Duration) -> Bool {

@@ -22,3 +22,20 @@ test "no events or options, however odd, cause a panic or a seek outside the win
     _ = bar.wake_at()
   }
 }
+
+test "with carries_on, ticking when asked never makes a caller spin" (
+  first: Report,
+  options: Options,
+  events: List<(Event, MonotonicTime)>,
+) {
+  var bar = ScrubBar(first, Options { ..options, carries_on: true })
+  for (event, now) in events {
+    _ = bar.handle(event, now) catch _ { continue }
+    due = bar.wake_at() else continue
+
+    // One tick may end a scrub, and the next carry the viewer on.
+    var ticked = copy bar
+    for _ in 0..2 { _ = ticked.handle(:tick, due) }
+    if ticked.wake_at() is some(next) { expect next > due }
+  }
+}

@@ -117,6 +117,14 @@ test "the bar asks for a tick when the section will expire" {
   expect rig.sent == [:seek(500s)]
 }
 
+test "it doesn't keep asking for a section that's too far off ever to expire" {
+  var rig = carrying(live(310s, Span(-Duration.from_ms(Int.max_value()), 1000s)))
+  rig.send(:jump(500s))
+  due = rig.bar.wake_at() else panic("the first tick is asked for")
+  expect rig.bar.handle(:tick, due) is none
+  expect rig.bar.wake_at() is none
+}
+
 test "a destination waits for a report while all of the window has expired" {
   var rig = paused_near_expiry()
   rig.send(:jump(500s))
@@ -222,4 +230,29 @@ test "a key or a canceled drag doesn't lose a jump that waits for the player" {
   rig.settle()
   expect rig.sent.filter(command => command is :seek(_)) == [:seek(600s)]
   expect rig.bar.destination() == destination and rig.player.is_playing
+}
+
+test "late news of a stop calls off the resume, but not the destination" {
+  var rig = carrying(playing(100s))
+  rig.wait(1s)
+  rig.press(0.5)
+  rig.send(:report(paused(100s, taken: 500ms)))
+  rig.send(:release)
+  rig.report()
+  rig.send(:unskippable([]))
+  rig.report()
+  expect rig.bar.preview() is none and rig.bar.wake_at() == at(1s)
+  rig.act(:tick)
+  expect rig.sent == [:pause, :seek(300s), :seek(500s)]
+}
+
+test "a section that's removed during a drag carries the viewer on once that's canceled" {
+  is_playing = each(true, false)
+  var rig = carrying(Report { ..playing(310s), is_playing })
+  rig.send(:jump(500s))
+  rig.act(:press(Touch { along: 0.1 }))
+  rig.send(:unskippable([]))
+  expect rig.bar.thumb() == 100s
+  rig.act(:cancel)
+  expect rig.sent.last() == :seek(500s) and rig.sent.size == if is_playing { 3 } else { 1 }
 }
