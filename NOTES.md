@@ -1,7 +1,7 @@
 # Notes
 
 ## Open questions
-None.
+- With `carries_on`, should a drag from inside a section, to a place past it, seek a preview? The ticket keeps previews "as today", but also says that such a request sends no seek. For now it sends none, since the player is already there.
 
 ## Rules that must always hold
 1. The player is never given a seek while it's still working on another.
@@ -54,6 +54,7 @@ These take the place of any above that they differ from.
 - A cancel goes back to where the thumb was, with the destination from before the drag. A request that was waiting at the press is taken up again, so a section that was listed during the drag can give it a destination.
 - The viewer waits while a section covers the latest of playback, where the request was stopped, and the start of the reach. So if the seek to a section fails, they play on to it. If the seek to the destination fails, it isn't sent again.
 - The bar's own jump is a scrub. If the player is busy, the thumb moves at once, but the destination stays and the jump is decided afresh until its seek is sent. So `:stay` still calls it off.
-- `:stay` doesn't call off the seek that the viewer's own request has waiting, which goes to the thumb.
+- That jump never starts in the same call as another command, a key, a waiting seek or the end of a drag's pause. The bar asks for a tick instead. It also asks for one when the section that it's waiting for will expire.
+- `:stay` doesn't call off the seek that the viewer's own request has waiting, which goes to the thumb. That request gets no destination afterward, even if a section is listed.
 - While all of a sliding window has expired, a destination waits for a fresh report. A request that hadn't yet been sought is dropped, as ever.
 - If the window's end has come back to playback by the time the way is clear, the destination is dropped with no seek.
