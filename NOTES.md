@@ -1,7 +1,7 @@
 # Notes
 
 ## Open questions
-- With `carries_on`, should a drag from inside a section, to a place past it, seek a preview? The ticket keeps previews "as today", but also says that such a request sends no seek. For now it sends none, since the player is already there.
+- Should a tap drop a request that was still waiting to be sought at its press, such as a skip just before it? The ticket says that a tap sends no seek, but rule 2 says that the request isn't lost. For now rule 2 wins, and that request's seek is sent after the tap.
 
 ## Rules that must always hold
 1. The player is never given a seek while it's still working on another.
@@ -20,6 +20,11 @@ With `carries_on`, these hold too:
 11. Carrying on never takes me past any of a section that I'd have had to watch, never takes me backward, and never starts a paused player.
 12. Carrying on sends one seek for each stop, even if that seek fails or lands short, or the window slides.
 
+And these hold of `grab_radius`:
+
+13. Taking hold of the thumb never moves it, unless it has fallen out of reach.
+14. With a radius of 0, no press grabs the thumb, not even one that's exactly on it.
+
 ## Other rules
 - A forward seek stops at the start of the first unskippable section. Inside one, the viewer can only go back.
 - A watched section stays unskippable until the caller removes it.
@@ -29,7 +34,11 @@ With `carries_on`, these hold too:
 - A request that's out of reach goes to the nearest allowed place. It's checked again until its seek is sent.
 - A key does nothing if the limits would leave the thumb in place, or send it the other way.
 - Keys and jumps don't pause playback, and are ignored during a drag.
-- A press puts the thumb under the finger, and so does coming back to the bar after fine scrubbing.
+- A press that starts a drag grabs the thumb if it's within `grab_radius` of where the thumb is drawn, along the bar and at any speed. A finger beyond the bar's end is measured from where it really is.
+- A grabbed thumb stays put until the finger first moves sideways, by however little. It doesn't snap, and no preview is sought. If a limit pushes it, it stays where it was pushed to.
+- A release before that move is a tap, which asks for nothing and sends no seek of its own, even if playback is out of reach. A request that was waiting at the press is sought as soon as the player is free. A seek that had been sent isn't sent again, and the thumb waits at its place until the player is free.
+- From that move on it's an ordinary drag from the thumb, with each touch shifted by the gap at the press. The gap is measured before any limit pushes the thumb, and the first preview is paced from the press.
+- Any other press puts the thumb under the finger, and a second press ends a grab and its shift. Coming back to the bar after fine scrubbing puts the thumb under the finger too, less any shift.
 - Off the bar means at any speed but full. A move that changes to such a speed steers on from the thumb, even if that's snapped to a chapter, and its sideways part counts at the new speed.
 - Off the bar, the thumb snaps only to a chapter that it's on, or that lies in the direction of the move. The window and unskippable sections may still push it either way.
 - If the chapter or limit that held the thumb goes away, a move off the bar that would send the thumb the wrong way leaves it in place, and steering goes on from there.
@@ -52,6 +61,7 @@ These take the place of any above that they differ from.
 - A key counts from the destination, and does nothing if the window would leave that in place or send it the other way. If a section would leave the thumb in place, or send it back from a forward key, only the destination moves.
 - A request with a destination sends no seek if playback is already in the section that stops it, and the scrub has sent none. That goes for a drag's previews too, and nor is a preview sought while playback is carrying the held thumb along.
 - A cancel goes back to where the thumb was, with the destination from before the drag. A request that was waiting at the press is taken up again, so a section that was listed during the drag can give it a destination.
+- A grab and a tap keep the destination, which is still the preview. The thumb doesn't move on to it until the finger lifts, even if the way is clear. The first sideways move replaces it, and steers from the thumb.
 - The viewer waits while a section covers the latest of playback, where the request was stopped, and the start of the reach. So if the seek to a section fails, they play on to it. If the seek to the destination fails, it isn't sent again.
 - The bar's own jump is a scrub. If the player is busy, the thumb moves at once, but the destination stays and the jump is decided afresh until its seek is sent. So `:stay` still calls it off.
 - That jump never starts in the same call as another command, a key, a waiting seek or the end of a drag's pause. The bar asks for a tick instead. It also asks for one when the section that it's waiting for will expire.
