@@ -10,7 +10,7 @@ must only panic explicitly
 part proofs/agreement
 
 import ./src/chapters
-import ./src/drag as dragging { Drag }
+import ./src/drag as dragging { Drag, is_grab }
 import ./src/goal { Goal }
 import ./src/limits { covers }
 import ./src/options as tuning
@@ -471,14 +471,19 @@ fn ScrubBar.drag(self) -> Drag? {
   if @scrub is some(scrub) and scrub.phase is :dragging(drag) { drag } else { none }
 }
 
+fn ScrubBar.is_pinned(self) -> Bool { @drag()?.is_pinned == true }
+
 fn ScrubBar.is_seek_waiting(self) -> Bool { @scrub?.phase is some(:waiting(_)) }
 
 fn ScrubBar.is_carrying(self) -> Bool { @scrub?.phase is some(:carrying) }
 
 fn ScrubBar.origin(self) -> Duration { @scrub?.origin else @player.position }
 
-// The place that the viewer has picked, which the next key or move goes on from.
-fn ScrubBar.place(self) -> Duration { @destination() else @thumb() }
+// The place that the viewer has picked, which the next key or move goes on from. A finger that
+// grabs the thumb goes on from that, wherever they were bound.
+fn ScrubBar.place(self) -> Duration {
+  if @is_pinned() { @thumb() } else { @destination() else @thumb() }
+}
 
 // Where a key or a drag may pick its place.
 fn ScrubBar.pickable(self) -> Span {
@@ -525,12 +530,22 @@ fn ScrubBar.press(edit self, touch: Touch) {
     aim: @pickable().nearest(@window().time_at(touch.along)),
   }
 
-  @follow_finger(drag, @pickable())
+  gap = touch.along - @window().fraction_at(@thumb())
+  if not @is_dragging() and is_grab(gap, @options.grab_radius) {
+    @request(@thumb(), :dragging(Drag { ..drag, aim: @thumb(), gap, is_pinned: true }))
+  } else {
+    @follow_finger(drag, @pickable())
+  }
 }
 
 fn ScrubBar.move(edit self, touch: Touch) {
   drag = @drag() else return
   speed = touch.speed(@options.band_height)
+  if drag.is_pinned and touch.along == drag.along {
+    @request(@thumb(), :dragging(Drag { ..drag, speed }))
+    return
+  }
+
   pickable = @pickable()
   leeway = drag.leeway(touch.along, speed, @place(), pickable)
   @follow_finger(drag.moved(touch.along, speed, @place(), @window(), pickable), leeway)
@@ -617,7 +632,7 @@ fn ScrubBar.request(edit self, time: Duration, phase: Phase) {
 fn ScrubBar.keep_target_in_reach(edit self) {
   scrub = @scrub else return
   if scrub.phase is not :dragging(_) | :waiting(_) { return }
-  if @goal is some(goal) and goal.stop is none {
+  if @goal is some(goal) and goal.stop is none and not @is_pinned() {
     place = @place()
     @pick(place, goal.is_live)
     @request(place, scrub.phase)
@@ -717,7 +732,7 @@ fn ScrubBar.drag_preview(self, drag: Drag) -> Preview {
 // When a preview can be sought, or none if it's not worth a seek.
 fn ScrubBar.preview_due(self, drag: Drag, preview: Preview) -> MonotonicTime? {
   scrub = try @scrub
-  if @has_window_expired() or @is_already_in_section(scrub) { return none }
+  if drag.is_pinned or @has_window_expired() or @is_already_in_section(scrub) { return none }
 
   // A held thumb moves on as its section plays, and seeking after it would make playback stutter.
   if @destination() is not none and scrub.target == @player.position { return none }

@@ -28,6 +28,10 @@ pub data Drag {
   speed: Speed,
   // The time that the finger has steered to, before any snap to a chapter.
   aim: Duration,
+  // How far along the bar the finger was from the thumb, if its press grabbed that.
+  gap: F64 = 0.0,
+  // Whether the thumb was grabbed, and the finger has yet to move sideways.
+  is_pinned: Bool = false,
 }
 
 pub fn Touch.speed(self, band_height: F64) -> Speed {
@@ -37,8 +41,15 @@ pub fn Touch.speed(self, band_height: F64) -> Speed {
   if bands < 3.0 { :quarter } else { :fine }
 }
 
-// At full speed the aim is under the finger. At any other it moves on from where it was, or from
-// the thumb if the speed has changed, since a new radius might not hold the thumb on its chapter.
+// Whether a press grabs a thumb that's this far from it along the bar.
+pub fn is_grab(gap: F64, radius: F64) -> Bool {
+  // Rounding can put a press that's right at the radius outside it: 0.52 - 0.5 is more than 0.02.
+  radius > 0.0 and gap.abs() <= radius + F64.epsilon()
+}
+
+// At full speed the aim is under the finger, less the gap. At any other it moves on from where it
+// was, or from the thumb if that was pinned or the speed has changed, since a new radius might not
+// hold the thumb on its chapter.
 pub fn Drag.moved(
   self,
   along: F64,
@@ -48,13 +59,13 @@ pub fn Drag.moved(
   reach: Span,
 ) -> Drag {
   aim = if speed is :full {
-    window.time_at(along)
+    window.time_at(along - @gap)
   } else {
-    from = if speed == @speed { @aim } else { thumb }
+    from = if speed == @speed and not @is_pinned { @aim } else { thumb }
     reach.nearest(from) + window.share((along - @along) * speed.rate)
   }
 
-  Drag { ..self, along, speed, aim: reach.nearest(aim) }
+  Drag { ..self, along, speed, aim: reach.nearest(aim), is_pinned: false }
 }
 
 // Where a move may put the thumb. Off the bar, that's only in the direction that the finger went.

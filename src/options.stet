@@ -23,4 +23,6 @@ pub data Options {
   position_slack: Delay = 500ms,
   // Whether a request that meets an unskippable section goes on to its place afterward.
   carries_on: Bool = false,
+  // How much of the bar, on each side of the thumb, takes hold of it without moving it. 0 is off.
+  grab_radius: Fraction = 0.0,
 }

@@ -1,0 +1,148 @@
+import scrubbar { Event, Options, Report, Span, Touch }
+import ../src/helpers { playing }
+import ./rig { Rig, ad_breaks, live }
+
+fn grabbing(report: Report = playing(500s), grab_radius: F64 = 0.02) -> Rig {
+  Rig(report, Options { grab_radius })
+}
+
+fn press(along: F64, away: F64 = 0.0) -> Event { :press(Touch { along, away }) }
+
+// The viewer is watching the first break, on their way to 500 s.
+fn on_the_way() -> Rig {
+  var rig = Rig(playing(310s), Options { grab_radius: 0.02, carries_on: true })
+  rig.send(:unskippable(ad_breaks))
+  rig.send(:jump(500s))
+  rig
+}
+
+test "a grab pauses and doesn't snap, and a radius of 0 never grabs" {
+  (grab_radius, along, thumb) = each((0.02, 0.51, 500s), (0.0, 0.51, 505s), (0.0, 0.5, 505s))
+  var rig = grabbing(playing(500s), grab_radius)
+  rig.send(:chapters([505s]))
+  rig.act(press(along))
+  expect rig.sent == [:pause] and rig.bar.thumb() == thumb
+}
+
+test "a press grabs from as far as the radius, on either side and at any speed" {
+  (grab_radius, along, thumb) = each(
+    (0.125, 0.625, 500s),
+    (0.125, 0.626, 626s),
+    (0.02, 0.52, 500s),
+    (0.02, 0.48, 500s),
+    (0.02, 0.479999, 479.999s),
+    (1.0, 0.0, 500s),
+  )
+
+  var rig = grabbing(playing(500s), grab_radius)
+  rig.act(press(along, each(0.0, 160.0)))
+  expect rig.bar.thumb() == thumb
+}
+
+test "a press beyond the bar's end is measured from where it is" {
+  (along, thumb) = each((1.01, 995s), (1.02, 1000s))
+  var rig = grabbing(playing(995s))
+  rig.act(press(along))
+  expect rig.bar.thumb() == thumb
+}
+
+test "a press outside the radius seeks as ever" {
+  var rig = grabbing()
+  rig.act(press(0.53))
+  rig.act(:release)
+  expect rig.sent == [:pause, :seek(530s), :resume]
+}
+
+test "a grabbed thumb keeps its gap from the finger" {
+  var rig = grabbing()
+  rig.act(press(0.51))
+  rig.move(0.61)
+  expect rig.bar.thumb() == 600s
+  rig.act(:release)
+  expect rig.sent == [:pause, :seek(600s), :resume]
+}
+
+test "fine scrubbing starts from the thumb, and the gap is kept on coming back to the bar" {
+  var rig = grabbing()
+  rig.act(press(0.49, 160.0))
+  expect rig.bar.thumb() == 500s
+  rig.move(0.59, 160.0)
+  expect rig.bar.thumb() == 505s
+  rig.move(0.59)
+  expect rig.bar.thumb() == 600s
+}
+
+test "a finger that moves away and back has asked for that place" {
+  var rig = grabbing()
+  rig.act(press(0.51))
+  rig.move(0.52)
+  rig.move(0.51)
+  rig.act(:release)
+  expect rig.sent == [:pause, :seek(500s), :resume]
+}
+
+test "chapters and sections act on the shifted touch, and a second press ends the shift" {
+  var rig = grabbing()
+  rig.send(:chapters([700s]))
+  rig.send(:unskippable([Span(800s, 830s)]))
+  rig.act(press(0.51))
+  rig.move(0.715)
+  expect rig.bar.thumb() == 700s
+  rig.move(0.91)
+  expect rig.bar.thumb() == 800s
+  rig.act(press(0.79))
+  expect rig.bar.thumb() == 790s
+  rig.move(0.6)
+  expect rig.bar.thumb() == 600s
+}
+
+test "a second press ends a grab that hasn't moved" {
+  var rig = grabbing()
+  for _ in 0..2 { rig.act(press(0.51)) }
+  rig.act(:release)
+  expect rig.sent == [:pause, :seek(510s), :resume]
+}
+
+test "previews wait for the first sideways move, and are paced from the press" {
+  var rig = grabbing()
+  rig.send(:buffered([Span(503s, 700s)]))
+  rig.act(press(0.51))
+  rig.play_to(501s, after: 2s)
+  expect rig.sent == [:pause] and rig.bar.thumb() == 500s and rig.bar.wake_at() is none
+  rig.move(0.61)
+  expect rig.sent == [:pause, :seek(600s)]
+  rig.send(:cancel)
+  rig.settle()
+  expect rig.sent == [:pause, :seek(600s), :seek(500s), :resume]
+}
+
+test "a thumb that has expired is grabbed where it's drawn, and comes into reach" {
+  var rig = grabbing(live(10s, Span(100s, 1100s)))
+  rig.act(press(0.01))
+  expect rig.bar.thumb() == 102s
+  rig.move(0.11)
+  expect rig.bar.thumb() == 200s
+}
+
+test "a grabbed thumb stays where a section pushed it, and steers on from there" {
+  var rig = Rig(playing(500s), Options { grab_radius: 0.02, carries_on: each(false, true) })
+  rig.send(:skip(100s))
+  rig.act(press(0.61, 160.0))
+  rig.send(:unskippable([Span(550s, 580s)]))
+  rig.send(:unskippable([]))
+  expect rig.bar.thumb() == 550s
+  rig.move(0.71, 160.0)
+  expect rig.bar.thumb() == 555s
+}
+
+test "a grab keeps the destination, until a sideways move steers on from the thumb" {
+  var rig = on_the_way()
+  rig.act(press(0.32))
+  rig.move(0.32, 160.0)
+  if each(true, false) { rig.send(:unskippable([])) }
+  expect rig.bar.thumb() == 310s and rig.bar.destination() == 500s and rig.bar.preview() == 500s
+  rig.move(0.22, 160.0)
+  expect rig.bar.thumb() == 305s and rig.bar.destination() is none
+  rig.send(:cancel)
+  expect rig.sent == [:pause, :resume] and rig.bar.destination() == 500s
+}
