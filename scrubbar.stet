@@ -38,8 +38,10 @@ pub type Event =
   | chapters(List<Duration>)
   | buffered(List<Span>)
   | unskippable(List<Span>)
+  // Puts the thumb under the finger, unless it starts a drag within `grab_radius` of the thumb.
   | press(Touch)
   | move(Touch)
+  // Asks for the thumb's place, unless it's a tap: a grab whose finger never moved sideways.
   | release
   // Ends a drag, and puts the thumb and the destination back where they were. If nothing has moved
   // the player or was waiting to, there's no seek.
@@ -398,7 +400,7 @@ pub fn ScrubBar.handle(edit self, event: Event, now: MonotonicTime) -> Command? 
     :unskippable(sections) => @unskippable = sections
     :press(touch) => @press(touch)
     :move(touch) => @move(touch)
-    :release => if @is_dragging() { @request(@thumb(), :waiting(@now)) }
+    :release => @release()
     :cancel => @cancel()
     :skip(amount) => @step_to(@place() + amount)
     :jump(time) => @jump(time)
@@ -561,6 +563,20 @@ fn ScrubBar.follow_finger(edit self, drag: Drag, leeway: Span) {
   aim = if target == snapped { drag.aim } else { target }
   @pick(target)
   @request(target, :dragging(Drag { ..drag, aim }))
+}
+
+fn ScrubBar.release(edit self) {
+  scrub = @scrub else return
+  :dragging(drag) = scrub.phase else return
+  if not drag.is_pinned {
+    @request(scrub.target, :waiting(@now))
+  } else if not drag.was_seek_waiting and scrub.last_sought is some(target) {
+    // The tap came while a seek was landing. It has no preview to undo, so that isn't sent again.
+    @scrub = Scrub { ..scrub, target, phase: :landing }
+  } else {
+    // A tap asks for nothing, but mustn't lose what was asked for before it.
+    @cancel()
+  }
 }
 
 fn ScrubBar.cancel(edit self) {

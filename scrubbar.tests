@@ -36,6 +36,6 @@ test "with carries_on, ticking when asked never makes a caller spin" (
     // One tick may end a scrub, and the next carry the viewer on.
     var ticked = copy bar
     for _ in 0..2 { _ = ticked.handle(:tick, due) }
-    if ticked.wake_at() is some(next) { expect next > due }
+    expect not (ticked.wake_at() is some(next) and next <= due)
   }
 }

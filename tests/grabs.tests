@@ -1,5 +1,5 @@
 import scrubbar { Event, Options, Report, Span, Touch }
-import ../src/helpers { playing }
+import ../src/helpers { paused, playing }
 import ./rig { Rig, ad_breaks, live }
 
 fn grabbing(report: Report = playing(500s), grab_radius: F64 = 0.02) -> Rig {
@@ -145,4 +145,99 @@ test "a grab keeps the destination, until a sideways move steers on from the thu
   expect rig.bar.thumb() == 305s and rig.bar.destination() is none
   rig.send(:cancel)
   expect rig.sent == [:pause, :resume] and rig.bar.destination() == 500s
+}
+
+test "a tap only pauses and resumes, however long it lasts and at whatever speeds" {
+  is_playing = each(true, false)
+  var rig = grabbing(Report { ..playing(500s), is_playing })
+  rig.act(press(0.51))
+  for away in [160.0, 0.0] {
+    rig.move(0.51, away)
+    expect rig.bar.thumb() == 500s and rig.bar.speed() == if away > 0.0 { :fine } else { :full }
+    rig.wait(2s)
+    expect rig.bar.thumb() == 500s
+  }
+
+  rig.act(:release)
+  expect rig.bar.thumb() == 500s and rig.bar.preview() is none
+  expect rig.sent == if is_playing { [:pause, :resume] } else { [] }
+}
+
+test "after a tap the thumb follows playback, which had gone on before it paused" {
+  var rig = grabbing()
+  rig.send(press(0.51))
+  rig.player.position = 500.9s
+  if each(true, false) { rig.report() }
+  expect rig.bar.thumb() == 500s
+  rig.send(:release)
+  rig.settle()
+  expect rig.sent == [:pause, :resume] and rig.bar.thumb() == 500.9s
+}
+
+test "a tap leaves a player alone, even outside the allowed range" {
+  var rig = grabbing(live(1s, Span(0s, 600s)))
+  rig.act(press(0.0))
+  expect rig.bar.thumb() == 2s
+  rig.act(:release)
+  expect rig.sent == [:pause, :resume] and rig.bar.thumb() == 1s
+}
+
+test "no number of taps loses a key, jump or release that's waiting" {
+  var rig = grabbing(paused(500s))
+  rig.send(:pause)
+  for event in each<List<Event>>([:skip(100s)], [:jump(600s)], [press(0.6), :release]) {
+    rig.send(event)
+  }
+
+  for _ in 0..each(1, 2) {
+    rig.press(0.61)
+    rig.send(:release)
+  }
+
+  rig.settle()
+  expect rig.sent == [:pause, :seek(600s)]
+}
+
+test "a tap doesn't repeat a seek that was landing, wherever that lands" {
+  landed = each(600s, 601s, 500s)
+  var rig = grabbing()
+  rig.send(:jump(600s))
+  rig.press(0.61)
+  rig.player.position = landed
+  if each(true, false) { rig.report() }
+  expect rig.bar.thumb() == 600s
+  rig.send(:release)
+  rig.settle()
+  expect rig.sent == [:seek(600s), :pause, :resume] and rig.bar.thumb() == landed
+}
+
+test "a viewer who taps is still carried on" {
+  var rig = on_the_way()
+  rig.act(press(0.32))
+  rig.act(:release)
+  expect rig.sent == [:pause, :resume] and rig.bar.destination() == 500s
+  rig.play_to(330s)
+  expect rig.sent == [:pause, :resume, :seek(500s)]
+}
+
+test "a way that clears during a grab is taken after the tap" {
+  var rig = on_the_way()
+  rig.act(press(0.32))
+  rig.send(:unskippable([]))
+  rig.wait(2s)
+  rig.send(:release)
+  expect rig.sent == [:pause, :resume]
+  rig.report()
+  expect rig.sent == [:pause, :resume, :seek(500s)]
+}
+
+test "a tap keeps a waiting jump's live destination" {
+  var rig = Rig(live(100s, Span(0s, 1000s)), Options { grab_radius: 0.02, carries_on: true })
+  rig.send(:unskippable(ad_breaks))
+  rig.send(:pause)
+  rig.send(:jump(1000s))
+  rig.press(0.31)
+  rig.send(:release)
+  rig.play_to(100s, after: 5s)
+  expect rig.sent == [:pause, :seek(300s)] and rig.bar.destination() == 1005s
 }

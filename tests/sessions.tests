@@ -224,6 +224,36 @@ test "they also hold while the bar carries the viewer on" {
   session.expect_last_drag_to_land()
 }
 
+test "they also hold when many presses grab the thumb" {
+  options = Options { ..each(Options {}, eager), grab_radius: 0.3, carries_on: each(false, true) }
+  var session = Session(each(0..15), true, each(true, false), options)
+  session.list_short_ads(brief_ads)
+  session.scrub_at_random()
+
+  // With a drag under way, the last press can't be a tap.
+  session.send(:press(Touch { along: 0.0 }))
+  session.expect_last_drag_to_land()
+}
+
+test "taps along the way lose no request, and add no seek" {
+  options = Options { grab_radius: 0.02, carries_on: true }
+  var session = Session(each(0..25), true, each(true, false), options)
+  session.list_short_ads(brief_ads)
+  session.send(:skip(150s))
+  for _ in 0..30 {
+    along = session.bar.window().fraction_at(session.bar.thumb()) + 0.01
+    for event in [Event.press(Touch { along }), :release] {
+      session.send(event)
+      gap = session.rng.below(1000) * 1ms
+      session.run_for(gap)
+    }
+  }
+
+  session.run_for(30s)
+  expect session.last_sought == 650s and session.seek_count == 4
+  expect session.bar.destination() is none and session.truth.is_playing
+}
+
 test "one request gets a viewer with a slow player past three breaks, with a seek for each" {
   var session = Session(each(0..25), true, each(true, false), Options { carries_on: true })
   session.list_short_ads(brief_ads)

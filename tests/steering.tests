@@ -63,3 +63,33 @@ test "a drag steers and snaps as the model does" (
     expect rig.bar.destination() == if model.thumb > ad.start { model.thumb } else { none }
   }
 }
+
+test "so does one that grabs the thumb, once it has moved sideways" (
+  chapters: [Place; 3],
+  pressed: Place,
+  still: List<Speed>,
+  moves: List<(Place, Speed)>,
+) {
+  starts = chapters.map(place => place * 1s)
+  carries_on = each(false, true)
+  var rig = Rig(paused(500s), Options { carries_on, grab_radius: 0.015 })
+  rig.send(:chapters(starts))
+  rig.send(:unskippable([ad]))
+  rig.press(F64(pressed) / 1000.0)
+
+  var model = Model { chapters: starts, place: 500, speed: :full, aim: 500s, thumb: 500s }
+  var has_moved = false
+  for (place, speed) in still.map(speed => (Place(500), speed)) + moves {
+    rig.move(F64(place + pressed - 500) / 1000.0, away(speed))
+    if place != 500 { has_moved = true }
+    if has_moved {
+      model.move(place, speed, limit: if carries_on { film.end } else { ad.start })
+    }
+
+    expect rig.bar.thumb() == min(model.thumb, ad.start)
+    expect rig.bar.destination() == if model.thumb > ad.start { model.thumb } else { none }
+  }
+
+  rig.send(:release)
+  expect rig.sent == if has_moved { [:seek(min(model.thumb, ad.start))] } else { [] }
+}
