@@ -39,6 +39,7 @@ fn handle_and_judge(
   claim bar.agrees_on_scrub(referee)
   claim bar.agrees_on_origin(referee)
   claim bar.agrees_on_goal(referee)
+  claim bar.agrees_on_grab(referee)
 
   // A refused report counts as a call that did nothing.
   command = bar.handle(event, now) catch _ { none }

@@ -85,6 +85,7 @@ type Scrub {
   claim if @phase is :landing { @last_sought == @target }
   claim if @phase is :withdrawn | :carrying { @last_sought is none }
   claim if @phase is :carrying { not @has_previewed }
+  claim @phase.can_follow(@last_sought)
 
 // Whether a report shows where the viewer has got to. If a paused preview counted, it would be a
 // way past a section that's listed late.
@@ -100,6 +101,15 @@ type Phase =
   | withdrawn
   // The bar's own jump to the destination is waiting for the player to be free.
   | carrying
+
+// If a thumb is pinned with no seek waiting, any that was sent went to where the thumb was grabbed.
+spec fn Phase.can_follow(self, last_sought: Duration?) -> Bool {
+  if self is :dragging(drag) and drag.is_pinned and last_sought is some(time) {
+    drag.was_seek_waiting or time == drag.thumb_before
+  } else {
+    true
+  }
+}
 
 // Starts from the player's current state. Commands are counted on from the report's count.
 pub fn ScrubBar.new(report: Report, options: Options = Options {}) -> ScrubBar {
@@ -196,6 +206,7 @@ pub fn ScrubBar.handle(edit self, event: Event, now: MonotonicTime) -> Command? 
 
   claim if was_in_step
       and event is :report(_) | :release | :tick
+      and not (old self).is_tap(event)
       and old @scrub is some(scrub)
       and (old self).destination() is none
       and @scrub is not none {
@@ -219,7 +230,8 @@ pub fn ScrubBar.handle(edit self, event: Event, now: MonotonicTime) -> Command? 
       or @has_window_expired()
       or @needs_no_seek(old self)
       or (old self).is_carrying()
-      or ((old self).is_undisturbed() and event is not :release | :jump(_))
+      or ((old self).is_undisturbed()
+        and (event is not :release | :jump(_) or (old self).is_tap(event)))
   }
 
   claim if (old self).is_up_to_date() { @is_up_to_date() }
@@ -239,6 +251,11 @@ pub fn ScrubBar.handle(edit self, event: Event, now: MonotonicTime) -> Command? 
     :press(_) => some((old self).drag()?.thumb_before else (old self).thumb())
     :release | :cancel => none
     else => (old self).drag()?.thumb_before
+  }
+
+  // It also remembers whether a seek was waiting, which is all that a tap can leave owed.
+  claim if @drag() is some(drag) {
+    drag.was_seek_waiting == ((old self).drag()?.was_seek_waiting else (old self).is_seek_waiting())
   }
 
   // A cancel needs a seek from when a scrub first seeks or is asked for a place, until it ends.
@@ -289,6 +306,31 @@ pub fn ScrubBar.handle(edit self, event: Event, now: MonotonicTime) -> Command? 
     }
   }
 
+  // A press that starts a drag within the radius pins the thumb, until the finger moves sideways,
+  // lifts or presses again. Only that press shifts a drag, and with a radius of 0 none does.
+  claim @is_pinned() == match event {
+    :press(touch) => (old self).is_grabbed_by(touch)
+    :move(touch) => (old self).is_pinned() and (old self).drag()?.along == touch.along
+    :release | :cancel => false
+    else => (old self).is_pinned()
+  }
+
+  claim if @drag() is some(drag) {
+    match event {
+      :press(touch) =>
+        identical(drag.gap, if drag.is_pinned { (old self).gap_to(touch) } else { 0.0 })
+      else => identical(some(drag.gap), (old self).drag()?.gap)
+    }
+  }
+
+  // Taking hold of the thumb never moves it, unless it's out of reach. Nor does it move the player,
+  // or change where the viewer is bound.
+  claim if @is_pinned() {
+    (@thumb() == (old self).thumb() or @thumb() == @reach().nearest((old self).thumb()))
+      and (fails or result is not some(:seek(_)))
+      and @goal == old @goal
+  }
+
   // Only a key that moves the thumb puts a seek off.
   claim if was_in_step and @due() is some(due) {
     match event {
@@ -330,11 +372,12 @@ pub fn ScrubBar.handle(edit self, event: Event, now: MonotonicTime) -> Command? 
     }
   }
 
-  // Staying leaves no destination, and a canceled drag leaves none of its own.
+  // Staying leaves no destination, and a canceled drag or a tap leaves none of its own.
   claim if event is :cancel and (old self).standing_goal() is none { @goal is none }
+  claim if was_in_step and (old self).is_tap(event) and old @goal is none { @goal is none }
   claim if event is :stay and not @is_dragging() { @goal is none and not is_carried }
 
-  // The viewer asks once. Nothing else loses a destination, not even a drag that's canceled.
+  // The viewer asks once. Nothing else loses a destination, not even a tap or a canceled drag.
   claim if was_in_step and (old self).goal_kept_by(event) is some(goal) {
     @is_bound_for(@time_of(goal)) or (goal.stop is none and @has_window_expired())
   }
@@ -521,6 +564,8 @@ fn ScrubBar.follow_playback(edit self, report: Report) {
 }
 
 fn ScrubBar.press(edit self, touch: Touch) {
+  claim @is_pinned() == (old self).is_grabbed_by(touch)
+
   @player.drop_broken_hold()
   drag = Drag {
     thumb_before: @drag()?.thumb_before else @thumb(),
@@ -554,6 +599,8 @@ fn ScrubBar.move(edit self, touch: Touch) {
 }
 
 fn ScrubBar.follow_finger(edit self, drag: Drag, leeway: Span) {
+  proved require not drag.is_pinned
+
   radius = @window().share(@options.chapter_radius * drag.speed.rate)
   snapped = chapters.snap(@chapter_starts, drag.aim, radius, @pickable(), leeway)
   target = leeway.nearest(snapped)
@@ -635,6 +682,7 @@ fn ScrubBar.stop_at(edit self, target: Duration) {
 // Moves the thumb as near to a time as is allowed, and starts a scrub if there isn't one.
 fn ScrubBar.request(edit self, time: Duration, phase: Phase) {
   proved require phase is :dragging(_) | :waiting(_)
+  proved require phase.can_follow(@scrub?.last_sought)
 
   target = @reach().nearest(time)
   @scrub = if @scrub is some(scrub) {
@@ -778,6 +826,7 @@ fn ScrubBar.seek_preview(edit self, scrub: Scrub, drag: Drag) -> Command? {
 fn ScrubBar.seek(edit self, scrub: Scrub, time: Duration, phase: Phase) -> Command {
   proved require not @player.is_busy()
   proved require phase is :dragging(_) or (phase is :landing and time == scrub.target)
+  proved require phase.can_follow(time)
 
   @scrub = Scrub { ..scrub, last_sought: time, phase }
   @player.seek(time)
@@ -821,6 +870,11 @@ spec fn ScrubBar.final_target(self, scrub: Scrub, goal: Goal?, event: Event) -> 
     :jump(time) => reach.nearest(time)
     // These choose a new target, which `next_command`'s claim covers.
     :skip(_) | :next_chapter | :previous_chapter | :cancel => @thumb()
+    :release if scrub.phase is :dragging(drag) and drag.is_pinned => if drag.was_seek_waiting {
+      @thumb()
+    } else {
+      drag.thumb_before
+    }
     else => if scrub.phase is :landing { scrub.target } else { reach.nearest(picked) }
   }
 }
@@ -844,9 +898,20 @@ spec fn is_request(event: Event) -> Bool {
   event is :press(_) | :skip(_) | :jump(_) | :next_chapter | :previous_chapter
 }
 
+spec fn ScrubBar.gap_to(self, touch: Touch) -> F64 { touch.along - @window().fraction_at(@thumb()) }
+
+spec fn ScrubBar.is_grabbed_by(self, touch: Touch) -> Bool {
+  radius = @options.grab_radius
+  not @is_dragging() and radius > 0.0 and @gap_to(touch).abs() <= radius + F64.epsilon()
+}
+
+spec fn ScrubBar.is_tap(self, event: Event) -> Bool { event is :release and @is_pinned() }
+
 // Whether any seek that this event leads to is for the viewer's drag, key, jump or cancel.
 spec fn ScrubBar.is_viewer_led(self, event: Event) -> Bool {
-  is_withdrawal = event is :cancel and @is_undisturbed()
+  is_withdrawal = (event is :cancel and @is_undisturbed())
+    or (@is_tap(event) and @drag()?.was_seek_waiting == false)
+
   is_request(event) or @due() is not none or (@is_dragging() and not is_withdrawal)
 }
 
@@ -855,11 +920,11 @@ spec fn ScrubBar.is_viewer_led(self, event: Event) -> Bool {
 spec fn ScrubBar.asked_for(self, event: Event) -> Duration? {
   if @drag() is some(drag) {
     return match event {
-      :release if @destination() is none => @thumb()
-      :cancel
+      :release if not drag.is_pinned => if @destination() is none { @thumb() } else { none }
+      :release | :cancel
         if drag.goal_before is some(goal)
           and goal.destination(drag.thumb_before, @window()) is not none => none
-      :cancel if not @is_undisturbed() => drag.thumb_before
+      :release | :cancel if not @is_undisturbed() => drag.thumb_before
       else => none
     }
   }
@@ -890,7 +955,7 @@ spec fn ScrubBar.is_open(self, from: Duration, to: Duration) -> Bool {
 
 spec fn ScrubBar.was_asked(self, before: ScrubBar, event: Event) -> Bool {
   match event {
-    :release => before.is_dragging()
+    :release => before.is_dragging() and not before.is_pinned()
     :jump(_) => not @is_dragging()
     :skip(_) | :next_chapter | :previous_chapter =>
       not @is_dragging() and @thumb() != before.thumb()
@@ -902,6 +967,7 @@ spec fn ScrubBar.was_seek_owed(self, before: ScrubBar, event: Event) -> Bool {
   @was_asked(before, event)
     or (before.due() is not none and not @is_dragging())
     or (event is :cancel and before.is_dragging() and not before.is_undisturbed())
+    or (before.is_tap(event) and before.drag()?.was_seek_waiting == true)
 }
 
 // The goal that would be left if any drag were canceled.
@@ -912,12 +978,13 @@ spec fn ScrubBar.standing_goal(self) -> Goal? {
 // The goal behind a destination, unless this event replaces it or chooses to stay.
 spec fn ScrubBar.goal_kept_by(self, event: Event) -> Goal? {
   if is_request(event) or event is :move(_) | :stay { return none }
-  if event is :cancel and @drag() is some(drag) {
+  if (event is :cancel or @is_tap(event)) and @drag() is some(drag) {
     goal = try drag.goal_before
     return if goal.stop is none and goal.time <= drag.thumb_before { none } else { goal }
   }
 
-  if @destination() is none { none } else { @goal }
+  // Under a pinned thumb the goal doesn't change at all, which is claimed by itself.
+  if @destination() is none or @is_pinned() { none } else { @goal }
 }
 
 spec fn ScrubBar.time_of(self, goal: Goal) -> Duration {
@@ -942,7 +1009,8 @@ spec fn ScrubBar.is_goal_in_step(self) -> Bool {
   }
 
   is_waiting = @due() is not none or @drag()?.was_seek_waiting == true
-  (not @is_dragging() or (@goal is some(goal) and goal.stop is none and not goal.is_live))
+  is_picked = @goal is some(goal) and goal.stop is none and not goal.is_live
+  (if @is_pinned() { @goal == @standing_goal() } else { is_picked or not @is_dragging() })
     and (not @is_carrying() or (@goal is not none and not @player.is_held()))
     and (is_waiting or @standing_goal() is none or @standing_goal()?.stop is not none)
 }

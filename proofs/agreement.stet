@@ -1,12 +1,13 @@
 part of scrubbar
 
 // How the bar's state matches a referee's records, between calls. Only proved.stet's proof uses it.
-// It has four parts, since the search for all of it at once is too long.
+// It has five parts, since the search for all of it at once is too long.
 internal spec fn ScrubBar.agrees_with(self, referee: Referee) -> Bool {
   @agrees_on_inputs(referee)
     and @agrees_on_scrub(referee)
     and @agrees_on_origin(referee)
     and @agrees_on_goal(referee)
+    and @agrees_on_grab(referee)
 }
 
 internal spec fn ScrubBar.agrees_on_inputs(self, referee: Referee) -> Bool {
@@ -43,6 +44,12 @@ internal spec fn ScrubBar.agrees_on_goal(self, referee: Referee) -> Bool {
     and (@standing_goal() is some(goal) and goal.destination(thumb, @window()) is not none)
       == referee.had_destination
     and (@due() is not none) == referee.is_seek_owed
+}
+
+internal spec fn ScrubBar.agrees_on_grab(self, referee: Referee) -> Bool {
+  drag = @drag() else return referee.grabbed_at is none
+  drag.was_seek_waiting == referee.was_seek_owed
+    and if drag.is_pinned { referee.grabbed_at == drag.along } else { referee.grabbed_at is none }
 }
 
 internal spec fn ScrubBar.agrees_on_pauses(self, referee: PauseReferee) -> Bool {

@@ -40,6 +40,10 @@ pub data Referee {
   is_seek_owed: Bool = false,
   // Where the thumb was before the drag, while a finger is down.
   dragged_from: Duration? = none,
+  // Whether a seek was owed when that finger came down.
+  was_seek_owed: Bool = false,
+  // Where the finger is along the bar, if it grabbed the thumb and hasn't moved sideways.
+  grabbed_at: F64? = none,
   // Whether a destination was showing, when there was last no finger down. It excuses nothing
   // without `carries_on`.
   had_destination: Bool = false,
@@ -85,8 +89,9 @@ pub fn Referee.judge(
 
     request = none
     @end_scrub()
+  } else if command is some(:seek(_)) and not @may_seek() {
+    return :needless_seek
   } else if @dragged_from is none and @is_undisturbed() {
-    if command is some(:seek(_)) { return :needless_seek }
     is_jump_waiting = may_carry_on and picture.is_scrubbing and picture.thumb >= @report.position
     if not @is_at_playback(picture.thumb) and not is_jump_waiting { return :strayed_from_playback }
   }
@@ -104,8 +109,8 @@ fn Referee.request(self, event: Event) -> Duration? {
   is_held = @options.carries_on and @picture.has_destination
   if @dragged_from is some(start) {
     return match event {
-      :release if not is_held => thumb
-      :cancel if not @is_undisturbed() and not @had_destination => start
+      :release if @grabbed_at is none => if is_held { none } else { thumb }
+      :release | :cancel if not @is_undisturbed() and not @had_destination => start
       else => none
     }
   }
@@ -119,8 +124,22 @@ fn Referee.request(self, event: Event) -> Duration? {
   }
 }
 
+// A seek is for a drag's preview, which a grab doesn't have until it moves, or for a request.
+fn Referee.may_seek(self) -> Bool {
+  if @dragged_from is not none {
+    @grabbed_at is none
+  } else {
+    @is_seek_owed and not @is_undisturbed()
+  }
+}
+
 // Whether nothing has moved the player in this scrub, and nothing is waiting to.
 fn Referee.is_undisturbed(self) -> Bool { @sought is none and not @has_asked }
+
+fn Referee.is_on_thumb(self, along: F64) -> Bool {
+  distance = (along - @window.fraction_at(@picture.thumb)).abs()
+  @options.grab_radius > 0.0 and distance <= @options.grab_radius + F64.epsilon()
+}
 
 fn Referee.is_at_playback(self, thumb: Duration) -> Bool {
   @report.position <= thumb <= @report.position + @options.position_slack
@@ -128,7 +147,7 @@ fn Referee.is_at_playback(self, thumb: Duration) -> Bool {
 
 // Keys and jumps are ignored during a drag, and a key that leaves the thumb in place does nothing.
 fn Referee.is_asking(self, event: Event, picture: Picture) -> Bool {
-  if @dragged_from is not none { return event is :release }
+  if @dragged_from is not none { return event is :release and @grabbed_at is none }
   is_key = event is :skip(_) | :next_chapter | :previous_chapter
   event is :jump(_) or (is_key and picture.thumb != @picture.thumb)
 }
@@ -164,19 +183,24 @@ fn Referee.note_event(edit self, event: Event, now: MonotonicTime, picture: Pict
       }
     }
     :unskippable(sections) => @sections = sections
-    :press(_) => {
+    :press(touch) => {
+      is_first = @dragged_from is none
+      @grabbed_at = if is_first and @is_on_thumb(touch.along) { touch.along } else { none }
+      if is_first { @was_seek_owed = @is_seek_owed }
       @dragged_from = @dragged_from else @picture.thumb
       @is_seek_owed = false
     }
+    :move(touch) => if @grabbed_at != touch.along { @grabbed_at = none }
     :release | :cancel => if @dragged_from.take() is not none {
       @deadline = @now
-      @is_seek_owed = not @is_undisturbed()
+      is_tap = @grabbed_at.take() is not none and event is :release
+      @is_seek_owed = if is_tap { @was_seek_owed } else { not @is_undisturbed() }
     }
     :jump(_) => @deadline = @now
     :skip(_) | :next_chapter | :previous_chapter => if picture.thumb != @picture.thumb {
       @deadline = @now + @options.key_delay
     }
-    :chapters(_) | :buffered(_) | :move(_) | :stay | :pause | :tick => {}
+    :chapters(_) | :buffered(_) | :stay | :pause | :tick => {}
   }
 }
 

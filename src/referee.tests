@@ -158,3 +158,35 @@ test "the bar's own jump may pass no section either" {
   expect referee.judge(:report(playing(position, done: 1)), at(0s), :seek(time), scrubbing(time))
     == :passed_section
 }
+
+const grab = Event.press(Touch { along: 0.11 })
+
+fn with_grabs() -> Referee { Referee(playing(100s), Options { grab_radius: 0.02 }) }
+
+test "a grab's preview or release may only seek after a sideways move or a second press" {
+  (event, foul) = each<(Event, Foul?)>(
+    (:move(Touch { along: 0.11, away: 160.0 }), :needless_seek),
+    (:move(Touch { along: 0.12 }), none),
+    (grab, none),
+  )
+
+  var referee = with_grabs()
+  referee.allow(grab, scrubbing(100s))
+  referee.allow(event, scrubbing(100s))
+  expect referee.judge(each(Event.tick, :release), at(0s), :seek(100s), scrubbing(100s)) == foul
+}
+
+test "a tap has to keep a key that was waiting" {
+  var referee = with_grabs()
+  referee.allow(:skip(10s), scrubbing(110s))
+  referee.allow(grab, scrubbing(110s))
+  expect referee.judge(:release, at(0s), none, each(scrubbing(100s), idle(100s))) == :lost_request
+}
+
+test "a tap may not repeat a seek" {
+  var referee = with_grabs()
+  expect referee.jump(110s) is none
+  referee.allow(grab, scrubbing(110s))
+  referee.allow(:report(playing(111s, done: 1)), scrubbing(110s))
+  expect referee.judge(:release, at(0s), :seek(110s), scrubbing(110s)) == :needless_seek
+}
