@@ -70,3 +70,27 @@ pub fn Rig.play_to(edit self, position: Duration, after: Duration = 200ms) {
 
   @report()
 }
+
+pub const ad = Span(600s, 630s)
+
+// The test runs with carrying on both off and on.
+pub fn either_way(report: Report, options: Options = Options {}) -> Rig {
+  Rig(report, Options { ..options, carries_on: each(false, true) })
+}
+
+// Sets the clock, with no tick, and sends an event.
+pub fn Rig.send_at(edit self, elapsed: Duration, event: Event) {
+  @elapsed = elapsed
+  @send(event)
+}
+
+// Sets the clock, and sends a report that's taken as it arrives.
+pub fn Rig.report_at(edit self, elapsed: Duration, report: Report) {
+  @elapsed = elapsed
+  @player = report
+  @report()
+}
+
+pub fn Rig.seeks(self) -> List<Duration> {
+  @sent.filter_map(command => if command is :seek(time) { some(time) } else { none })
+}
