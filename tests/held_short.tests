@@ -1,5 +1,5 @@
 // Requests and drags that a section holds short, when the player is already in it.
-import scrubbar { Options }
+import scrubbar { Options, Report }
 import ../src/helpers { paused, playing }
 import ./rig { Rig, ad, either_way }
 
@@ -49,4 +49,57 @@ test "a player that a preview took out of its section is still sent back" {
   rig.send(:release)
   rig.report_at(1.1s, paused(610s, done: 3))
   expect rig.sent == [:pause, :seek(200s), :seek(610s), :resume]
+}
+
+// Each of these asks to go past the ad, if it asks for anything.
+type Step = jump | skip | next_chapter | press | move_on | slide_off | release | wait | report
+
+test "however the viewer asks to go past a section, only a player that's short of it is sought" (
+  steps: [Step; 24],
+  is_playing: Bool,
+) {
+  (start, overshoot) = each((599.5s, 2s), (599.5s, -0.2s), (610s, 2s))
+  var rig = either_way(Report { ..playing(start), is_playing })
+  rig.send(:unskippable([ad]))
+  rig.send(:chapters([800s]))
+
+  var along = 0.8, has_arrived = start >= ad.start, is_previewing = false
+  for step in steps {
+    seek_count = rig.seeks().size
+    match step {
+      :jump => rig.send(:jump(800s))
+      :skip => rig.send(:skip(200s))
+      :next_chapter => rig.send(:next_chapter)
+      :press => rig.press(along)
+      :move_on => {
+        along += 0.01
+        rig.move(along)
+      }
+      :slide_off => rig.move(along, away: 160.0)
+      :release => rig.send(:release)
+      :wait => {
+        if rig.player.is_playing { rig.player.position += 0.8s }
+        rig.wait(0.8s)
+      }
+      :report => {
+        // A paused preview that lands long is beyond the furthest allowed place, and not at it.
+        is_beyond = is_previewing and not rig.player.is_playing and overshoot > 0s
+        if rig.player.position >= ad.start - 0.2s and not is_beyond { has_arrived = true }
+        rig.report()
+      }
+    }
+
+    if rig.seeks().get(seek_count) is some(time) {
+      expect time == ad.start and not has_arrived
+      rig.player.position += overshoot
+      is_previewing = rig.bar.is_dragging()
+    }
+  }
+
+  // Nor is the viewer left scrubbing, or paused.
+  rig.send(:release)
+  rig.wait(1s)
+  rig.settle()
+  expect rig.bar.preview() is none and rig.player.is_playing == is_playing
+  expect rig.player.position <= rig.bar.thumb() <= rig.player.position + 0.2s
 }
