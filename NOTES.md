@@ -25,8 +25,14 @@ And these hold of `grab_radius`:
 13. Taking hold of the thumb never moves it, unless it has fallen out of reach.
 14. With a radius of 0, no press grabs the thumb, not even one that's exactly on it.
 
+And with any options:
+
+15. Asking to go past a section never seeks a player that's already at the furthest allowed place in it.
+
 ## Other rules
 - A forward seek stops at the start of the first unskippable section. Inside one, the viewer can only go back.
+- A request or drag that a section holds short sends no seek, not even a preview, while the player is at the furthest allowed place in that section, or short of it by no more than `position_slack`. The thumb then follows playback again, and a drag resumes as ever. A paused preview that landed beyond that place isn't at it, so the release still seeks.
+- A drag is held short if the finger last steered beyond the furthest allowed place, even if playback has since moved that place on from the thumb.
 - A watched section stays unskippable until the caller removes it.
 - The live window wins over a section that has expired, or is within `live_margin` of it. So with a margin of 20 s, a viewer at the window's start can skip a whole 15 s ad.
 - Sections are judged from where playback has got to, even while a key waits. From a scrub's first seek until it ends, that place only moves forward, and a drag's paused preview doesn't move it. So a loop during a scrub doesn't take back how far the viewer may go.
@@ -59,7 +65,7 @@ These take the place of any above that they differ from.
 - If a section holds the thumb short, that place is the destination. After the seek it keeps its media time, even outside the window.
 - Only a jump can mean live, and only its destination follows the window's end. A key that moves a live destination makes it a fixed one.
 - A key counts from the destination, and does nothing if the window would leave that in place or send it the other way. If a section would leave the thumb in place, or send it back from a forward key, only the destination moves.
-- A request with a destination sends no seek if playback is already in the section that stops it, and the scrub has sent none. That goes for a drag's previews too, and nor is a preview sought while playback is carrying the held thumb along.
+- A request with a destination sends no seek if playback is already in the section that stops it, and the scrub has sent none, even if `live_margin` would allow a place further on. That goes for a drag's previews too.
 - A cancel goes back to where the thumb was, with the destination from before the drag. A request that was waiting at the press is taken up again, so a section that was listed during the drag can give it a destination.
 - A grab and a tap keep the destination, which is still the preview. The thumb doesn't move on to it until the finger lifts, even if the way is clear. The first sideways move replaces it, and steers from the thumb.
 - The viewer waits while a section covers the latest of playback, where the request was stopped, and the start of the reach. So if the seek to a section fails, they play on to it. If the seek to the destination fails, it isn't sent again.

@@ -78,6 +78,8 @@ type Scrub {
   // only moves forward, so that a viewer who goes back over one can still change their mind.
   origin: Duration,
   target: Duration,
+  // How far the last request tried to go. A drag leaves this alone, for a cancel to take up.
+  wanted: Duration,
   last_sought: Duration? = none,
   has_previewed: Bool = false,
   phase: Phase,
@@ -567,6 +569,7 @@ fn ScrubBar.press(edit self, touch: Touch) {
   claim @is_pinned() == (old self).is_grabbed_by(touch)
 
   @player.drop_broken_hold()
+  touched = @window().time_at(touch.along)
   drag = Drag {
     thumb_before: @drag()?.thumb_before else @thumb(),
     was_seek_waiting: @drag()?.was_seek_waiting else @is_seek_waiting(),
@@ -574,7 +577,8 @@ fn ScrubBar.press(edit self, touch: Touch) {
     paced_from: @now,
     along: touch.along,
     speed: touch.speed(@options.band_height),
-    aim: @pickable().nearest(@window().time_at(touch.along)),
+    aim: @pickable().nearest(touched),
+    wanted: touched,
   }
 
   gap = touch.along - @window().fraction_at(@thumb())
@@ -608,15 +612,16 @@ fn ScrubBar.follow_finger(edit self, drag: Drag, leeway: Span) {
   // The aim is on the wrong side if the chapter or limit that held the thumb has gone. Left there,
   // it would keep the thumb still until the finger had made up the gap.
   aim = if target == snapped { drag.aim } else { target }
+  wanted = if drag.wanted > drag.aim { drag.wanted } else { target }
   @pick(target)
-  @request(target, :dragging(Drag { ..drag, aim }))
+  @request(target, :dragging(Drag { ..drag, aim, wanted }))
 }
 
 fn ScrubBar.release(edit self) {
   scrub = @scrub else return
   :dragging(drag) = scrub.phase else return
   if not drag.is_pinned {
-    @request(scrub.target, :waiting(@now))
+    @ask(scrub.target, drag.wanted, @now)
   } else if not drag.was_seek_waiting and scrub.last_sought is some(target) {
     // The tap came while a seek was landing. It has no preview to undo, so that isn't sent again.
     @scrub = Scrub { ..scrub, target, phase: :landing }
@@ -632,7 +637,8 @@ fn ScrubBar.cancel(edit self) {
   @goal = drag.goal_before
   if drag.was_seek_waiting or scrub.last_sought is not none {
     // The limits come later, since a goal needs the old thumb to tell whether it was held short.
-    @scrub = Scrub { ..scrub, target: drag.thumb_before, phase: :waiting(@now) }
+    wanted = if drag.was_seek_waiting { scrub.wanted } else { drag.thumb_before }
+    @scrub = Scrub { ..scrub, target: drag.thumb_before, wanted, phase: :waiting(@now) }
   } else {
     @scrub = Scrub { ..scrub, target: @player.position, phase: :withdrawn }
   }
@@ -641,7 +647,7 @@ fn ScrubBar.cancel(edit self) {
 fn ScrubBar.jump(edit self, time: Duration) {
   if @is_dragging() { return }
   @pick(time, is_live: @player.report.is_sliding and time >= @window().end)
-  @request(time, :waiting(@now))
+  @ask(time, time, @now)
 }
 
 // Moves the picked place for a key, unless the limits would leave it or send it the other way.
@@ -653,7 +659,7 @@ fn ScrubBar.step_to(edit self, time: Duration) {
   target = @reach().nearest(place)
   if target > @thumb() or (target < @thumb() and place < from) {
     @pick(place)
-    @request(target, :waiting(@now + @options.key_delay))
+    @ask(target, time, @now + @options.key_delay)
   } else {
     @move_destination(place)
   }
@@ -661,6 +667,7 @@ fn ScrubBar.step_to(edit self, time: Duration) {
 
 // This starts no scrub, and leaves any seek that's waiting as it is.
 fn ScrubBar.move_destination(edit self, place: Duration) {
+  if edit @scrub is some(scrub) { scrub.wanted = place }
   if @is_carrying() and @goal is some(goal) {
     // The thumb's place isn't a stop until the player has been sent there.
     @goal = Goal { time: place, stop: goal.stop }
@@ -679,6 +686,11 @@ fn ScrubBar.stop_at(edit self, target: Duration) {
   if @goal is some(goal) { @goal = goal.after_seek(target, @window()) }
 }
 
+fn ScrubBar.ask(edit self, place: Duration, wanted: Duration, due: MonotonicTime) {
+  @request(place, :waiting(due))
+  if edit @scrub is some(scrub) { scrub.wanted = wanted }
+}
+
 // Moves the thumb as near to a time as is allowed, and starts a scrub if there isn't one.
 fn ScrubBar.request(edit self, time: Duration, phase: Phase) {
   proved require phase is :dragging(_) | :waiting(_)
@@ -688,7 +700,7 @@ fn ScrubBar.request(edit self, time: Duration, phase: Phase) {
   @scrub = if @scrub is some(scrub) {
     Scrub { ..scrub, target, phase }
   } else {
-    Scrub { origin: @player.position, target, phase }
+    Scrub { origin: @player.position, target, wanted: time, phase }
   }
 }
 
@@ -738,7 +750,8 @@ fn ScrubBar.carry_on(edit self) -> Command? {
     return none
   }
 
-  scrub = Scrub { origin: @player.position, target: @reach().nearest(place), phase: :carrying }
+  target = @reach().nearest(place)
+  scrub = Scrub { origin: @player.position, target, wanted: place, phase: :carrying }
   @scrub = scrub
   if @player.is_busy() { return none }
   @pick(place, goal.is_live)
@@ -779,10 +792,23 @@ fn ScrubBar.seek_target(edit self, scrub: Scrub) -> Command? {
   if is_there { @finish() } else { @seek(scrub, scrub.target, :landing) }
 }
 
-// Whether playback is in the section that holds the thumb short, and no seek has disturbed it.
+// Whether a section holds the viewer short, and the player is as far into it as they may go. A seek
+// would only replay some of it, or skip some by landing on the next keyframe.
 fn ScrubBar.is_already_in_section(self, scrub: Scrub) -> Bool {
-  if @destination() is none or scrub.last_sought is not none { return false }
-  @unskippable.any(section => covers(section, @player.position) and covers(section, scrub.target))
+  wanted = @drag()?.wanted else scrub.wanted
+  if wanted <= scrub.target { return false }
+  limit = @reach().end
+
+  // `live_margin` can put the limit ahead of playback, but a destination can wait for that part.
+  can_wait = @destination() is not none and scrub.last_sought is none
+  wanted > limit
+    and (@is_reported(limit) or can_wait)
+    and @unskippable.any(section => covers(section, limit) and section.start <= @player.position)
+}
+
+// Whether the last fresh report gave this position, or fell short of it by no more than the slack.
+fn ScrubBar.is_reported(self, time: Duration) -> Bool {
+  @player.report.position <= time <= @player.report.position + @options.position_slack
 }
 
 fn ScrubBar.drag_preview(self, drag: Drag) -> Preview {
@@ -797,9 +823,6 @@ fn ScrubBar.drag_preview(self, drag: Drag) -> Preview {
 fn ScrubBar.preview_due(self, drag: Drag, preview: Preview) -> MonotonicTime? {
   scrub = try @scrub
   if drag.is_pinned or @has_window_expired() or @is_already_in_section(scrub) { return none }
-
-  // A held thumb moves on as its section plays, and seeking after it would make playback stutter.
-  if @destination() is not none and scrub.target == @player.position { return none }
 
   // Without `nearest`, a finger resting on a sliding window's start would seek again and again.
   if scrub.last_sought is some(time) and @available().nearest(time) == preview.time { return none }
@@ -1025,11 +1048,6 @@ spec fn ScrubBar.is_covered(self, time: Duration) -> Bool {
 }
 
 spec fn ScrubBar.has_sought(self) -> Bool { @scrub?.last_sought is not none }
-
-// Whether the last fresh report gave this position, or fell short of it by no more than the slack.
-spec fn ScrubBar.is_reported(self, time: Duration) -> Bool {
-  @player.report.position <= time <= @player.report.position + @options.position_slack
-}
 
 // Whether the bar takes playback to be where the player said, unless a seek has moved it since.
 spec fn ScrubBar.follows_reports(self) -> Bool {

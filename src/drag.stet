@@ -28,6 +28,8 @@ pub data Drag {
   speed: Speed,
   // The time that the finger has steered to, before any snap to a chapter.
   aim: Duration,
+  // Where the finger would have put the thumb, if no limit held it back.
+  wanted: Duration,
   // How far along the bar the finger was from the thumb, if its press grabbed that.
   gap: F64 = 0.0,
   // Whether the thumb was grabbed, and the finger has yet to move sideways.
@@ -65,7 +67,9 @@ pub fn Drag.moved(
     reach.nearest(from) + window.share((along - @along) * speed.rate)
   }
 
-  Drag { ..self, along, speed, aim: reach.nearest(aim), is_pinned: false }
+  is_resting = speed is not :full and along == @along
+  wanted = if is_resting { @wanted } else { aim }
+  Drag { ..self, along, speed, aim: reach.nearest(aim), wanted, is_pinned: false }
 }
 
 // Where a move may put the thumb. Off the bar, that's only in the direction that the finger went.

@@ -1,5 +1,5 @@
 // Requests and drags that a section holds short, when the player is already in it.
-import scrubbar { Options, Report }
+import scrubbar { Event, Options, Report, Span, Touch }
 import ../src/helpers { paused, playing }
 import ./rig { Rig, ad, either_way }
 
@@ -49,6 +49,49 @@ test "a player that a preview took out of its section is still sent back" {
   rig.send(:release)
   rig.report_at(1.1s, paused(610s, done: 3))
   expect rig.sent == [:pause, :seek(200s), :seek(610s), :resume]
+}
+
+test "a click that's over before its pause lands sends no seek, even if that's in the next section" {
+  landed = each(611s, 630.5s)
+  var rig = in_the_ad()
+  rig.send(:unskippable([ad, Span(630s, 645s)]))
+  rig.press(0.8)
+  rig.send(:release)
+  if each(false, true) {
+    rig.press(0.2)
+    rig.send(:cancel)
+  }
+
+  rig.report_at(1s, paused(landed, done: 1))
+  expect rig.sent == [:pause, :resume] and rig.bar.thumb() == landed
+}
+
+test "a section that's listed during a drag holds it short too" {
+  var rig = either_way(paused(610s))
+  rig.press(0.8)
+  rig.send(:unskippable([ad]))
+  if each(false, true) { rig.move(0.8, away: 160.0) }
+  rig.wait(1s)
+  rig.send(:release)
+  expect rig.sent == [] and rig.bar.thumb() == 610s
+}
+
+test "a request for the very place that's playing isn't held short, and is sought" {
+  var rig = either_way(paused(610s))
+  rig.send(:unskippable([ad]))
+  rig.send(each(Event.jump(610s), :press(Touch { along: 0.61 })))
+  rig.send(:release)
+  expect rig.sent == [:seek(610s)]
+}
+
+test "a paused preview of the middle of a section gets the viewer past none of it" {
+  var rig = either_way(paused(500s))
+  rig.press(0.62)
+  rig.wait(1s)
+  rig.report()
+  rig.send(:unskippable([ad]))
+  rig.send(:release)
+  expect rig.sent == [:seek(620s), :seek(600s)]
 }
 
 // Each of these asks to go past the ad, if it asks for anything.

@@ -39,8 +39,9 @@ test "playing into a section while a key waits moves the limit along" {
   rig.send(:skip(-10s))
   play_to(edit rig, 100.1s)
   rig.send(:skip(60s))
+  expect rig.bar.thumb() == 100.1s
   rig.wait(1s)
-  expect rig.sent == [:seek(100.1s)]
+  expect rig.sent == [] and rig.bar.preview() is none
 }
 
 test "playing out of a section while a key waits frees the next key" {
@@ -84,7 +85,7 @@ test "after going back over a section, the way forward is open only until the sc
 
 test "playing out of a section frees the viewer, even after the scrub's first seek" {
   var rig = with_an_ad(129.9s)
-  rig.send(:jump(500s))
+  rig.send(:jump(129.9s))
   rig.send(:skip(-1s))
   rig.player.is_playing = each(true, false)
   play_to(edit rig, 130.1s)
