@@ -36,6 +36,7 @@ And with any options:
 - A watched section stays unskippable until the caller removes it.
 - The live window wins over a section that has expired, or is within `live_margin` of it. So with a margin of 20 s, a viewer at the window's start can skip a whole 15 s ad.
 - Sections are judged from where playback has got to, even while a key waits. From a scrub's first seek until it ends, that place only moves forward, and a drag's paused preview doesn't move it. So a loop during a scrub doesn't take back how far the viewer may go.
+- Once any seek but a preview has landed, a section behind that place doesn't hold the viewer back, even while paused. A paused player that hasn't moved since that seek was sent, and is nearer the last preview than the seek's place, is taken to be still on the preview.
 - A viewer who goes back over an unskippable section can return in the same scrub, but not once it has ended.
 - A request that's out of reach goes to the nearest allowed place. It's checked again until its seek is sent.
 - A key does nothing if the limits would leave the thumb in place, or send it the other way.

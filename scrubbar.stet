@@ -81,17 +81,29 @@ type Scrub {
   // How far the last request tried to go. A drag leaves this alone, for a cancel to take up.
   wanted: Duration,
   last_sought: Duration? = none,
-  has_previewed: Bool = false,
+  // Where the player was when that seek was sent, while it's still out and isn't a preview.
+  sought_from: Duration? = none,
+  // The last preview that was sought, until another kind of seek has taken the player from it.
+  previewed: Duration? = none,
   phase: Phase,
 }
   claim if @phase is :landing { @last_sought == @target }
   claim if @phase is :withdrawn | :carrying { @last_sought is none }
-  claim if @phase is :carrying { not @has_previewed }
+  claim if @phase is :carrying { @previewed is none }
   claim @phase.can_follow(@last_sought)
 
 // Whether a report shows where the viewer has got to. If a paused preview counted, it would be a
 // way past a section that's listed late.
-fn Scrub.is_watched(self, report: Report) -> Bool { report.is_playing or not @has_previewed }
+fn Scrub.is_watched(self, report: Report) -> Bool {
+  report.is_playing or not @is_on_preview(report.position)
+}
+
+// A later seek has failed if the player hasn't moved, and is nearer the preview than that seek.
+fn Scrub.is_on_preview(self, position: Duration) -> Bool {
+  preview = @previewed else return false
+  (some(from), some(sought)) = (@sought_from, @last_sought) else return true
+  position == from and (position - preview).abs() < (position - sought).abs()
+}
 
 type Phase =
   | dragging(Drag)
@@ -189,15 +201,23 @@ pub fn ScrubBar.handle(edit self, event: Event, now: MonotonicTime) -> Command? 
       and scrub.last_sought is not none
       and @scrub is not none
       and not is_carried {
-    @origin() == if is_ignored { scrub.origin } else { scrub.origin_after(event) }
+    @origin() == if is_ignored { scrub.origin } else { (old self).origin_after(scrub, event) }
   } else if (old self).follows_reports() {
     @is_reported(@origin())
   }
 
+  // A preview lasts until a report shows that another kind of seek has taken the player from it.
   claim if succeeds and @scrub is some(scrub) {
-    scrub.has_previewed
-      == (((old @scrub)?.has_previewed == true and not is_carried)
-        or (@is_dragging() and result is some(:seek(_))))
+    is_heard = event is :report(_) and not is_ignored
+    has_left = is_heard and (old @scrub)?.is_on_preview(@player.report.position) == false
+    previewed = if has_left or is_carried { none } else { (old @scrub)?.previewed }
+    match result {
+      some(:seek(time)) if @is_dragging() => scrub.previewed == time and scrub.sought_from is none
+      some(:seek(_)) =>
+        scrub.previewed == previewed and scrub.sought_from == @player.report.position
+      else => scrub.previewed == previewed
+        and scrub.sought_from == if is_heard { none } else { (old @scrub)?.sought_from }
+    }
   }
 
   // A jump replaces the target, and only the limits can move one that's waiting to be sought.
@@ -228,7 +248,7 @@ pub fn ScrubBar.handle(edit self, event: Event, now: MonotonicTime) -> Command? 
       and (old self).is_up_to_date()
       and old @scrub is some(scrub)
       and @scrub is none {
-    scrub.last_sought == @final_target(scrub, old @goal, event)
+    scrub.last_sought == @final_target(old self, scrub, event)
       or @has_window_expired()
       or @needs_no_seek(old self)
       or (old self).is_carrying()
@@ -561,8 +581,11 @@ fn ScrubBar.follow_playback(edit self, report: Report) {
   if scrub.last_sought is none {
     scrub.origin = @player.position
   } else if scrub.is_watched(report) {
-    scrub.origin = max(scrub.origin, report.position)
+    scrub.origin = max(scrub.origin, @player.position)
   }
+
+  if not scrub.is_on_preview(report.position) { scrub.previewed = none }
+  scrub.sought_from = none
 }
 
 fn ScrubBar.press(edit self, touch: Touch) {
@@ -789,7 +812,8 @@ fn ScrubBar.seek_target(edit self, scrub: Scrub) -> Command? {
   is_there = (scrub.last_sought == scrub.target and @player.position == scrub.target)
     or @is_already_in_section(scrub)
 
-  if is_there { @finish() } else { @seek(scrub, scrub.target, :landing) }
+  if is_there { return @finish() }
+  @seek(Scrub { ..scrub, sought_from: @player.report.position }, scrub.target, :landing)
 }
 
 // Whether a section holds the viewer short, and the player is as far into it as they may go. A seek
@@ -843,7 +867,7 @@ fn ScrubBar.seek_preview(edit self, scrub: Scrub, drag: Drag) -> Command? {
   due = try @preview_due(drag, preview)
   if @now < due { return none }
   phase = Phase.dragging(Drag { ..drag, paced_from: @now })
-  @seek(Scrub { ..scrub, has_previewed: true }, preview.time, phase)
+  @seek(Scrub { ..scrub, previewed: preview.time, sought_from: none }, preview.time, phase)
 }
 
 fn ScrubBar.seek(edit self, scrub: Scrub, time: Duration, phase: Phase) -> Command {
@@ -873,17 +897,17 @@ spec fn ScrubBar.allows(self, time: Duration) -> Bool {
 }
 
 // Where an event that isn't ignored leaves the origin of a scrub that has already sought.
-spec fn Scrub.origin_after(self, event: Event) -> Duration {
-  match event {
-    :report(report) if @is_watched(report) => max(@origin, report.position)
-    else => @origin
-  }
+spec fn ScrubBar.origin_after(self, scrub: Scrub, event: Event) -> Duration {
+  :report(report) = event else return scrub.origin
+  if not scrub.is_watched(report) { return scrub.origin }
+  is_rounded = @player.position - @options.position_slack <= report.position <= @player.position
+  max(scrub.origin, if is_rounded { @player.position } else { report.position })
 }
 
 // Where a scrub has to have sought, if this event ends it.
-spec fn ScrubBar.final_target(self, scrub: Scrub, goal: Goal?, event: Event) -> Duration {
-  reach = limits.reachable(@available(), @unskippable, scrub.origin_after(event))
-  picked = if goal is some(asked) and asked.stop is none and event is not :stay {
+spec fn ScrubBar.final_target(self, before: ScrubBar, scrub: Scrub, event: Event) -> Duration {
+  reach = limits.reachable(@available(), @unskippable, before.origin_after(scrub, event))
+  picked = if before.goal is some(asked) and asked.stop is none and event is not :stay {
     asked.destination(scrub.target, @window()) else scrub.target
   } else {
     scrub.target
@@ -963,7 +987,7 @@ spec fn ScrubBar.asked_for(self, event: Event) -> Duration? {
 
 // Where sections are judged from after an event that isn't ignored, less any slack.
 spec fn ScrubBar.played_to(self, event: Event) -> Duration {
-  if @scrub is some(scrub) and scrub.last_sought is not none { return scrub.origin_after(event) }
+  if @scrub is some(scrub) and scrub.last_sought is not none { return @origin_after(scrub, event) }
   if event is :report(report) { report.position } else { @player.report.position }
 }
 

@@ -24,7 +24,8 @@ internal spec fn ScrubBar.agrees_on_scrub(self, referee: Referee) -> Bool {
     and @thumb() == referee.picture.thumb
     and (@scrub is not none) == referee.picture.is_scrubbing
     and @scrub?.last_sought == referee.sought
-    and (@scrub?.has_previewed == true) == referee.has_previewed
+    and @scrub?.sought_from == referee.sought_from
+    and @scrub?.previewed == referee.previewed
     and @is_undisturbed() == (referee.sought is none and not referee.has_asked)
     and @drag()?.thumb_before == referee.dragged_from
     and referee.deadline <= @now + @options.key_delay

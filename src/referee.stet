@@ -32,8 +32,10 @@ pub data Referee {
   played_to: Duration,
   // This scrub's last seek.
   sought: Duration? = none,
-  // Whether a drag in this scrub has sought. If so, a paused player may only be showing a preview.
-  has_previewed: Bool = false,
+  // The last report's position when that was sent outside a drag, until the next fresh report.
+  sought_from: Duration? = none,
+  // A drag's last seek, while a paused player may only be showing that preview.
+  previewed: Duration? = none,
   // Whether a key, a jump or a release has asked for a place in this scrub.
   has_asked: Bool = false,
   // Whether one of those, or a cancel, is still to be sought. A drag sets that aside.
@@ -177,7 +179,8 @@ fn Referee.note_event(edit self, event: Event, now: MonotonicTime, picture: Pict
     :report(report) => {
       @report = report
       @window = report.window
-      is_watching = report.is_playing or not @has_previewed
+      if @sought_from.take() is some(from) and not @has_seek_failed(from) { @previewed = none }
+      is_watching = report.is_playing or @previewed is none
       if @sought is none or (is_watching and report.position > @played_to) {
         @played_to = report.position
       }
@@ -204,13 +207,22 @@ fn Referee.note_event(edit self, event: Event, now: MonotonicTime, picture: Pict
   }
 }
 
+// Whether the player is still where a preview left it, and that's no landing for the last seek.
+fn Referee.has_seek_failed(self, from: Duration) -> Bool {
+  @report.position == from
+    and @sought is some(sought)
+    and @previewed is some(preview)
+    and (from - sought).abs() > (from - preview).abs()
+}
+
 fn Referee.note_answer(edit self, command: Command?, picture: Picture) {
   @picture = picture
   if command is not none { @commands_sent += 1 }
   if command is some(:seek(time)) {
     @sought = time
     @is_seek_owed = false
-    if @dragged_from is not none { @has_previewed = true }
+    @sought_from = if @dragged_from is none { @report.position } else { none }
+    if @dragged_from is not none { @previewed = time }
   }
 
   if @dragged_from is none {
@@ -222,7 +234,8 @@ fn Referee.note_answer(edit self, command: Command?, picture: Picture) {
 
 fn Referee.end_scrub(edit self) {
   @sought = none
-  @has_previewed = false
+  @sought_from = none
+  @previewed = none
   @has_asked = false
   @is_seek_owed = false
   @played_to = @report.position
