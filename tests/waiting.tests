@@ -1,6 +1,6 @@
 // Requests whose limits change while they wait to be sought.
 import scrubbar { Command, Event, Options, Report, Span }
-import ../src/helpers { paused, playing }
+import ../src/helpers { film, paused, playing }
 import ./rig { Rig, ad, either_way }
 
 // The viewer jumps from 500 s to 800 s, and the ad is listed while that seek is out.
@@ -70,4 +70,58 @@ test "with no seek out and no destination, a key counts from the thumb" {
   for amount in [10s, -10s] { rig.send(:skip(amount)) }
   rig.send_at(0.3s, :tick)
   expect rig.sent == [:seek(590s)]
+}
+
+// In tenths of the film.
+type Place = Int where 0 <= it <= 10
+type Change = list(Place?) | report(Place, Place) | press(Place) | grab | let_go
+
+test "a request goes to the allowed place that's nearest when it's sought, whatever came between" (
+  asked: Place,
+  changes: [Change; 8],
+  has_landed: Bool,
+) {
+  carries_on = each(false, true)
+  var rig = Rig(paused(450s), Options { carries_on, grab_radius: 0.001 })
+  place = asked * 100s
+  rig.send(:chapters([place]))
+  rig.send(:jump(850s))
+  played_to = if has_landed { 850s } else { 450s }
+  rig.player.position = played_to
+  chapter_key = if place > 850s { Event.next_chapter } else { :previous_chapter }
+  rig.send(each(Event.jump(place), :skip(place - 850s), chapter_key))
+
+  var section: Span? = none, is_tap = false
+  for change in changes[..] + [Change.let_go, :report(0, 10)] {
+    if rig.sent.size > 1 { break }
+    match change {
+      :list(start) => {
+        section = start.map(tenths => Span(tenths * 100s, tenths * 100s + 30s))
+        rig.send(:unskippable(if section is some(span) { [span] } else { [] }))
+      }
+      :report(one, other) => {
+        rig.player.window = Span(min(one, other) * 100s, max(one, other) * 100s)
+        rig.report()
+      }
+      :press(tenths) => {
+        is_tap = false
+        rig.press(F64(tenths) / 10.0)
+      }
+      :grab => {
+        is_tap = not rig.bar.is_dragging()
+        rig.press(rig.bar.window().fraction_at(rig.bar.thumb()))
+      }
+      :let_go => rig.send(if is_tap { :release } else { :cancel })
+    }
+  }
+
+  rig.wait(1s)
+  available = place.clamp(rig.player.window.start, rig.player.window.end)
+  var allowed = available
+  if section is some(span) and span.start >= max(rig.player.window.start, played_to) {
+    allowed = min(available, span.start)
+  }
+
+  expect rig.sent == [:seek(850s), :seek(allowed)]
+  expect rig.bar.destination() == if carries_on and allowed < available { available } else { none }
 }
