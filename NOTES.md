@@ -28,6 +28,7 @@ And these hold of `grab_radius`:
 And with any options:
 
 15. Asking to go past a section never seeks a player that's already at the furthest allowed place in it.
+16. If the last place that I asked for is allowed when its seek is sent, the seek goes there, whatever the limits were meanwhile.
 
 ## Other rules
 - A forward seek stops at the start of the first unskippable section. Inside one, the viewer can only go back.
@@ -38,7 +39,9 @@ And with any options:
 - Sections are judged from where playback has got to, even while a key waits. From a scrub's first seek until it ends, that place only moves forward, and a drag's paused preview doesn't move it. So a loop during a scrub doesn't take back how far the viewer may go.
 - Once any seek but a preview has landed, a section behind that place doesn't hold the viewer back, even while paused. A paused player that hasn't moved since that seek was sent, and is nearer the last preview than the seek's place, is taken to be still on the preview.
 - A viewer who goes back over an unskippable section can return in the same scrub, but not once it has ended.
-- A request that's out of reach goes to the nearest allowed place. It's checked again until its seek is sent.
+- A waiting request goes to the allowed place nearest the one that was asked for, as the limits stand when its seek is sent. Until then the thumb shows that place, and moves with the limits.
+- A release asks for the destination, or else the thumb's place. So a limit that pushed a drag's thumb isn't undone when it goes.
+- A key counts from the thumb. But if a section is listed behind a seek that's still out, other than a preview, keys back count from the place that was asked for, and so add up.
 - A key does nothing if the limits would leave the thumb in place, or send it the other way.
 - Keys and jumps don't pause playback, and are ignored during a drag.
 - A press that starts a drag grabs the thumb if it's within `grab_radius` of where the thumb is drawn, along the bar and at any speed. A finger beyond the bar's end is measured from where it really is.
@@ -67,7 +70,7 @@ These take the place of any above that they differ from.
 - Only a jump can mean live, and only its destination follows the window's end. A key that moves a live destination makes it a fixed one.
 - A key counts from the destination, and does nothing if the window would leave that in place or send it the other way. If a section would leave the thumb in place, or send it back from a forward key, only the destination moves.
 - A request with a destination sends no seek if playback is already in the section that stops it, and the scrub has sent none, even if `live_margin` would allow a place further on. That goes for a drag's previews too.
-- A cancel goes back to where the thumb was, with the destination from before the drag. A request that was waiting at the press is taken up again, so a section that was listed during the drag can give it a destination.
+- A cancel goes back to where the thumb was, with the destination from before the drag. A request that was waiting at the press, or whose seek was out, is taken up again, so a section that has been listed since can give it a destination.
 - A grab and a tap keep the destination, which is still the preview. The thumb doesn't move on to it until the finger lifts, even if the way is clear. The first sideways move replaces it, and steers from the thumb.
 - The viewer waits while a section covers the latest of playback, where the request was stopped, and the start of the reach. So if the seek to a section fails, they play on to it. If the seek to the destination fails, it isn't sent again.
 - The bar's own jump is a scrub. If the player is busy, the thumb moves at once, but the destination stays and the jump is decided afresh until its seek is sent. So `:stay` still calls it off.

@@ -18,6 +18,7 @@ import ./src/pause_referee { PauseReferee }
 import ./src/player as playback { Player }
 import ./src/previews { Preview }
 import ./src/referee { Referee }
+import ./src/request { Request }
 import ./src/span
 
 pub type Command = playback.Command
@@ -78,8 +79,8 @@ type Scrub {
   // only moves forward, so that a viewer who goes back over one can still change their mind.
   origin: Duration,
   target: Duration,
-  // How far the last request tried to go. A drag leaves this alone, for a cancel to take up.
-  wanted: Duration,
+  // A drag leaves this alone until its release, so that a cancel can take it up again.
+  asked: Request,
   last_sought: Duration? = none,
   // Where the player was when that seek was sent, while it's still out and isn't a preview.
   sought_from: Duration? = none,
@@ -471,7 +472,7 @@ pub fn ScrubBar.handle(edit self, event: Event, now: MonotonicTime) -> Command? 
     :jump(time) => @jump(time)
     :next_chapter => if chapters.next(@chapter_starts, @place()) is some(start) { @step_to(start) }
     :previous_chapter => @step_to(@previous_chapter())
-    :stay => if not @is_dragging() { @goal = none }
+    :stay => @stay()
     :pause | :tick => {}
   }
 
@@ -549,7 +550,15 @@ fn ScrubBar.origin(self) -> Duration { @scrub?.origin else @player.position }
 // The place that the viewer has picked, which the next key or move goes on from. A finger that
 // grabs the thumb goes on from that, wherever they were bound.
 fn ScrubBar.place(self) -> Duration {
-  if @is_pinned() { @thumb() } else { @destination() else @thumb() }
+  if @is_pinned() { @thumb() } else { @destination() else @unsettled_place() else @thumb() }
+}
+
+// A request's place, if it's beyond a section that the seek that's out may yet leave behind.
+fn ScrubBar.unsettled_place(self) -> Duration? {
+  scrub = try @scrub
+  if scrub.phase is not :waiting(_) or scrub.sought_from is none { return none }
+  place = min(scrub.asked.place, @window().end)
+  if min(place, try scrub.last_sought) > @reach().end { place } else { none }
 }
 
 // Where a key or a drag may pick its place.
@@ -606,7 +615,7 @@ fn ScrubBar.press(edit self, touch: Touch) {
 
   gap = touch.along - @window().fraction_at(@thumb())
   if not @is_dragging() and is_grab(gap, @options.grab_radius) {
-    @request(@thumb(), :dragging(Drag { ..drag, aim: @thumb(), gap, is_pinned: true }))
+    @move_thumb(@thumb(), :dragging(Drag { ..drag, aim: @thumb(), gap, is_pinned: true }))
   } else {
     @follow_finger(drag, @pickable())
   }
@@ -616,7 +625,7 @@ fn ScrubBar.move(edit self, touch: Touch) {
   drag = @drag() else return
   speed = touch.speed(@options.band_height)
   if drag.is_pinned and touch.along == drag.along {
-    @request(@thumb(), :dragging(Drag { ..drag, speed }))
+    @move_thumb(@thumb(), :dragging(Drag { ..drag, speed }))
     return
   }
 
@@ -637,14 +646,14 @@ fn ScrubBar.follow_finger(edit self, drag: Drag, leeway: Span) {
   aim = if target == snapped { drag.aim } else { target }
   wanted = if drag.wanted > drag.aim { drag.wanted } else { target }
   @pick(target)
-  @request(target, :dragging(Drag { ..drag, aim, wanted }))
+  @move_thumb(target, :dragging(Drag { ..drag, aim, wanted }))
 }
 
 fn ScrubBar.release(edit self) {
   scrub = @scrub else return
   :dragging(drag) = scrub.phase else return
   if not drag.is_pinned {
-    @ask(scrub.target, drag.wanted, @now)
+    @ask(Request { place: @place(), wanted: drag.wanted }, @now)
   } else if not drag.was_seek_waiting and scrub.last_sought is some(target) {
     // The tap came while a seek was landing. It has no preview to undo, so that isn't sent again.
     @scrub = Scrub { ..scrub, target, phase: :landing }
@@ -658,19 +667,33 @@ fn ScrubBar.cancel(edit self) {
   scrub = @scrub else return
   :dragging(drag) = scrub.phase else return
   @goal = drag.goal_before
-  if drag.was_seek_waiting or scrub.last_sought is not none {
-    // The limits come later, since a goal needs the old thumb to tell whether it was held short.
-    wanted = if drag.was_seek_waiting { scrub.wanted } else { drag.thumb_before }
-    @scrub = Scrub { ..scrub, target: drag.thumb_before, wanted, phase: :waiting(@now) }
+
+  // The limits come later, since a goal needs the old thumb to tell whether it was held short.
+  restored = Scrub { ..scrub, target: drag.thumb_before, phase: :waiting(@now) }
+  if drag.was_seek_waiting {
+    @scrub = restored
+  } else if scrub.last_sought is not none {
+    // A request that had been sought is made again, and this time a section may stop it.
+    @scrub = Scrub { ..restored, asked: Request(drag.thumb_before, scrub.asked.may_carry_on) }
+    if scrub.asked.may_carry_on and @goal is none { @pick(drag.thumb_before) }
   } else {
     @scrub = Scrub { ..scrub, target: @player.position, phase: :withdrawn }
   }
 }
 
+fn ScrubBar.stay(edit self) {
+  if @is_dragging() { return }
+  is_held = @destination() is not none and @goal?.stop is none
+  @goal = none
+  edit scrub = @scrub else return
+  scrub.asked.may_carry_on = false
+  if is_held { scrub.asked.place = scrub.target }
+}
+
 fn ScrubBar.jump(edit self, time: Duration) {
   if @is_dragging() { return }
   @pick(time, is_live: @player.report.is_sliding and time >= @window().end)
-  @ask(time, time, @now)
+  @ask(Request(time), @now)
 }
 
 // Moves the picked place for a key, unless the limits would leave it or send it the other way.
@@ -682,15 +705,15 @@ fn ScrubBar.step_to(edit self, time: Duration) {
   target = @reach().nearest(place)
   if target > @thumb() or (target < @thumb() and place < from) {
     @pick(place)
-    @ask(target, time, @now + @options.key_delay)
+    @ask(Request(time), @now + @options.key_delay)
   } else {
+    if edit @scrub is some(scrub) { scrub.asked = Request(time) }
     @move_destination(place)
   }
 }
 
 // This starts no scrub, and leaves any seek that's waiting as it is.
 fn ScrubBar.move_destination(edit self, place: Duration) {
-  if edit @scrub is some(scrub) { scrub.wanted = place }
   if @is_carrying() and @goal is some(goal) {
     // The thumb's place isn't a stop until the player has been sent there.
     @goal = Goal { time: place, stop: goal.stop }
@@ -709,13 +732,13 @@ fn ScrubBar.stop_at(edit self, target: Duration) {
   if @goal is some(goal) { @goal = goal.after_seek(target, @window()) }
 }
 
-fn ScrubBar.ask(edit self, place: Duration, wanted: Duration, due: MonotonicTime) {
-  @request(place, :waiting(due))
-  if edit @scrub is some(scrub) { scrub.wanted = wanted }
+fn ScrubBar.ask(edit self, asked: Request, due: MonotonicTime) {
+  @move_thumb(asked.place, :waiting(due))
+  if edit @scrub is some(scrub) { scrub.asked = asked }
 }
 
 // Moves the thumb as near to a time as is allowed, and starts a scrub if there isn't one.
-fn ScrubBar.request(edit self, time: Duration, phase: Phase) {
+fn ScrubBar.move_thumb(edit self, time: Duration, phase: Phase) {
   proved require phase is :dragging(_) | :waiting(_)
   proved require phase.can_follow(@scrub?.last_sought)
 
@@ -723,21 +746,24 @@ fn ScrubBar.request(edit self, time: Duration, phase: Phase) {
   @scrub = if @scrub is some(scrub) {
     Scrub { ..scrub, target, phase }
   } else {
-    Scrub { origin: @player.position, target, wanted: time, phase }
+    Scrub { origin: @player.position, target, asked: Request(@thumb(), may_carry_on: false), phase }
   }
 }
 
-// The window and the sections can change while a target waits to be sought.
+// The window and the sections can change while a target waits to be sought. A request is judged
+// afresh each time, but a drag goes on from wherever they've pushed it.
 fn ScrubBar.keep_target_in_reach(edit self) {
-  scrub = @scrub else return
+  var scrub = @scrub else return
   if scrub.phase is not :dragging(_) | :waiting(_) { return }
-  if @goal is some(goal) and goal.stop is none and not @is_pinned() {
-    place = @place()
-    @pick(place, goal.is_live)
-    @request(place, scrub.phase)
-  } else {
-    @request(scrub.target, scrub.phase)
+  goal = if @goal?.stop is none and not @is_pinned() { @goal } else { none }
+  if goal?.is_live == true and @destination() is some(live_edge) {
+    scrub.asked = Request(max(scrub.asked.place, live_edge))
+    @scrub = scrub
   }
+
+  place = if @is_dragging() { @place() } else { scrub.asked.place }
+  if goal is some(picked) { @pick(place, picked.is_live) }
+  @move_thumb(place, scrub.phase)
 }
 
 fn ScrubBar.next_command(edit self) -> Command? {
@@ -774,7 +800,7 @@ fn ScrubBar.carry_on(edit self) -> Command? {
   }
 
   target = @reach().nearest(place)
-  scrub = Scrub { origin: @player.position, target, wanted: place, phase: :carrying }
+  scrub = Scrub { origin: @player.position, target, asked: Request(place), phase: :carrying }
   @scrub = scrub
   if @player.is_busy() { return none }
   @pick(place, goal.is_live)
@@ -819,7 +845,7 @@ fn ScrubBar.seek_target(edit self, scrub: Scrub) -> Command? {
 // Whether a section holds the viewer short, and the player is as far into it as they may go. A seek
 // would only replay some of it, or skip some by landing on the next keyframe.
 fn ScrubBar.is_already_in_section(self, scrub: Scrub) -> Bool {
-  wanted = @drag()?.wanted else scrub.wanted
+  wanted = @drag()?.wanted else scrub.asked.wanted
   if wanted <= scrub.target { return false }
   limit = @reach().end
 

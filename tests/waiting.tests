@@ -72,6 +72,47 @@ test "with no seek out and no destination, a key counts from the thumb" {
   expect rig.sent == [:seek(590s)]
 }
 
+test "so does one during a seek that a section had already held short" {
+  var rig = Rig(playing(500s))
+  rig.send(:unskippable([ad]))
+  for event in [Event.jump(800s), :jump(800s), :skip(-10s)] { rig.send(event) }
+  rig.report_at(1s, playing(600s, done: 1))
+  expect rig.sent == [:seek(600s), :seek(590s)]
+}
+
+test "a request beyond the window goes to its end as that stands at the seek" {
+  var rig = either_way(playing(990s))
+  rig.send(:skip(30s))
+  rig.report_at(0.3s, Report { ..playing(990.3s), window: Span(0s, 1005s) })
+  expect rig.sent == [:seek(1005s)]
+}
+
+test "a release asks for the destination or the thumb, and not for the finger's place" {
+  (carries_on, place) = each((false, 600s), (true, 800s))
+  var rig = Rig(playing(500s), Options { carries_on })
+  rig.send(:unskippable([ad]))
+  rig.press(0.8)
+  rig.send(:release)
+  rig.send(:unskippable([Span(550s, 560s)]))
+  rig.send(:unskippable([]))
+  rig.settle()
+  expect rig.sent == [:pause, :seek(place), :resume]
+}
+
+test "a viewer who chose to stay goes no further than the thumb, and a cancel doesn't undo that" {
+  var rig = Rig(playing(500s), Options { carries_on: true })
+  for event in [Event.unskippable([ad]), :pause, :jump(800s), :stay, :unskippable([])] {
+    rig.send(event)
+  }
+
+  rig.report()
+  rig.send(:unskippable([Span(550s, 560s)]))
+  rig.press(0.2)
+  rig.send(:cancel)
+  rig.report_at(1s, paused(500s, done: 2))
+  expect rig.sent == [:pause, :seek(600s), :seek(550s)] and rig.bar.destination() is none
+}
+
 // In tenths of the film.
 type Place = Int where 0 <= it <= 10
 type Change = list(Place?) | report(Place, Place) | press(Place) | grab | let_go

@@ -1,0 +1,14 @@
+// Remembers what a viewer asked for, since the limits may change before it's sought.
+
+pub data Request {
+  // Where to seek, if the limits allow it by then.
+  place: Duration,
+  // How far the viewer tried to go. It's beyond that place if they settled for a held thumb.
+  wanted: Duration,
+  // Whether a section that stops it may leave a destination.
+  may_carry_on: Bool = true,
+}
+
+pub fn Request.new(place: Duration, may_carry_on: Bool = true) -> Request {
+  Request { place, wanted: place, may_carry_on }
+}
