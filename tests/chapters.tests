@@ -1,6 +1,6 @@
 import scrubbar { Event, Report, Span }
 import ../src/helpers { paused }
-import ./rig { Rig, live }
+import ./rig { Rig, either_way, live }
 
 fn with_chapters(position: Duration) -> Rig {
   var rig = Rig(paused(position))
@@ -101,4 +101,22 @@ test "going back doesn't go forward when the window has left playback behind" {
   rig.send(each(Event.previous_chapter, :skip(-10s)))
   rig.wait(1s)
   expect rig.sent == [] and rig.bar.thumb() == 90s
+}
+
+// The key has sought the first of two chapters, and the paused player has landed here.
+fn landed_at(position: Duration) -> Rig {
+  var rig = either_way(paused(500s))
+  rig.send(:chapters([600s, 700s]))
+  rig.send(:next_chapter)
+  rig.wait(0.3s)
+  rig.report_at(0.5s, paused(position, done: 1))
+  rig
+}
+
+test "the next chapter isn't the one that was just sought, if that landed within the grace" {
+  (landed, next) = each((598s, 700s), (597s, 700s), (596.9s, 600s))
+  var rig = landed_at(landed)
+  rig.send_at(1s, :next_chapter)
+  rig.wait(0.3s)
+  expect rig.sent == [:seek(600s), :seek(next)]
 }
