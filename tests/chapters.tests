@@ -1,4 +1,4 @@
-import scrubbar { Event, Report, Span }
+import scrubbar { Event, Options, Report, Span }
 import ../src/helpers { paused }
 import ./rig { Rig, either_way, live }
 
@@ -119,4 +119,23 @@ test "the next chapter isn't the one that was just sought, if that landed within
   rig.send_at(1s, :next_chapter)
   rig.wait(0.3s)
   expect rig.sent == [:seek(600s), :seek(next)]
+}
+
+// In seconds. There are few, so that chapters are often closer together than the grace.
+type Start = Int where 10 <= it <= 30
+type Shortfall = Int where 0 <= it <= 5
+
+test "the key visits each chapter once and in order, however short of it each seek lands" (
+  starts: List<Start>,
+  shortfalls: [Shortfall; 4],
+) {
+  var rig = either_way(paused(0s), Options { chapter_grace: 5s })
+  rig.send(:chapters(starts.map(start => start * 1s)))
+  for press in 0..=starts.size {
+    rig.send(:next_chapter)
+    rig.wait(1s)
+    if rig.seeks().get(press) is some(time) { rig.play_to(time - shortfalls[press % 4] * 1s) }
+  }
+
+  expect rig.seeks() == Set.of(starts).keys().sorted().map(start => start * 1s)
 }
