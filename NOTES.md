@@ -55,6 +55,7 @@ And with any options:
 - A resting finger keeps its media time while a live window moves.
 - A drag doesn't snap to a chapter at either end of its reach. Halfway between two, it snaps to the earlier.
 - Before the first chapter, the previous one is the window's start. After the last, there's no next.
+- When the next-chapter key passes over the chapter that was just sought, it also passes any that start between the thumb and that one, or it would go back and forth between them. A withdrawn drag, a tap and a key that does nothing ask for nothing, so it still passes over after those.
 - A report of a stop is believed if it has the same count and time as the newest, even if it's further back, since a player may rewind as it stops.
 - A stop that's first seen in a report taken after the drag's pause was sent doesn't call off the resume, even if the report doesn't count that pause.
 - A release sends no seek if the last preview already took the player to that place.

@@ -71,6 +71,8 @@ pub type ScrubBar {
   scrub: Scrub? = none,
   // With `carries_on`, the last place asked for, until the player is sent there.
   goal: Goal? = none,
+  // The last place that was sought, until the viewer asks for anything. It outlasts its scrub.
+  sent_to: Duration? = none,
 }
 
 // A run of input, which lasts until the player has finished its last seek.
@@ -470,7 +472,7 @@ pub fn ScrubBar.handle(edit self, event: Event, now: MonotonicTime) -> Command? 
     :cancel => @cancel()
     :skip(amount) => @step_to(@place() + amount)
     :jump(time) => @jump(time)
-    :next_chapter => if chapters.next(@chapter_starts, @place()) is some(start) { @step_to(start) }
+    :next_chapter => if @next_chapter() is some(start) { @step_to(start) }
     :previous_chapter => @step_to(@previous_chapter())
     :stay => @stay()
     :pause | :tick => {}
@@ -580,6 +582,18 @@ fn ScrubBar.has_window_expired(self) -> Bool {
   report.is_sliding and report.window.start + (@now - report.taken_at) > report.window.end
 }
 
+fn ScrubBar.next_chapter(self) -> Duration? {
+  // A seek to a chapter can land on the keyframe before it, and would only land there again.
+  if @destination() is none
+      and @sent_to is some(start)
+      and @place() < start <= @place() + @options.chapter_grace
+      and @chapter_starts.has(start) {
+    return chapters.next(@chapter_starts, start)
+  }
+
+  chapters.next(@chapter_starts, @place())
+}
+
 fn ScrubBar.previous_chapter(self) -> Duration {
   chapters.previous(@chapter_starts, @place(), @options.chapter_grace)
     else min(@window().start, @place())
@@ -667,17 +681,19 @@ fn ScrubBar.cancel(edit self) {
   scrub = @scrub else return
   :dragging(drag) = scrub.phase else return
   @goal = drag.goal_before
+  if not drag.was_seek_waiting and scrub.last_sought is none {
+    @scrub = Scrub { ..scrub, target: @player.position, phase: :withdrawn }
+    return
+  }
 
   // The limits come later, since a goal needs the old thumb to tell whether it was held short.
-  restored = Scrub { ..scrub, target: drag.thumb_before, phase: :waiting(@now) }
+  @scrub = Scrub { ..scrub, target: drag.thumb_before, phase: :waiting(@now) }
   if drag.was_seek_waiting {
-    @scrub = restored
-  } else if scrub.last_sought is not none {
-    // A request that had been sought is made again, and this time a section may stop it.
-    @scrub = Scrub { ..restored, asked: Request(drag.thumb_before, scrub.asked.may_carry_on) }
-    if scrub.asked.may_carry_on and @goal is none { @pick(drag.thumb_before) }
+    @note_request(scrub.asked)
   } else {
-    @scrub = Scrub { ..scrub, target: @player.position, phase: :withdrawn }
+    // A request that had been sought is made again, and this time a section may stop it.
+    @note_request(Request(drag.thumb_before, scrub.asked.may_carry_on))
+    if scrub.asked.may_carry_on and @goal is none { @pick(drag.thumb_before) }
   }
 }
 
@@ -707,7 +723,7 @@ fn ScrubBar.step_to(edit self, time: Duration) {
     @pick(place)
     @ask(Request(time), @now + @options.key_delay)
   } else {
-    if edit @scrub is some(scrub) { scrub.asked = Request(time) }
+    @note_request(Request(time))
     @move_destination(place)
   }
 }
@@ -734,6 +750,11 @@ fn ScrubBar.stop_at(edit self, target: Duration) {
 
 fn ScrubBar.ask(edit self, asked: Request, due: MonotonicTime) {
   @move_thumb(asked.place, :waiting(due))
+  @note_request(asked)
+}
+
+fn ScrubBar.note_request(edit self, asked: Request) {
+  @sent_to = none
   if edit @scrub is some(scrub) { scrub.asked = asked }
 }
 
@@ -902,6 +923,7 @@ fn ScrubBar.seek(edit self, scrub: Scrub, time: Duration, phase: Phase) -> Comma
   proved require phase.can_follow(time)
 
   @scrub = Scrub { ..scrub, last_sought: time, phase }
+  @sent_to = time
   @player.seek(time)
 }
 

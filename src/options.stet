@@ -7,7 +7,8 @@ pub data Options {
   band_height: Distance = 50.0,
   // How much of the bar, on each side of a chapter's start, snaps to it. It shrinks with the speed.
   chapter_radius: Fraction = 0.01,
-  // How long into a chapter `:previous_chapter` still goes to the one before.
+  // How long into a chapter `:previous_chapter` still goes to the one before, and how far short of
+  // one a seek can land for `:next_chapter` to pass over it.
   chapter_grace: Delay = 3s,
   // How much of the bar a preview may stray to find buffered media. It shrinks with the speed.
   preview_radius: Fraction = 0.01,

@@ -1,6 +1,6 @@
 import scrubbar { Event, Options, Report, Span }
 import ../src/helpers { paused }
-import ./rig { Rig, either_way, live }
+import ./rig { Rig, carrying, either_way, live }
 
 fn with_chapters(position: Duration) -> Rig {
   var rig = Rig(paused(position))
@@ -119,6 +119,38 @@ test "the next chapter isn't the one that was just sought, if that landed within
   rig.send_at(1s, :next_chapter)
   rig.wait(0.3s)
   expect rig.sent == [:seek(600s), :seek(next)]
+}
+
+test "a drag that's withdrawn asks for nothing, so the key still passes over that chapter" {
+  var rig = landed_at(598s)
+  rig.press(0.2)
+  rig.send(:cancel)
+  rig.send(:next_chapter)
+  expect rig.bar.thumb() == 700s
+}
+
+test "the key goes to that chapter again once another place has been asked for" {
+  var rig = landed_at(598s)
+  rig.send(:skip(each(-1s, 1s)))
+  rig.send(:next_chapter)
+  expect rig.bar.thumb() == 600s
+}
+
+test "the key doesn't pass over a chapter for a seek that was only near its start" {
+  var rig = landed_at(598s)
+  rig.send(:jump(601s))
+  rig.play_to(598s)
+  rig.send(:next_chapter)
+  expect rig.bar.thumb() == 600s
+}
+
+test "with a destination, the key counts from that, wherever the last seek landed" {
+  var rig = carrying(paused(500s))
+  rig.send(:chapters([600s, 700s, 800s]))
+  rig.send(:jump(750s))
+  rig.play_to(598s)
+  rig.send(:next_chapter)
+  expect rig.bar.destination() == 800s
 }
 
 // In seconds. There are few, so that chapters are often closer together than the grace.
