@@ -1,7 +1,7 @@
 # Notes
 
 ## Open questions
-- Should a tap drop a request that was still waiting to be sought at its press, such as a skip just before it? The ticket says that a tap sends no seek, but rule 2 says that the request isn't lost. For now rule 2 wins, and that request's seek is sent after the tap.
+None.
 
 ## Rules that must always hold
 1. The player is never given a seek while it's still working on another.
@@ -57,7 +57,7 @@ And with any options:
 - Before the first chapter, the previous one is the window's start. After the last, there's no next.
 - When the next-chapter key passes over the chapter that was just sought, it also passes any that start between the thumb and that one, or it would go back and forth between them. A withdrawn drag, a tap and a key that does nothing ask for nothing, so it still passes over after those.
 - A report of a stop is believed if it has the same count and time as the newest, even if it's further back, since a player may rewind as it stops.
-- A stop that's first seen in a report taken after the drag's pause was sent doesn't call off the resume, even if the report doesn't count that pause.
+- A stop that's first seen in a report taken after the drag's pause was sent doesn't call off the resume, even if the report doesn't count that pause. A report that has the same time as the pause, and arrives after it, counts as taken after it.
 - A release sends no seek if the last preview already took the player to that place.
 - If the scrub has sent no seek, and no key, jump or release was waiting to be sought at the press, a cancel withdraws the drag. There's no seek, even if playback is out of reach, and the thumb follows playback. The scrub, with its preview, lasts until the player has finished its commands, and then resumes as any other does.
 - A sliding window's start moves on between reports, and its end doesn't. If less than `live_margin` of it is left, seeks go to its end. If none is left, the request is dropped: its scrub ends with no seek, and still resumes.
