@@ -38,8 +38,11 @@ fn handle_and_judge(
   claim bar.agrees_on_inputs(referee)
   claim bar.agrees_on_scrub(referee)
   claim bar.agrees_on_origin(referee)
+  claim bar.agrees_on_request(referee)
   claim bar.agrees_on_goal(referee)
   claim bar.agrees_on_grab(referee)
+
+  proof bar.shares_request(referee, event)
 
   // A refused report counts as a call that did nothing.
   command = bar.handle(event, now) catch _ { none }

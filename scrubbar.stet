@@ -92,7 +92,7 @@ type Scrub {
 }
   claim if @phase is :landing { @last_sought == @target }
   claim if @phase is :withdrawn | :carrying { @last_sought is none }
-  claim if @phase is :carrying { @previewed is none }
+  claim if @last_sought is none { @sought_from is none and @previewed is none }
   claim @phase.can_follow(@last_sought)
 
 // Whether a report shows where the viewer has got to. If a paused preview counted, it would be a
@@ -199,6 +199,7 @@ pub fn ScrubBar.handle(edit self, event: Event, now: MonotonicTime) -> Command? 
   spec is_ignored = event is :report(report)
     and (report.commands_done > old @player.commands_sent or (old @player).is_stale(report))
 
+  claim if is_ignored { identical(@scrub, old @scrub) }
   claim if (old self).follows_reports() { @follows_reports() }
   claim if old @scrub is some(scrub)
       and scrub.last_sought is not none
@@ -224,9 +225,13 @@ pub fn ScrubBar.handle(edit self, event: Event, now: MonotonicTime) -> Command? 
   }
 
   // A jump replaces the target, and only the limits can move one that's waiting to be sought.
-  claim if was_in_step and event is :jump(time) and not (old self).is_dragging() {
+  claim if was_in_step
+      and (old self).follows_reports()
+      and event is :jump(time)
+      and not (old self).is_dragging() {
+    is_held_short = time > @limit_after(old self, event) and @needs_no_seek(old self, event)
     @thumb() == @reach().nearest(time)
-      or (@scrub is none and (@has_window_expired() or @needs_no_seek(old self)))
+      or (@scrub is none and (@has_window_expired() or is_held_short))
   }
 
   claim if was_in_step
@@ -235,7 +240,51 @@ pub fn ScrubBar.handle(edit self, event: Event, now: MonotonicTime) -> Command? 
       and old @scrub is some(scrub)
       and (old self).destination() is none
       and @scrub is not none {
-    @thumb() == scrub.target or @thumb() == @reach().nearest(scrub.target)
+    place = if scrub.phase is :waiting(_) { scrub.asked.place } else { scrub.target }
+    @thumb() == scrub.target or @thumb() == @reach().nearest(place)
+  }
+
+  // A request is kept as it was made, whatever the limits do and through any drag.
+  spec is_sought = succeeds and result is some(:seek(_)) and not is_carried
+
+  claim if was_in_step
+      and (@due() is not none or is_sought)
+      and not @is_dragging()
+      and @scrub is some(scrub) {
+    match event {
+      :jump(time) => scrub.asked.is_for(time)
+      :skip(amount) if @can_step((old self).place(), amount) =>
+        scrub.asked.is_for((old self).place() + amount)
+      :release if (old self).drag() is some(drag) and not drag.is_pinned =>
+        scrub.asked.place == (old self).place() and scrub.asked.wanted == drag.wanted
+      :cancel if (old self).drag() is some(drag) and not drag.was_seek_waiting =>
+        scrub.asked.is_for(drag.thumb_before)
+      else => true
+    }
+  }
+
+  claim if was_in_step
+      and (old self).request_kept_by(event) is some(asked)
+      and @scrub is some(scrub) {
+    scrub.asked.place == asked.place and scrub.asked.wanted == asked.wanted
+  }
+
+  // The thumb waits at the allowed place that's nearest to it, and its seek goes there.
+  claim if not is_ignored
+      and (@due() is not none or is_sought)
+      and not @is_dragging()
+      and @scrub is some(scrub) {
+    @thumb() == @reach().nearest(scrub.asked.place)
+  }
+
+  // Asking to go past a section never seeks a player that's at the furthest allowed place in it.
+  claim if (old self).follows_reports()
+      and succeeds
+      and result is some(:seek(_))
+      and @scrub is some(scrub)
+      and @player.report.position == @reach().end
+      and @is_covered(@reach().end) {
+    (@drag()?.wanted else scrub.asked.wanted) <= @reach().end
   }
 
   // Outside a drag, each seek is to the thumb. A scrub ends only once its target has been sought,
@@ -249,11 +298,12 @@ pub fn ScrubBar.handle(edit self, event: Event, now: MonotonicTime) -> Command? 
 
   claim if was_in_step
       and (old self).is_up_to_date()
+      and (old self).follows_reports()
       and old @scrub is some(scrub)
       and @scrub is none {
     scrub.last_sought == @final_target(old self, scrub, event)
       or @has_window_expired()
-      or @needs_no_seek(old self)
+      or @needs_no_seek(old self, event)
       or (old self).is_carrying()
       or ((old self).is_undisturbed()
         and (event is not :release | :jump(_) or (old self).is_tap(event)))
@@ -268,7 +318,11 @@ pub fn ScrubBar.handle(edit self, event: Event, now: MonotonicTime) -> Command? 
       and (old @scrub is none or (old self).is_landing())
       and not is_carried
       and not @is_carrying() {
-    (@scrub is none or identical(@scrub, old @scrub)) and (fails or result is not some(:seek(_)))
+    is_unchanged = @scrub is some(scrub)
+      and old @scrub is some(before)
+      and identical(scrub, Scrub { ..before, asked: scrub.asked })
+
+    (@scrub is none or is_unchanged) and (fails or result is not some(:seek(_)))
   }
 
   // A drag lasts from a press until its release or cancel, and remembers where the thumb was.
@@ -301,14 +355,21 @@ pub fn ScrubBar.handle(edit self, event: Event, now: MonotonicTime) -> Command? 
     }
   }
 
-  // A place that's allowed holds the thumb, until the scrub ends with the player sent there.
+  // A place that's allowed holds the thumb, until the scrub ends with the player sent there. Only a
+  // viewer who settled for a held thumb can be left where playback has got to instead.
   claim if was_in_step
       and (old self).is_up_to_date()
       and (old self).follows_reports()
       and not is_ignored
       and (old self).asked_for(event) is some(time)
       and @is_open((old self).played_to(event), time) {
-    if @scrub is none or is_carried { (old @scrub)?.last_sought == time } else { @thumb() == time }
+    limit = @limit_after(old self, event)
+    is_held_short = (old self).wanted_by(event) is some(wanted) and time <= limit < wanted
+    if @scrub is none or is_carried {
+      (old @scrub)?.last_sought == time or (is_held_short and @is_at_limit(limit))
+    } else {
+      @thumb() == time
+    }
   }
 
   // Off the bar, the thumb only goes the way that the finger does, or where the limits push it.
@@ -397,14 +458,24 @@ pub fn ScrubBar.handle(edit self, event: Event, now: MonotonicTime) -> Command? 
     }
   }
 
-  // Staying leaves no destination, and a canceled drag or a tap leaves none of its own.
-  claim if event is :cancel and (old self).standing_goal() is none { @goal is none }
+  // Staying leaves no destination, and a canceled drag or a tap leaves none of its own. A cancel
+  // may take up the place of a seek from before the drag.
+  claim if event is :cancel and (old self).standing_goal() is none and @goal is some(goal) {
+    (old self).has_sought()
+      and (old @scrub)?.asked.may_carry_on == true
+      and (old self).drag() is some(drag)
+      and goal.time == @available().nearest(drag.thumb_before)
+  }
+
   claim if was_in_step and (old self).is_tap(event) and old @goal is none { @goal is none }
   claim if event is :stay and not @is_dragging() { @goal is none and not is_carried }
 
   // The viewer asks once. Nothing else loses a destination, not even a tap or a canceled drag.
   claim if was_in_step and (old self).goal_kept_by(event) is some(goal) {
-    @is_bound_for(@time_of(goal)) or (goal.stop is none and @has_window_expired())
+    // Until it's sought, a window that grows can give back some of what was asked for.
+    is_waiting = goal.stop is none and not @is_dragging() and not is_ignored
+    asked = if is_waiting { (old self).request_kept_by(event)?.place } else { none }
+    @is_bound_for(asked else @time_of(goal)) or (goal.stop is none and @has_window_expired())
   }
 
   claim if was_in_step and (old self).goal_kept_by(event) is some(goal) and @goal is some(kept) {
@@ -560,7 +631,7 @@ fn ScrubBar.unsettled_place(self) -> Duration? {
   scrub = try @scrub
   if scrub.phase is not :waiting(_) or scrub.sought_from is none { return none }
   place = min(scrub.asked.place, @window().end)
-  if min(place, try scrub.last_sought) > @reach().end { place } else { none }
+  if min(place, try scrub.last_sought) > scrub.target { place } else { none }
 }
 
 // Where a key or a drag may pick its place.
@@ -859,8 +930,7 @@ fn ScrubBar.seek_target(edit self, scrub: Scrub) -> Command? {
   is_there = (scrub.last_sought == scrub.target and @player.position == scrub.target)
     or @is_already_in_section(scrub)
 
-  if is_there { return @finish() }
-  @seek(Scrub { ..scrub, sought_from: @player.report.position }, scrub.target, :landing)
+  if is_there { @finish() } else { @seek(scrub, scrub.target, :landing) }
 }
 
 // Whether a section holds the viewer short, and the player is as far into it as they may go. A seek
@@ -869,17 +939,13 @@ fn ScrubBar.is_already_in_section(self, scrub: Scrub) -> Bool {
   wanted = @drag()?.wanted else scrub.asked.wanted
   if wanted <= scrub.target { return false }
   limit = @reach().end
+  reported = @player.report.position
 
   // `live_margin` can put the limit ahead of playback, but a destination can wait for that part.
   can_wait = @destination() is not none and scrub.last_sought is none
-  wanted > limit
-    and (@is_reported(limit) or can_wait)
+  reported <= limit < wanted
+    and (limit <= reported + @options.position_slack or can_wait)
     and @unskippable.any(section => covers(section, limit) and section.start <= @player.position)
-}
-
-// Whether the last fresh report gave this position, or fell short of it by no more than the slack.
-fn ScrubBar.is_reported(self, time: Duration) -> Bool {
-  @player.report.position <= time <= @player.report.position + @options.position_slack
 }
 
 fn ScrubBar.drag_preview(self, drag: Drag) -> Preview {
@@ -914,7 +980,7 @@ fn ScrubBar.seek_preview(edit self, scrub: Scrub, drag: Drag) -> Command? {
   due = try @preview_due(drag, preview)
   if @now < due { return none }
   phase = Phase.dragging(Drag { ..drag, paced_from: @now })
-  @seek(Scrub { ..scrub, previewed: preview.time, sought_from: none }, preview.time, phase)
+  @seek(scrub, preview.time, phase)
 }
 
 fn ScrubBar.seek(edit self, scrub: Scrub, time: Duration, phase: Phase) -> Command {
@@ -922,7 +988,12 @@ fn ScrubBar.seek(edit self, scrub: Scrub, time: Duration, phase: Phase) -> Comma
   proved require phase is :dragging(_) or (phase is :landing and time == scrub.target)
   proved require phase.can_follow(time)
 
-  @scrub = Scrub { ..scrub, last_sought: time, phase }
+  @scrub = if phase is :dragging(_) {
+    Scrub { ..scrub, last_sought: time, sought_from: none, previewed: time, phase }
+  } else {
+    Scrub { ..scrub, last_sought: time, sought_from: @player.report.position, phase }
+  }
+
   @sent_to = time
   @player.seek(time)
 }
@@ -955,10 +1026,15 @@ spec fn ScrubBar.origin_after(self, scrub: Scrub, event: Event) -> Duration {
 // Where a scrub has to have sought, if this event ends it.
 spec fn ScrubBar.final_target(self, before: ScrubBar, scrub: Scrub, event: Event) -> Duration {
   reach = limits.reachable(@available(), @unskippable, before.origin_after(scrub, event))
-  picked = if before.goal is some(asked) and asked.stop is none and event is not :stay {
-    asked.destination(scrub.target, @window()) else scrub.target
-  } else {
+  is_held = before.destination() is not none and before.goal?.stop is none
+  picked = if before.is_dragging() {
+    before.place()
+  } else if is_held and event is :stay {
     scrub.target
+  } else if is_held and before.goal?.is_live == true {
+    @window().end
+  } else {
+    scrub.asked.place
   }
 
   match event {
@@ -1019,6 +1095,7 @@ spec fn ScrubBar.asked_for(self, event: Event) -> Duration? {
       :release | :cancel
         if drag.goal_before is some(goal)
           and goal.destination(drag.thumb_before, @window()) is not none => none
+      :release | :cancel if drag.was_seek_waiting => @scrub?.asked.place
       :release | :cancel if not @is_undisturbed() => drag.thumb_before
       else => none
     }
@@ -1027,10 +1104,44 @@ spec fn ScrubBar.asked_for(self, event: Event) -> Duration? {
   match event {
     :jump(time) => time
     _ if @destination() is not none => none
-    :skip(amount) if @thumb() + amount != @thumb() => @thumb() + amount
+    :skip(amount) if @place() + amount != @place() => @place() + amount
     :press(_) | :next_chapter | :previous_chapter => none
+    _ if @due() is not none => @scrub?.asked.place
     else => if @is_undisturbed() { none } else { @thumb() }
   }
+}
+
+// The request that's still to be sought, even if a drag has set it aside.
+spec fn ScrubBar.waiting_request(self) -> Request? {
+  if @due() is not none or @drag()?.was_seek_waiting == true { @scrub?.asked } else { none }
+}
+
+// That request, unless this event may replace it, or it's a destination that follows the live edge.
+spec fn ScrubBar.request_kept_by(self, event: Event) -> Request? {
+  is_live = @standing_goal()?.is_live == true and @has_standing_destination()
+  is_kept = match event {
+    :release if @is_dragging() => @is_pinned() and not is_live
+    :cancel => not is_live
+    _ if @is_dragging() => true
+    :press(_) => true
+    :skip(amount) => @place() + amount == @place() and not is_live
+    :jump(_) | :next_chapter | :previous_chapter => false
+    :stay => not @has_standing_destination()
+    else => not is_live
+  }
+
+  if is_kept { @waiting_request() } else { none }
+}
+
+// How far the viewer tried to go, by this release or by a request that this event leaves waiting.
+spec fn ScrubBar.wanted_by(self, event: Event) -> Duration? {
+  if event is :release and @drag() is some(drag) and not drag.is_pinned { return drag.wanted }
+  @request_kept_by(event)?.wanted
+}
+
+// Whether the limits leave a skip any room to go its own way.
+spec fn ScrubBar.can_step(self, from: Duration, amount: Duration) -> Bool {
+  (from + amount > from and @reach().end > from) or (from + amount < from and @reach().start < from)
 }
 
 // Where sections are judged from after an event that isn't ignored, less any slack.
@@ -1068,6 +1179,11 @@ spec fn ScrubBar.was_seek_owed(self, before: ScrubBar, event: Event) -> Bool {
 // The goal that would be left if any drag were canceled.
 spec fn ScrubBar.standing_goal(self) -> Goal? {
   if @drag() is some(drag) { drag.goal_before } else { @goal }
+}
+
+spec fn ScrubBar.has_standing_destination(self) -> Bool {
+  thumb = @drag()?.thumb_before else @thumb()
+  @standing_goal() is some(goal) and goal.destination(thumb, @window()) is not none
 }
 
 // The goal behind a destination, unless this event replaces it or chooses to stay.
@@ -1110,9 +1226,20 @@ spec fn ScrubBar.is_goal_in_step(self) -> Bool {
     and (is_waiting or @standing_goal() is none or @standing_goal()?.stop is not none)
 }
 
+// The furthest place that an event left allowed, before any scrub ended.
+spec fn ScrubBar.limit_after(self, before: ScrubBar, event: Event) -> Duration {
+  origin = if before.has_sought() { before.played_to(event) } else { @player.position }
+  limits.reachable(@available(), @unskippable, origin).end
+}
+
 // Whether a request may end with no seek, as playback is in the section that stops it.
-spec fn ScrubBar.needs_no_seek(self, before: ScrubBar) -> Bool {
-  @options.carries_on and not before.has_sought() and @is_covered(@player.position)
+spec fn ScrubBar.needs_no_seek(self, before: ScrubBar, event: Event) -> Bool {
+  @is_at_limit(@limit_after(before, event))
+    or (@options.carries_on and not before.has_sought() and @is_covered(@player.position))
+}
+
+spec fn ScrubBar.is_at_limit(self, limit: Duration) -> Bool {
+  @is_covered(limit) and @is_reported(limit)
 }
 
 spec fn ScrubBar.is_covered(self, time: Duration) -> Bool {
@@ -1120,6 +1247,11 @@ spec fn ScrubBar.is_covered(self, time: Duration) -> Bool {
 }
 
 spec fn ScrubBar.has_sought(self) -> Bool { @scrub?.last_sought is not none }
+
+// Whether the last fresh report gave this position, or fell short of it by no more than the slack.
+spec fn ScrubBar.is_reported(self, time: Duration) -> Bool {
+  @player.report.position <= time <= @player.report.position + @options.position_slack
+}
 
 // Whether the bar takes playback to be where the player said, unless a seek has moved it since.
 spec fn ScrubBar.follows_reports(self) -> Bool {

@@ -1,11 +1,12 @@
 part of scrubbar
 
 // How the bar's state matches a referee's records, between calls. Only proved.stet's proof uses it.
-// It has five parts, since the search for all of it at once is too long.
+// It has six parts, since the search for all of it at once is too long.
 internal spec fn ScrubBar.agrees_with(self, referee: Referee) -> Bool {
   @agrees_on_inputs(referee)
     and @agrees_on_scrub(referee)
     and @agrees_on_origin(referee)
+    and @agrees_on_request(referee)
     and @agrees_on_goal(referee)
     and @agrees_on_grab(referee)
 }
@@ -38,12 +39,15 @@ internal spec fn ScrubBar.agrees_on_origin(self, referee: Referee) -> Bool {
     and referee.played_to <= @origin() <= referee.played_to + @options.position_slack
 }
 
+internal spec fn ScrubBar.agrees_on_request(self, referee: Referee) -> Bool {
+  (some(asked), some(place)) = (@waiting_request(), referee.asked) else return true
+  asked.place == place and (asked.wanted == place or referee.is_released)
+}
+
 internal spec fn ScrubBar.agrees_on_goal(self, referee: Referee) -> Bool {
-  thumb = @drag()?.thumb_before else @thumb()
   @is_goal_in_step()
     and (@destination() is not none) == referee.picture.has_destination
-    and (@standing_goal() is some(goal) and goal.destination(thumb, @window()) is not none)
-      == referee.had_destination
+    and @has_standing_destination() == referee.had_destination
     and (@due() is not none) == referee.is_seek_owed
 }
 
@@ -55,4 +59,17 @@ internal spec fn ScrubBar.agrees_on_grab(self, referee: Referee) -> Bool {
 
 internal spec fn ScrubBar.agrees_on_pauses(self, referee: PauseReferee) -> Bool {
   @is_up_to_date() and @player.agrees_with(referee)
+}
+
+// Whatever the referee takes an event to ask for, the bar's claims do too.
+internal proof fn ScrubBar.shares_request(self, referee: Referee, event: Event) {
+  require @agrees_with(referee)
+
+  claim if referee.key_start() is some(from) and @destination() is none { @place() == from }
+  claim if referee.request(event) is some(time) { @asked_for(event) == time }
+  claim if referee.request(event) is some(time) and @wanted_by(event) is some(wanted) {
+    wanted == time
+      or referee.is_released
+      or (event is :release and @is_dragging() and not @is_pinned())
+  }
 }

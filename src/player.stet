@@ -51,6 +51,7 @@ pub type Player {
 }
   claim @report.commands_done <= @commands_sent
   claim if @report.commands_done == @commands_sent { @window == @report.window }
+  claim if @report.commands_done == @commands_sent { @position >= @report.position }
 
 // Whether the player is playing. This is kept apart from its position, because a report from the
 // middle of a slow seek is still right about it.

@@ -40,6 +40,10 @@ pub data Referee {
   has_asked: Bool = false,
   // Whether one of those, or a cancel, is still to be sought. A drag sets that aside.
   is_seek_owed: Bool = false,
+  // The place that was last asked for, unless that depends on the chapters or a destination.
+  asked: Duration? = none,
+  // Whether a release asked for it, with a finger that may have been further on.
+  is_released: Bool = false,
   // Where the thumb was before the drag, while a finger is down.
   dragged_from: Duration? = none,
   // Whether a seek was owed when that finger came down.
@@ -81,7 +85,14 @@ pub fn Referee.judge(
   }
 
   var request = @request(event)
+  from = @key_start()
   @note_event(event, now, picture)
+  is_known = if event is :skip(amount) { @has_stepped(from, amount, picture) } else { true }
+  if @dragged_from is none {
+    @asked = if is_known { request } else { none }
+    if is_known and event is :jump(_) | :skip(_) { @is_released = false }
+  }
+
   may_carry_on = @had_destination and @dragged_from is none and not @is_seek_owed
   if may_carry_on and command is some(:seek(_)) {
     // The bar's own jump is a new scrub, so any earlier one has to be fit to end.
@@ -106,13 +117,14 @@ pub fn Referee.judge(
 
 // The place that an event asks for, or that an earlier one is still asking for. It's none if that
 // depends on the finger or the chapters, or if the thumb may yet move on to a destination.
-fn Referee.request(self, event: Event) -> Duration? {
+pub fn Referee.request(self, event: Event) -> Duration? {
   thumb = @picture.thumb
   is_held = @options.carries_on and @picture.has_destination
   if @dragged_from is some(start) {
     return match event {
       :release if @grabbed_at is none => if is_held { none } else { thumb }
-      :release | :cancel if not @is_undisturbed() and not @had_destination => start
+      :release | :cancel if @is_undisturbed() or @had_destination => none
+      :release | :cancel => if @was_seek_owed { @asked } else { start }
       else => none
     }
   }
@@ -120,10 +132,26 @@ fn Referee.request(self, event: Event) -> Duration? {
   match event {
     :jump(time) => time
     _ if is_held => none
-    :skip(amount) if thumb + amount != thumb => thumb + amount
+    :skip(_) if @key_start() is none => none
+    :skip(amount) if @key_start() is some(from) and from + amount != from => from + amount
     :press(_) | :next_chapter | :previous_chapter => none
+    _ if @is_seek_owed => @asked
     else => if @picture.is_scrubbing and not @is_undisturbed() { thumb } else { none }
   }
+}
+
+// A key counts from the thumb, unless that's held short of both a request and a seek that's out.
+pub fn Referee.key_start(self) -> Duration? {
+  thumb = @picture.thumb
+  is_seek_ahead = @sought_from is not none and @sought is some(time) and time > thumb
+  if @is_seek_owed and is_seek_ahead { max(thumb, min(try @asked, @window.end)) } else { thumb }
+}
+
+// Whether a skip is sure to have counted. One that the limits leave no room for does nothing.
+fn Referee.has_stepped(self, from: Duration?, amount: Duration, picture: Picture) -> Bool {
+  start = from else return false
+  (start + amount > start and picture.thumb > start)
+    or (start + amount < start and @earliest() < start)
 }
 
 // A seek is for a drag's preview, which a grab doesn't have until it moves, or for a request.
@@ -173,6 +201,7 @@ fn Referee.note_event(edit self, event: Event, now: MonotonicTime, picture: Pict
   if @is_asking(event, picture) {
     @has_asked = true
     @is_seek_owed = true
+    if event is :release { @is_released = true }
   }
 
   match event {
@@ -237,6 +266,7 @@ fn Referee.end_scrub(edit self) {
   @sought_from = none
   @previewed = none
   @has_asked = false
+  @is_released = false
   @is_seek_owed = false
   @played_to = @report.position
 }
@@ -251,7 +281,16 @@ fn Referee.judge_seek(self, time: Duration) -> Foul? {
 // An allowed request holds the thumb for as long as the scrub lasts, and is the scrub's last seek.
 fn Referee.is_lost(self, time: Duration, picture: Picture) -> Bool {
   if not @is_available(time) or @passes_a_section(@played_to, time) { return false }
-  if picture.is_scrubbing { picture.thumb != time } else { @sought != time }
+  if picture.is_scrubbing { return picture.thumb != time }
+  @sought != time and not @may_be_held_short(time)
+}
+
+// Whether a release may have been held short by a section, in which playback has got that far.
+fn Referee.may_be_held_short(self, time: Duration) -> Bool {
+  furthest = @report.position + @options.position_slack
+  @is_released
+    and time <= furthest
+    and @sections.any(section => section.start <= furthest and @report.position < section.end)
 }
 
 // A scrub may wait for the finger, the player or another key, and for nothing else.

@@ -1,7 +1,7 @@
 // The proof that there's no foul is only worth something if the referee would call one. Here it
 // watches made-up bars that go wrong.
 import ../scrubbar { Touch }
-import ./helpers { at, playing }
+import ./helpers { at, paused, playing }
 
 fn referee_at(position: Duration) -> Referee { Referee(playing(position), Options {}) }
 
@@ -102,6 +102,53 @@ test "a cancel has to keep a key that was waiting" {
   referee.allow(:skip(10s), scrubbing(110s))
   referee.press()
   expect referee.judge(:cancel, at(0s), none, each(scrubbing(100s), idle(100s))) == :lost_request
+}
+
+test "leaving a request where a limit that has gone put it is a foul, even after a drag" {
+  var referee = referee_at(100s)
+  expect referee.jump(200s) is none
+  referee.allow(:skip(700s), scrubbing(900s))
+  referee.allow(:unskippable([Span(600s, 630s)]), scrubbing(600s))
+  if each(false, true) {
+    referee.press()
+    referee.allow(:cancel, scrubbing(600s))
+  }
+
+  expect referee.judge(:unskippable([]), at(0s), none, scrubbing(600s)) == :lost_request
+}
+
+test "skips back have to add up while a seek is out to beyond a new section" {
+  var referee = referee_at(100s)
+  expect referee.jump(800s) is none
+  referee.allow(:unskippable([Span(600s, 630s)]), scrubbing(800s))
+  for _ in 0..2 { referee.allow(:skip(-10s), scrubbing(600s)) }
+  thumb = each(600s, 790s, 780s)
+  expect referee.judge(:report(playing(800s, done: 1)), at(0s), none, scrubbing(thumb))
+    == if thumb == 780s { none } else { some(Foul.lost_request) }
+}
+
+test "a release may go unsought only if playback has got that far, and is in a section" {
+  (position, is_foul) = each((510s, false), (495s, true), (530s, true))
+  var referee = referee_at(position)
+  referee.allow(:unskippable([Span(500s, 530s)]), idle(position))
+  referee.press()
+  expect referee.judge(:release, at(0s), none, idle(position))
+    == if is_foul { :lost_request } else { none }
+}
+
+test "a paused player is past a section once a release has taken it from its preview" {
+  (landed, is_foul) = each((500s, true), (800s, false))
+  var referee = referee_at(100s)
+  referee.press()
+  expect referee.judge(:tick, at(0s), :seek(500s), scrubbing(500s)) is none
+  referee.allow(:report(paused(500s, done: 1)), scrubbing(500s))
+  referee.allow(:move(Touch { along: 0.8 }), scrubbing(800s))
+  expect referee.judge(:release, at(0s), :seek(800s), scrubbing(800s)) is none
+  referee.allow(:skip(10s), scrubbing(810s))
+  referee.allow(:report(paused(landed, done: 2)), scrubbing(810s))
+  listing = Event.unskippable([Span(300s, 330s)])
+  expect referee.judge(listing, at(1s), :seek(810s), scrubbing(810s))
+    == if is_foul { :passed_section } else { none }
 }
 
 test "any other cancel has to put the thumb back at playback, with no seek" {

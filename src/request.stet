@@ -12,3 +12,5 @@ pub data Request {
 pub fn Request.new(place: Duration, may_carry_on: Bool = true) -> Request {
   Request { place, wanted: place, may_carry_on }
 }
+
+pub spec fn Request.is_for(self, place: Duration) -> Bool { @place == place and @wanted == place }
