@@ -1,5 +1,7 @@
 # Reviews
 
+Each review describes the code of its day. Bugs 1 and 3 have since been fixed, and the owner settled bug 2 as a limit that README.md gives.
+
 ## 2027-01-08, of 671a239
 
 **Tried,** from a separate program that added the package:

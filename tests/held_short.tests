@@ -84,6 +84,15 @@ test "a request for the very place that's playing isn't held short, and is sough
   expect rig.sent == [:seek(610s)]
 }
 
+test "a finger that steers back from the limit is no longer held short" {
+  var rig = Rig(paused(610s))
+  rig.send(:unskippable([ad]))
+  rig.press(0.8)
+  rig.move(0.79, away: 60.0)
+  rig.send(:release)
+  expect rig.sent == [:seek(605s)]
+}
+
 test "a paused preview of the middle of a section gets the viewer past none of it" {
   var rig = either_way(paused(500s))
   rig.press(0.62)
