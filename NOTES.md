@@ -1,7 +1,8 @@
 # Notes
 
 ## Open questions
-None.
+- Should a cancel leave the player alone if a seek to a section's start has landed a little way into it? Rule 15 is about asking to go past, and a cancel asks to go back. So for now it seeks that start again.
+- Should a forward key count while a seek is out to beyond a newly listed section? Only keys back are said to add up there, so without `carries_on` it does nothing.
 
 ## Rules that must always hold
 1. The player is never given a seek while it's still working on another.
