@@ -1,6 +1,6 @@
-import scrubbar { Event, Report, Span }
-import ../src/helpers { playing }
-import ./rig { Rig, live }
+import scrubbar { Event, Options, Report, Span }
+import ../src/helpers { paused, playing }
+import ./rig { Rig, ad, live }
 
 test "a cancel only resumes a player that the drag never moved" {
   is_reported_first = each(true, false)
@@ -99,4 +99,17 @@ test "a cancel still takes the player back from a preview" {
   rig.send(:cancel)
   rig.settle()
   expect rig.sent == [:pause, :seek(500s), :seek(100s), :resume]
+}
+
+test "a cancel seeks a section's start again, though the first seek landed a little way in" {
+  carries_on = each(false, true)
+  var rig = Rig(playing(500s), Options { carries_on })
+  rig.send(:unskippable([ad]))
+  rig.send(:jump(800s))
+  rig.press(0.2)
+  rig.report_at(0.1s, paused(602s, done: 2))
+  rig.send(:cancel)
+  rig.report_at(0.2s, paused(602s, done: 3))
+  expect rig.sent == [:seek(600s), :pause, :seek(600s), :resume] and rig.bar.thumb() == 602s
+  expect rig.bar.destination() == if carries_on { 800s } else { none }
 }

@@ -90,6 +90,16 @@ test "a jump to live waits out sections that touch, and then goes to the window'
   expect rig.sent == [:seek(300s), :seek(645s)]
 }
 
+test "a jump to live follows the window's end past each section" {
+  var rig = carrying(live(100s, Span(0s, 600s)), [Span(300s, 330s), Span(400s, 430s)])
+  rig.act(:jump(600s))
+  rig.play_to(330s, after: 30s)
+  expect rig.sent == [:seek(300s), :seek(400s)] and rig.bar.destination() == 630s
+  rig.report()
+  rig.play_to(430s, after: 30s)
+  expect rig.sent == [:seek(300s), :seek(400s), :seek(660s)] and rig.bar.destination() is none
+}
+
 fn paused_near_expiry() -> Rig {
   carrying(Report { ..live(310s, Span(300s, 900s)), is_playing: false })
 }

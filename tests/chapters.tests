@@ -104,8 +104,8 @@ test "going back doesn't go forward when the window has left playback behind" {
 }
 
 // The key has sought the first of two chapters, and the paused player has landed here.
-fn landed_at(position: Duration) -> Rig {
-  var rig = either_way(paused(500s))
+fn landed_at(position: Duration, grab_radius: F64 = 0.0) -> Rig {
+  var rig = either_way(paused(500s), Options { grab_radius })
   rig.send(:chapters([600s, 700s]))
   rig.send(:next_chapter)
   rig.wait(0.3s)
@@ -127,6 +127,15 @@ test "a drag that's withdrawn asks for nothing, so the key still passes over tha
   rig.send(:cancel)
   rig.send(:next_chapter)
   expect rig.bar.thumb() == 700s
+}
+
+test "a tap asks for nothing, so the next-chapter key still passes over the one just sought" {
+  var rig = landed_at(598s, grab_radius: 0.02)
+  rig.press(0.6)
+  rig.send(:release)
+  rig.send_at(1s, :next_chapter)
+  rig.send_at(1.3s, :tick)
+  expect rig.sent == [:seek(600s), :seek(700s)]
 }
 
 test "the key goes to that chapter again once another place has been asked for" {

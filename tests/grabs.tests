@@ -1,6 +1,6 @@
 import scrubbar { Event, Options, Report, Span, Touch }
 import ../src/helpers { paused, playing }
-import ./rig { Rig, ad_breaks, live }
+import ./rig { Rig, ad, ad_breaks, either_way, live }
 
 fn grabbing(report: Report = playing(500s), grab_radius: F64 = 0.02) -> Rig {
   Rig(report, Options { grab_radius })
@@ -198,6 +198,16 @@ test "no number of taps loses a key, jump or release that's waiting" {
   expect rig.sent == [:pause, :seek(600s)]
 }
 
+test "a tap during a seek keeps the jump that was waiting behind it" {
+  var rig = either_way(playing(500s), Options { grab_radius: 0.02 })
+  for time in [600s, 700s] { rig.send(:jump(time)) }
+  rig.press(0.71)
+  rig.send(:release)
+  rig.report_at(0.1s, paused(600s, done: 2))
+  rig.report_at(0.2s, paused(700s, done: 3))
+  expect rig.sent == [:seek(600s), :pause, :seek(700s), :resume]
+}
+
 test "a tap doesn't repeat a seek that was landing, wherever that lands" {
   landed = each(600s, 601s, 500s)
   var rig = grabbing()
@@ -229,6 +239,19 @@ test "a way that clears during a grab is taken after the tap" {
   expect rig.sent == [:pause, :resume]
   rig.report()
   expect rig.sent == [:pause, :resume, :seek(500s)]
+}
+
+test "a waiting key goes all the way after a tap, if its section was removed during the grab" {
+  var rig = Rig(playing(500s), Options { grab_radius: 0.02, carries_on: true })
+  rig.send(:unskippable([ad]))
+  rig.send(:skip(300s))
+  rig.press(0.61)
+  rig.send(:unskippable([]))
+  expect rig.sent == [:pause] and rig.bar.thumb() == 600s and rig.bar.destination() == 800s
+  rig.send(:release)
+  rig.report_at(0.1s, paused(500s, done: 1))
+  rig.report_at(0.2s, paused(800s, done: 2))
+  expect rig.sent == [:pause, :seek(800s), :resume] and rig.bar.destination() is none
 }
 
 test "a tap keeps a waiting jump's live destination" {

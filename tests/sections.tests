@@ -1,6 +1,6 @@
 import scrubbar { Options, Span }
 import ../src/helpers { paused, playing }
-import ./rig { Rig, live }
+import ./rig { Rig, either_way, live }
 
 test "every section counts, wherever it is in the list" {
   (position, stop) = each((50s, 100s), (200s, 400s), (500s, 700s), (800s, 900s))
@@ -20,6 +20,13 @@ test "a section that's taken off the list no longer holds the viewer back" {
   }
 
   expect rig.sent == [:seek(100s), :seek(400s), :seek(900s)]
+}
+
+test "a section of no length stops nothing" {
+  var rig = either_way(playing(500s))
+  rig.send(:unskippable([Span(600s, 600s)]))
+  rig.send(:jump(800s))
+  expect rig.sent == [:seek(800s)] and rig.bar.destination() is none
 }
 
 fn with_an_ad(position: Duration) -> Rig {

@@ -42,6 +42,17 @@ test "keys back during that seek add up" {
   expect rig.sent == [:seek(800s), :seek(place)]
 }
 
+test "a forward key during a seek to beyond a new section only counts with carries_on" {
+  carries_on = each(false, true)
+  var rig = Rig(playing(500s), Options { carries_on })
+  rig.send(:jump(800s))
+  rig.send(:unskippable([ad]))
+  rig.send_at(0.9s, :skip(10s))
+  rig.report_at(1s, playing(800s, done: 1))
+  rig.send_at(1.2s, :tick)
+  expect rig.sent == if carries_on { [:seek(800s), :seek(810s)] } else { [:seek(800s)] }
+}
+
 test "a drag that's canceled during that seek doesn't lose its place" {
   (landed, command) = each((800s, Command.resume), (500s, Command.seek(600s)))
   carries_on = each(false, true)
