@@ -7,6 +7,8 @@ pub module
 
 must only panic explicitly
 
+part src/bar/scrub, src/bar/requests, src/bar/keys, src/bar/drags
+part src/bar/commands, src/bar/previewing, src/bar/carrying
 part proofs/agreement
 
 import ./src/chapters
@@ -73,59 +75,6 @@ pub type ScrubBar {
   goal: Goal? = none,
   // The last place that was sought, until the viewer asks for anything. It outlasts its scrub.
   sent_to: Duration? = none,
-}
-
-// A run of input, which lasts until the player has finished its last seek.
-type Scrub {
-  // Where playback has got to, which unskippable sections are judged from. After the first seek it
-  // only moves forward, so that a viewer who goes back over one can still change their mind.
-  origin: Duration,
-  target: Duration,
-  // A drag leaves this alone until its release, so that a cancel can take it up again.
-  asked: Request,
-  last_sought: Duration? = none,
-  // Where the player was when that seek was sent, while it's still out and isn't a preview.
-  sought_from: Duration? = none,
-  // The last preview that was sought, until another kind of seek has taken the player from it.
-  previewed: Duration? = none,
-  phase: Phase,
-}
-  claim if @phase is :landing { @last_sought == @target }
-  claim if @phase is :withdrawn | :carrying { @last_sought is none }
-  claim if @last_sought is none { @sought_from is none and @previewed is none }
-  claim @phase.can_follow(@last_sought)
-
-// Whether a report shows where the viewer has got to. If a paused preview counted, it would be a
-// way past a section that's listed late.
-fn Scrub.is_watched(self, report: Report) -> Bool {
-  report.is_playing or not @is_on_preview(report.position)
-}
-
-// A later seek has failed if the player hasn't moved, and is nearer the preview than that seek.
-fn Scrub.is_on_preview(self, position: Duration) -> Bool {
-  preview = @previewed else return false
-  (some(from), some(sought)) = (@sought_from, @last_sought) else return true
-  position == from and (position - preview).abs() < (position - sought).abs()
-}
-
-type Phase =
-  | dragging(Drag)
-  // The seek to the target is due at this time, or when the player is free after it.
-  | waiting(MonotonicTime)
-  // That seek has been sent. The target is fixed, or it would chase a sliding window forever.
-  | landing
-  // A canceled drag left nothing to seek. The target is playback, until the player is free.
-  | withdrawn
-  // The bar's own jump to the destination is waiting for the player to be free.
-  | carrying
-
-// If a thumb is pinned with no seek waiting, any that was sent went to where the thumb was grabbed.
-spec fn Phase.can_follow(self, last_sought: Duration?) -> Bool {
-  if self is :dragging(drag) and drag.is_pinned and last_sought is some(time) {
-    drag.was_seek_waiting or time == drag.thumb_before
-  } else {
-    true
-  }
 }
 
 // Starts from the player's current state. Commands are counted on from the report's count.
@@ -606,403 +555,6 @@ pub fn ScrubBar.wake_at(self) -> MonotonicTime? {
     :waiting(due) => due
     :landing | :withdrawn | :carrying => none
   }
-}
-
-fn ScrubBar.drag(self) -> Drag? {
-  if @scrub is some(scrub) and scrub.phase is :dragging(drag) { drag } else { none }
-}
-
-fn ScrubBar.is_pinned(self) -> Bool { @drag()?.is_pinned == true }
-
-fn ScrubBar.is_seek_waiting(self) -> Bool { @scrub?.phase is some(:waiting(_)) }
-
-fn ScrubBar.is_carrying(self) -> Bool { @scrub?.phase is some(:carrying) }
-
-fn ScrubBar.origin(self) -> Duration { @scrub?.origin else @player.position }
-
-// The place that the viewer has picked, which the next key or move goes on from. A finger that
-// grabs the thumb goes on from that, wherever they were bound.
-fn ScrubBar.place(self) -> Duration {
-  if @is_pinned() { @thumb() } else { @destination() else @unsettled_place() else @thumb() }
-}
-
-// A request's place, if it's beyond a section that the seek that's out may yet leave behind.
-fn ScrubBar.unsettled_place(self) -> Duration? {
-  scrub = try @scrub
-  if scrub.phase is not :waiting(_) or scrub.sought_from is none { return none }
-  place = min(scrub.asked.place, @window().end)
-  if min(place, try scrub.last_sought) > scrub.target { place } else { none }
-}
-
-// Where a key or a drag may pick its place.
-fn ScrubBar.pickable(self) -> Span {
-  if @options.carries_on { @available() } else { @reach() }
-}
-
-// The reported window, less whatever may expire before a seek that's sent now can land.
-fn ScrubBar.available(self) -> Span {
-  report = @player.report
-  if not report.is_sliding { return @window() }
-  expiring = max(@now - report.taken_at, 0s) + @options.live_margin
-  limits.unexpired(@window(), report.window.start + expiring)
-}
-
-// Whether the last fresh report is older than its window is long, which leaves nowhere to seek.
-fn ScrubBar.has_window_expired(self) -> Bool {
-  report = @player.report
-  report.is_sliding and report.window.start + (@now - report.taken_at) > report.window.end
-}
-
-fn ScrubBar.next_chapter(self) -> Duration? {
-  // A seek to a chapter can land on the keyframe before it, and would only land there again.
-  if @destination() is none
-      and @sent_to is some(start)
-      and @place() < start <= @place() + @options.chapter_grace
-      and @chapter_starts.has(start) {
-    return chapters.next(@chapter_starts, start)
-  }
-
-  chapters.next(@chapter_starts, @place())
-}
-
-fn ScrubBar.previous_chapter(self) -> Duration {
-  chapters.previous(@chapter_starts, @place(), @options.chapter_grace)
-    else min(@window().start, @place())
-}
-
-fn ScrubBar.follow_playback(edit self, report: Report) {
-  edit scrub = @scrub else return
-  if scrub.last_sought is none {
-    scrub.origin = @player.position
-  } else if scrub.is_watched(report) {
-    scrub.origin = max(scrub.origin, @player.position)
-  }
-
-  if not scrub.is_on_preview(report.position) { scrub.previewed = none }
-  scrub.sought_from = none
-}
-
-fn ScrubBar.press(edit self, touch: Touch) {
-  claim @is_pinned() == (old self).is_grabbed_by(touch)
-
-  @player.drop_broken_hold()
-  touched = @window().time_at(touch.along)
-  drag = Drag {
-    thumb_before: @drag()?.thumb_before else @thumb(),
-    was_seek_waiting: @drag()?.was_seek_waiting else @is_seek_waiting(),
-    goal_before: if @drag() is some(earlier) { earlier.goal_before } else { @goal },
-    paced_from: @now,
-    along: touch.along,
-    speed: touch.speed(@options.band_height),
-    aim: @pickable().nearest(touched),
-    wanted: touched,
-  }
-
-  gap = touch.along - @window().fraction_at(@thumb())
-  if not @is_dragging() and is_grab(gap, @options.grab_radius) {
-    @move_thumb(@thumb(), :dragging(Drag { ..drag, aim: @thumb(), gap, is_pinned: true }))
-  } else {
-    @follow_finger(drag, @pickable())
-  }
-}
-
-fn ScrubBar.move(edit self, touch: Touch) {
-  drag = @drag() else return
-  speed = touch.speed(@options.band_height)
-  if drag.is_pinned and touch.along == drag.along {
-    @move_thumb(@thumb(), :dragging(Drag { ..drag, speed }))
-    return
-  }
-
-  pickable = @pickable()
-  leeway = drag.leeway(touch.along, speed, @place(), pickable)
-  @follow_finger(drag.moved(touch.along, speed, @place(), @window(), pickable), leeway)
-}
-
-fn ScrubBar.follow_finger(edit self, drag: Drag, leeway: Span) {
-  proved require not drag.is_pinned
-
-  radius = @window().share(@options.chapter_radius * drag.speed.rate)
-  snapped = chapters.snap(@chapter_starts, drag.aim, radius, @pickable(), leeway)
-  target = leeway.nearest(snapped)
-
-  // The aim is on the wrong side if the chapter or limit that held the thumb has gone. Left there,
-  // it would keep the thumb still until the finger had made up the gap.
-  aim = if target == snapped { drag.aim } else { target }
-  wanted = if drag.wanted > drag.aim { drag.wanted } else { target }
-  @pick(target)
-  @move_thumb(target, :dragging(Drag { ..drag, aim, wanted }))
-}
-
-fn ScrubBar.release(edit self) {
-  scrub = @scrub else return
-  :dragging(drag) = scrub.phase else return
-  if not drag.is_pinned {
-    @ask(Request { place: @place(), wanted: drag.wanted }, @now)
-  } else if not drag.was_seek_waiting and scrub.last_sought is some(target) {
-    // The tap came while a seek was landing. It has no preview to undo, so that isn't sent again.
-    @scrub = Scrub { ..scrub, target, phase: :landing }
-  } else {
-    // A tap asks for nothing, but mustn't lose what was asked for before it.
-    @cancel()
-  }
-}
-
-fn ScrubBar.cancel(edit self) {
-  scrub = @scrub else return
-  :dragging(drag) = scrub.phase else return
-  @goal = drag.goal_before
-  if not drag.was_seek_waiting and scrub.last_sought is none {
-    @scrub = Scrub { ..scrub, target: @player.position, phase: :withdrawn }
-    return
-  }
-
-  // The limits come later, since a goal needs the old thumb to tell whether it was held short.
-  @scrub = Scrub { ..scrub, target: drag.thumb_before, phase: :waiting(@now) }
-  if drag.was_seek_waiting {
-    @note_request(scrub.asked)
-  } else {
-    // A request that had been sought is made again, and this time a section may stop it.
-    @note_request(Request(drag.thumb_before, scrub.asked.may_carry_on))
-    if scrub.asked.may_carry_on and @goal is none { @pick(drag.thumb_before) }
-  }
-}
-
-fn ScrubBar.stay(edit self) {
-  if @is_dragging() { return }
-  is_held = @destination() is not none and @goal?.stop is none
-  @goal = none
-  edit scrub = @scrub else return
-  scrub.asked.may_carry_on = false
-  if is_held { scrub.asked.place = scrub.target }
-}
-
-fn ScrubBar.jump(edit self, time: Duration) {
-  if @is_dragging() { return }
-  @pick(time, is_live: @player.report.is_sliding and time >= @window().end)
-  @ask(Request(time), @now)
-}
-
-// Moves the picked place for a key, unless the limits would leave it or send it the other way.
-fn ScrubBar.step_to(edit self, time: Duration) {
-  if @is_dragging() { return }
-  from = @place()
-  place = @pickable().nearest(time)
-  if not ((time > from and place > from) or (time < from and place < from)) { return }
-  target = @reach().nearest(place)
-  if target > @thumb() or (target < @thumb() and place < from) {
-    @pick(place)
-    @ask(Request(time), @now + @options.key_delay)
-  } else {
-    @note_request(Request(time))
-    @move_destination(place)
-  }
-}
-
-// This starts no scrub, and leaves any seek that's waiting as it is.
-fn ScrubBar.move_destination(edit self, place: Duration) {
-  if @is_carrying() and @goal is some(goal) {
-    // The thumb's place isn't a stop until the player has been sent there.
-    @goal = Goal { time: place, stop: goal.stop }
-  } else {
-    @pick(place)
-    if not @is_seek_waiting() { @stop_at(@thumb()) }
-  }
-}
-
-// Replaces the goal, if the bar keeps one.
-fn ScrubBar.pick(edit self, time: Duration, is_live: Bool = false) {
-  if @options.carries_on { @goal = Goal { time: @available().nearest(time), is_live } }
-}
-
-fn ScrubBar.stop_at(edit self, target: Duration) {
-  if @goal is some(goal) { @goal = goal.after_seek(target, @window()) }
-}
-
-fn ScrubBar.ask(edit self, asked: Request, due: MonotonicTime) {
-  @move_thumb(asked.place, :waiting(due))
-  @note_request(asked)
-}
-
-fn ScrubBar.note_request(edit self, asked: Request) {
-  @sent_to = none
-  if edit @scrub is some(scrub) { scrub.asked = asked }
-}
-
-// Moves the thumb as near to a time as is allowed, and starts a scrub if there isn't one.
-fn ScrubBar.move_thumb(edit self, time: Duration, phase: Phase) {
-  proved require phase is :dragging(_) | :waiting(_)
-  proved require phase.can_follow(@scrub?.last_sought)
-
-  target = @reach().nearest(time)
-  @scrub = if @scrub is some(scrub) {
-    Scrub { ..scrub, target, phase }
-  } else {
-    Scrub { origin: @player.position, target, asked: Request(@thumb(), may_carry_on: false), phase }
-  }
-}
-
-// The window and the sections can change while a target waits to be sought. A request is judged
-// afresh each time, but a drag goes on from wherever they've pushed it.
-fn ScrubBar.keep_target_in_reach(edit self) {
-  var scrub = @scrub else return
-  if scrub.phase is not :dragging(_) | :waiting(_) { return }
-  goal = if @goal?.stop is none and not @is_pinned() { @goal } else { none }
-  if goal?.is_live == true and @destination() is some(live_edge) {
-    scrub.asked = Request(max(scrub.asked.place, live_edge))
-    @scrub = scrub
-  }
-
-  place = if @is_dragging() { @place() } else { scrub.asked.place }
-  if goal is some(picked) { @pick(place, picked.is_live) }
-  @move_thumb(place, scrub.phase)
-}
-
-fn ScrubBar.next_command(edit self) -> Command? {
-  // A target is kept until it has been sought, or there's nowhere or no need to seek.
-  claim if old @scrub is some(scrub) and scrub.phase is not :withdrawn | :carrying {
-    @scrub?.target == scrub.target
-      or (@scrub is none and (scrub.last_sought == scrub.target or @has_window_expired()))
-      or (@scrub is none and (old self).is_already_in_section(scrub))
-  }
-
-  if @is_dragging() and @player.start_hold(@now) is some(command) { return command }
-  if @player.is_busy() { return none }
-  scrub = try @scrub
-  match scrub.phase {
-    :dragging(drag) => @seek_preview(scrub, drag)
-    :waiting(due) if @now < due => none
-    // Waiting for a better report would never end, if the window is shorter than their lag.
-    :waiting(_) if @has_window_expired() => @finish()
-    :waiting(_) => @seek_target(scrub)
-    :landing | :withdrawn | :carrying => @finish()
-  }
-}
-
-// Jumps to the destination, if there's no scrub and no section left to wait for.
-fn ScrubBar.carry_on(edit self) -> Command? {
-  // Until its seek is sent, the jump is decided afresh, since playback may yet overtake it.
-  if @is_carrying() { @scrub = none }
-  goal = try @goal
-  if @scrub is not none or @has_window_expired() or @awaited_section() is not none { return none }
-  place = @place()
-  if @has_played_to(min(place, @window().end)) {
-    @goal = none
-    return none
-  }
-
-  target = @reach().nearest(place)
-  scrub = Scrub { origin: @player.position, target, asked: Request(place), phase: :carrying }
-  @scrub = scrub
-  if @player.is_busy() { return none }
-  @pick(place, goal.is_live)
-  @seek_target(scrub)
-}
-
-// A section that has to play out, expire or be removed before the viewer is carried on.
-fn ScrubBar.awaited_section(self) -> Span? {
-  // Without the stop, a seek that failed or landed short would be sent again.
-  latest = max(max(@player.position, try @goal?.stop), @available().start)
-  @unskippable.first_where(section => covers(section, latest))
-}
-
-// When time alone may clear the way to the destination.
-fn ScrubBar.carry_due(self) -> MonotonicTime? {
-  if @goal is none or @has_window_expired() { return none }
-  section = @awaited_section() else return @now
-  report = @player.report
-  if not report.is_sliding or section.end > @window().end { return none }
-  expires_at = report.taken_at + (section.end - report.window.start - @options.live_margin)
-
-  // If that has passed, the true time is beyond the clock's range, and no tick would help.
-  if expires_at > @now { expires_at } else { none }
-}
-
-fn ScrubBar.has_played_to(self, time: Duration) -> Bool {
-  time <= @player.position + @options.position_slack
-}
-
-// Sends a scrub's last seek, or ends it if the player is already there.
-fn ScrubBar.seek_target(edit self, scrub: Scrub) -> Command? {
-  proved require not @player.is_busy()
-
-  @stop_at(scrub.target)
-  is_there = (scrub.last_sought == scrub.target and @player.position == scrub.target)
-    or @is_already_in_section(scrub)
-
-  if is_there { @finish() } else { @seek(scrub, scrub.target, :landing) }
-}
-
-// Whether a section holds the viewer short, and the player is as far into it as they may go. A seek
-// would only replay some of it, or skip some by landing on the next keyframe.
-fn ScrubBar.is_already_in_section(self, scrub: Scrub) -> Bool {
-  wanted = @drag()?.wanted else scrub.asked.wanted
-  if wanted <= scrub.target { return false }
-  limit = @reach().end
-  reported = @player.report.position
-
-  // `live_margin` can put the limit ahead of playback, but a destination can wait for that part.
-  can_wait = @destination() is not none and scrub.last_sought is none
-  reported <= limit < wanted
-    and (limit <= reported + @options.position_slack or can_wait)
-    and @unskippable.any(section => covers(section, limit) and section.start <= @player.position)
-}
-
-fn ScrubBar.drag_preview(self, drag: Drag) -> Preview {
-  radius = @window().share(@options.preview_radius * drag.speed.rate)
-
-  // A stale report can move the window past the thumb, which follows at the next event.
-  reach = @reach()
-  previews.choose(@buffered, reach.nearest(@thumb()), radius, reach)
-}
-
-// When a preview can be sought, or none if it's not worth a seek.
-fn ScrubBar.preview_due(self, drag: Drag, preview: Preview) -> MonotonicTime? {
-  scrub = try @scrub
-  if drag.is_pinned or @has_window_expired() or @is_already_in_section(scrub) { return none }
-
-  // Without `nearest`, a finger resting on a sliding window's start would seek again and again.
-  if scrub.last_sought is some(time) and @available().nearest(time) == preview.time { return none }
-
-  interval = if preview.is_buffered {
-    @options.buffered_interval
-  } else {
-    @options.unbuffered_interval
-  }
-
-  drag.paced_from + interval
-}
-
-fn ScrubBar.seek_preview(edit self, scrub: Scrub, drag: Drag) -> Command? {
-  proved require not @player.is_busy() and scrub.phase is :dragging(_)
-
-  preview = @drag_preview(drag)
-  due = try @preview_due(drag, preview)
-  if @now < due { return none }
-  phase = Phase.dragging(Drag { ..drag, paced_from: @now })
-  @seek(scrub, preview.time, phase)
-}
-
-fn ScrubBar.seek(edit self, scrub: Scrub, time: Duration, phase: Phase) -> Command {
-  proved require not @player.is_busy()
-  proved require phase is :dragging(_) or (phase is :landing and time == scrub.target)
-  proved require phase.can_follow(time)
-
-  @scrub = if phase is :dragging(_) {
-    Scrub { ..scrub, last_sought: time, sought_from: none, previewed: time, phase }
-  } else {
-    Scrub { ..scrub, last_sought: time, sought_from: @player.report.position, phase }
-  }
-
-  @sent_to = time
-  @player.seek(time)
-}
-
-// Resuming only after the last seek has landed avoids a burst of sound from the wrong place.
-fn ScrubBar.finish(edit self) -> Command? {
-  @scrub = none
-  if @goal?.stop is none { @goal = none }
-  @player.end_hold()
 }
 
 // The limits on a seek, stated without the code that applies them.

@@ -1,0 +1,71 @@
+// Decides what to tell the player, once an event has been taken in.
+part of scrubbar
+
+fn ScrubBar.next_command(edit self) -> Command? {
+  // A target is kept until it has been sought, or there's nowhere or no need to seek.
+  claim if old @scrub is some(scrub) and scrub.phase is not :withdrawn | :carrying {
+    @scrub?.target == scrub.target
+      or (@scrub is none and (scrub.last_sought == scrub.target or @has_window_expired()))
+      or (@scrub is none and (old self).is_already_in_section(scrub))
+  }
+
+  if @is_dragging() and @player.start_hold(@now) is some(command) { return command }
+  if @player.is_busy() { return none }
+  scrub = try @scrub
+  match scrub.phase {
+    :dragging(drag) => @seek_preview(scrub, drag)
+    :waiting(due) if @now < due => none
+    // Waiting for a better report would never end, if the window is shorter than their lag.
+    :waiting(_) if @has_window_expired() => @finish()
+    :waiting(_) => @seek_target(scrub)
+    :landing | :withdrawn | :carrying => @finish()
+  }
+}
+
+// Sends a scrub's last seek, or ends it if the player is already there.
+fn ScrubBar.seek_target(edit self, scrub: Scrub) -> Command? {
+  proved require not @player.is_busy()
+
+  @stop_at(scrub.target)
+  is_there = (scrub.last_sought == scrub.target and @player.position == scrub.target)
+    or @is_already_in_section(scrub)
+
+  if is_there { @finish() } else { @seek(scrub, scrub.target, :landing) }
+}
+
+// Whether a section holds the viewer short, and the player is as far into it as they may go. A seek
+// would only replay some of it, or skip some by landing on the next keyframe.
+fn ScrubBar.is_already_in_section(self, scrub: Scrub) -> Bool {
+  wanted = @drag()?.wanted else scrub.asked.wanted
+  if wanted <= scrub.target { return false }
+  limit = @reach().end
+  reported = @player.report.position
+
+  // `live_margin` can put the limit ahead of playback, but a destination can wait for that part.
+  can_wait = @destination() is not none and scrub.last_sought is none
+  reported <= limit < wanted
+    and (limit <= reported + @options.position_slack or can_wait)
+    and @unskippable.any(section => covers(section, limit) and section.start <= @player.position)
+}
+
+fn ScrubBar.seek(edit self, scrub: Scrub, time: Duration, phase: Phase) -> Command {
+  proved require not @player.is_busy()
+  proved require phase is :dragging(_) or (phase is :landing and time == scrub.target)
+  proved require phase.can_follow(time)
+
+  @scrub = if phase is :dragging(_) {
+    Scrub { ..scrub, last_sought: time, sought_from: none, previewed: time, phase }
+  } else {
+    Scrub { ..scrub, last_sought: time, sought_from: @player.report.position, phase }
+  }
+
+  @sent_to = time
+  @player.seek(time)
+}
+
+// Resuming only after the last seek has landed avoids a burst of sound from the wrong place.
+fn ScrubBar.finish(edit self) -> Command? {
+  @scrub = none
+  if @goal?.stop is none { @goal = none }
+  @player.end_hold()
+}

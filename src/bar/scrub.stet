@@ -1,0 +1,79 @@
+// The state of a scrub, and how it follows playback.
+part of scrubbar
+
+// A run of input, which lasts until the player has finished its last seek.
+type Scrub {
+  // Where playback has got to, which unskippable sections are judged from. After the first seek it
+  // only moves forward, so that a viewer who goes back over one can still change their mind.
+  origin: Duration,
+  target: Duration,
+  // A drag leaves this alone until its release, so that a cancel can take it up again.
+  asked: Request,
+  last_sought: Duration? = none,
+  // Where the player was when that seek was sent, while it's still out and isn't a preview.
+  sought_from: Duration? = none,
+  // The last preview that was sought, until another kind of seek has taken the player from it.
+  previewed: Duration? = none,
+  phase: Phase,
+}
+  claim if @phase is :landing { @last_sought == @target }
+  claim if @phase is :withdrawn | :carrying { @last_sought is none }
+  claim if @last_sought is none { @sought_from is none and @previewed is none }
+  claim @phase.can_follow(@last_sought)
+
+type Phase =
+  | dragging(Drag)
+  // The seek to the target is due at this time, or when the player is free after it.
+  | waiting(MonotonicTime)
+  // That seek has been sent. The target is fixed, or it would chase a sliding window forever.
+  | landing
+  // A canceled drag left nothing to seek. The target is playback, until the player is free.
+  | withdrawn
+  // The bar's own jump to the destination is waiting for the player to be free.
+  | carrying
+
+// If a thumb is pinned with no seek waiting, any that was sent went to where the thumb was grabbed.
+spec fn Phase.can_follow(self, last_sought: Duration?) -> Bool {
+  if self is :dragging(drag) and drag.is_pinned and last_sought is some(time) {
+    drag.was_seek_waiting or time == drag.thumb_before
+  } else {
+    true
+  }
+}
+
+fn ScrubBar.drag(self) -> Drag? {
+  if @scrub is some(scrub) and scrub.phase is :dragging(drag) { drag } else { none }
+}
+
+fn ScrubBar.is_pinned(self) -> Bool { @drag()?.is_pinned == true }
+
+fn ScrubBar.is_seek_waiting(self) -> Bool { @scrub?.phase is some(:waiting(_)) }
+
+fn ScrubBar.is_carrying(self) -> Bool { @scrub?.phase is some(:carrying) }
+
+fn ScrubBar.origin(self) -> Duration { @scrub?.origin else @player.position }
+
+fn ScrubBar.follow_playback(edit self, report: Report) {
+  edit scrub = @scrub else return
+  if scrub.last_sought is none {
+    scrub.origin = @player.position
+  } else if scrub.is_watched(report) {
+    scrub.origin = max(scrub.origin, @player.position)
+  }
+
+  if not scrub.is_on_preview(report.position) { scrub.previewed = none }
+  scrub.sought_from = none
+}
+
+// Whether a report shows where the viewer has got to. If a paused preview counted, it would be a
+// way past a section that's listed late.
+fn Scrub.is_watched(self, report: Report) -> Bool {
+  report.is_playing or not @is_on_preview(report.position)
+}
+
+// A later seek has failed if the player hasn't moved, and is nearer the preview than that seek.
+fn Scrub.is_on_preview(self, position: Duration) -> Bool {
+  preview = @previewed else return false
+  (some(from), some(sought)) = (@sought_from, @last_sought) else return true
+  position == from and (position - preview).abs() < (position - sought).abs()
+}
