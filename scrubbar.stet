@@ -19,10 +19,8 @@ import ./src/drag as dragging { Drag, is_grab }
 import ./src/goal { Goal }
 import ./src/limits { covers }
 import ./src/options as tuning
-import ./src/pause_referee { PauseReferee }
 import ./src/player as playback { Player }
 import ./src/previews { Preview }
-import ./src/referee { Referee }
 import ./src/request { Request }
 import ./src/span
 
@@ -94,15 +92,30 @@ pub fn ScrubBar.handle(edit self, event: Event, now: MonotonicTime) -> Command? 
   claim if fails { identical(self, old self) }
 
   // Each of these is spelled out by a file in proofs/rules/.
-  claim if succeeds { Call(old self, event, now, result, self).obeys_input_rules() }
-  claim if succeeds { Call(old self, event, now, result, self).obeys_seek_rules() }
-  claim if succeeds { Call(old self, event, now, result, self).obeys_limit_rules() }
+  claim if succeeds {
+    Call.new(old self, event, now, result, self).obeys_input_rules()
+  }
+
+  claim if succeeds {
+    Call.new(old self, event, now, result, self).obeys_seek_rules()
+  }
+
+  claim if succeeds {
+    Call.new(old self, event, now, result, self).obeys_limit_rules()
+  }
+
   claim if succeeds {
     Call(old self, event, now, result, self).obeys_request_rules()
   }
 
-  claim if succeeds { Call(old self, event, now, result, self).obeys_drag_rules() }
-  claim if succeeds { Call(old self, event, now, result, self).obeys_pause_rules() }
+  claim if succeeds {
+    Call.new(old self, event, now, result, self).obeys_drag_rules()
+  }
+
+  claim if succeeds {
+    Call.new(old self, event, now, result, self).obeys_pause_rules()
+  }
+
   claim if succeeds {
     Call(old self, event, now, result, self).obeys_destination_rules()
   }

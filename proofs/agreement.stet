@@ -1,7 +1,11 @@
+// How the bar's state matches each referee's records, between calls. Only the proofs in laws.stet
+// use this. It's a part of the bar so that it can read private fields, but the bar runs no referee.
 part of scrubbar
 
-// How the bar's state matches a referee's records, between calls. Only proved.stet's proof uses it.
-// It has six parts, since the search for all of it at once is too long.
+import ./pause_referee { PauseReferee }
+import ./referee { Referee }
+
+// This has six parts, since the search for all of it at once is too long.
 internal spec fn ScrubBar.agrees_with(self, referee: Referee) -> Bool {
   @agrees_on_inputs(referee)
     and @agrees_on_scrub(referee)
@@ -57,10 +61,6 @@ internal spec fn ScrubBar.agrees_on_grab(self, referee: Referee) -> Bool {
     and if drag.is_pinned { referee.grabbed_at == drag.along } else { referee.grabbed_at is none }
 }
 
-internal spec fn ScrubBar.agrees_on_pauses(self, referee: PauseReferee) -> Bool {
-  @is_up_to_date() and @player.agrees_with(referee)
-}
-
 // Whatever the referee takes an event to ask for, the bar's claims do too.
 internal proof fn ScrubBar.shares_request(self, referee: Referee, event: Event) {
   require @agrees_with(referee)
@@ -72,4 +72,18 @@ internal proof fn ScrubBar.shares_request(self, referee: Referee, event: Event) 
       or referee.is_released
       or (event is :release and @is_dragging() and not @is_pinned())
   }
+}
+
+internal spec fn ScrubBar.agrees_on_pauses(self, referee: PauseReferee) -> Bool {
+  state = @player.state
+  @is_up_to_date()
+    and @player.commands_sent == referee.commands_sent
+    and state.since_command == referee.last_toggle
+    and state.newest.commands_done <= referee.newest_report.commands_done <= @player.commands_sent
+    and (state.newest == referee.newest_report
+      or referee.newest_report.commands_done < referee.last_toggle)
+    and @player.is_held() == referee.is_paused_for_drag
+    and state.is_playing == referee.is_known_playing
+    and (not referee.is_resume_owed or @player.hold?.before.is_playing == true)
+    and (not referee.is_known_stopped or @is_stopped())
 }

@@ -2,7 +2,6 @@
 //
 // Each report counts the commands that the player had finished when it was taken. That says exactly
 // which reports are stale, where comparing positions could only guess.
-import ./pause_referee { PauseReferee }
 import ./span { Span }
 
 // Something for the caller to pass on to the player.
@@ -46,8 +45,9 @@ pub type Player {
   pub readonly position: Duration,
   // The report's window, moved on by any newer ones that have come while the player was busy.
   pub readonly window: Span,
-  state: PlayState,
-  hold: Hold? = none,
+  // Outside this module, only the proofs read these two.
+  pub readonly state: PlayState,
+  pub readonly hold: Hold? = none,
 }
   claim @report.commands_done <= @commands_sent
   claim if @report.commands_done == @commands_sent { @window == @report.window }
@@ -55,7 +55,7 @@ pub type Player {
 
 // Whether the player is playing. This is kept apart from its position, because a report from the
 // middle of a slow seek is still right about it.
-type PlayState {
+pub data PlayState {
   is_playing: Bool,
   // The number of the last pause or resume. A report has to count that one to be believed.
   since_command: Int,
@@ -63,7 +63,7 @@ type PlayState {
 }
 
 // A pause that was sent for a drag, and the state just before it.
-type Hold { sent_at: MonotonicTime, before: PlayState }
+pub data Hold { sent_at: MonotonicTime, before: PlayState }
 
 fn PlayState.hear(edit self, report: Report) {
   if report.commands_done < @since_command { return }
@@ -166,25 +166,4 @@ fn Player.set_playing(edit self, is_playing: Bool) -> Command {
   @commands_sent += 1
   @state = PlayState { ..@state, is_playing, since_command: @commands_sent }
   if is_playing { :resume } else { :pause }
-}
-
-// Whether a report misses a command, or counts the same ones as a later report that has been heard.
-pub spec fn Player.has_moved_past(self, report: Report) -> Bool {
-  report.commands_done < @commands_sent
-    or (report.commands_done == @report.commands_done and report.taken_at < @report.taken_at)
-}
-
-pub spec fn Player.is_stopped(self) -> Bool { not @state.is_playing and @hold is none }
-
-// How the play state matches a referee's records. Only proved.stet's proof uses it.
-pub spec fn Player.agrees_with(self, referee: PauseReferee) -> Bool {
-  @commands_sent == referee.commands_sent
-    and @state.since_command == referee.last_toggle
-    and @state.newest.commands_done <= referee.newest_report.commands_done <= @commands_sent
-    and (@state.newest == referee.newest_report
-      or referee.newest_report.commands_done < referee.last_toggle)
-    and @is_held() == referee.is_paused_for_drag
-    and @state.is_playing == referee.is_known_playing
-    and (not referee.is_resume_owed or @hold?.before.is_playing == true)
-    and (not referee.is_known_stopped or @is_stopped())
 }

@@ -28,7 +28,7 @@ spec fn Call.invents_no_report(self) -> Bool {
 
 // A report that misses a command, or is older than the last, doesn't move the thumb.
 spec fn Call.keeps_thumb_on_stale_report(self) -> Bool {
-  if @event is :report(report) and @before.player.has_moved_past(report) {
+  if @event is :report(report) and @before.has_moved_past(report) {
     @after.thumb() == @before.thumb()
   }
 }
@@ -58,4 +58,11 @@ spec fn Call.takes_window_back_only_on_fresh_report(self) -> Bool {
 
 spec fn ScrubBar.has_window_reached(self, window: Span) -> Bool {
   @window().start >= window.start and @window().end >= window.end
+}
+
+// Whether a report misses a command, or counts the same ones as a later report that has been heard.
+spec fn ScrubBar.has_moved_past(self, report: Report) -> Bool {
+  heard = @player.report
+  report.commands_done < @player.commands_sent
+    or (report.commands_done == heard.commands_done and report.taken_at < heard.taken_at)
 }

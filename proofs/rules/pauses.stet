@@ -16,4 +16,6 @@ spec fn Call.begins_drag_pause_only_by_pausing(self) -> Bool {
 }
 
 // Whether the bar takes playback to be stopped, and not just held for a drag.
-pub spec fn ScrubBar.is_stopped(self) -> Bool { @player.is_stopped() }
+pub spec fn ScrubBar.is_stopped(self) -> Bool {
+  not @player.state.is_playing and @player.hold is none
+}

@@ -1,6 +1,6 @@
 // Judges a bar by the rules in NOTES.md, knowing only what a caller does: the events that it sent,
-// the commands that came back, and what it was told to draw. proved.stet proves that it never calls
-// a foul.
+// the commands that came back, and what it was told to draw. laws.stet proves that it never calls a
+// foul.
 //
 // It keeps its own records and shares no logic with the bar, so that one slip can't change both.
 import ../scrubbar { Command, Event, Options, Report, Span }

@@ -1,6 +1,6 @@
 // Made-up bars that go wrong, to show that the referee would call each foul.
 import ../scrubbar { Touch }
-import ./helpers { paused, playing }
+import ../src/helpers { paused, playing }
 
 fn PauseReferee.press(edit self, command: Command?) -> PauseFoul? {
   @judge(:press(Touch { along: 0.5 }), command, is_scrubbing: true, is_dragging: true)

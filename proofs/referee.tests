@@ -1,7 +1,7 @@
 // The proof that there's no foul is only worth something if the referee would call one. Here it
 // watches made-up bars that go wrong.
 import ../scrubbar { Touch }
-import ./helpers { at, paused, playing }
+import ../src/helpers { at, paused, playing }
 
 fn referee_at(position: Duration) -> Referee { Referee(playing(position), Options {}) }
 

@@ -1,5 +1,5 @@
-import ./scrubbar { Touch }
-import ./src/helpers { at, paused, playing }
+import ../scrubbar { Touch }
+import ../src/helpers { at, paused, playing }
 
 test "the laws would notice a resume" {
   events: List<Event> = [
