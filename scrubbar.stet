@@ -148,7 +148,7 @@ pub fn ScrubBar.handle(edit self, event: Event, now: MonotonicTime) -> Command? 
     :pause | :tick => {}
   }
 
-  @keep_target_in_reach()
+  @keep_thumb_in_reach()
   prove if (old self).follows_reports() { @origin() >= (old self).played_to(event) }
   prove if (old self).follows_reports()
       and (old self).asked_for(event) is some(time)
@@ -159,13 +159,14 @@ pub fn ScrubBar.handle(edit self, event: Event, now: MonotonicTime) -> Command? 
   prove if (old self).is_goal_in_step()
       and (old self).asked_for(event) is some(time)
       and @reach().has(time) {
-    @scrub?.target == time and @destination() is none and not @is_undisturbed()
+    @scrub?.thumb == time and @destination() is none and not @is_undisturbed()
   }
 
   // The bar's own jump never shares a call with a key, a waiting seek or the end of a drag's pause,
   // so that the caller sees how each of those turns out. If it's due, `wake_at` asks for a tick.
-  is_viewers_turn =
-    event is :skip(_) | :next_chapter | :previous_chapter or @is_seek_waiting() or @player.is_held()
+  is_viewers_turn = event is :skip(_) | :next_chapter | :previous_chapter
+    or @is_seek_waiting()
+    or @player.is_paused_for_drag()
   var command: Command? = if event is :pause { @player.pause() } else { @next_command() }
   if command is none and not is_viewers_turn { command = @carry_on() }
   if @scrub is none and @destination() is some(time) and @has_played_to(time) { @goal = none }
@@ -173,14 +174,14 @@ pub fn ScrubBar.handle(edit self, event: Event, now: MonotonicTime) -> Command? 
 }
 
 // The time at which to draw the thumb.
-pub fn ScrubBar.thumb(self) -> Duration { @scrub?.target else @player.position }
+pub fn ScrubBar.thumb(self) -> Duration { @scrub?.thumb else @player.position }
 
 // The time to show a picture of, or none unless the viewer is scrubbing. It's the destination if
 // there is one. Otherwise, in a drag, it may be a buffered place near the thumb.
 pub fn ScrubBar.preview(self) -> Duration? {
   scrub = try @scrub
   if @destination() is some(time) { return time }
-  if @drag() is some(drag) { @drag_preview(drag).time } else { scrub.target }
+  if @drag() is some(drag) { @drag_preview(drag).time } else { scrub.thumb }
 }
 
 // With `carries_on`, the place that the viewer asked for, if a section has held them short of it.

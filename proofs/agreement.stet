@@ -58,7 +58,7 @@ internal spec fn ScrubBar.agrees_on_goal(self, referee: Referee) -> Bool {
 internal spec fn ScrubBar.agrees_on_grab(self, referee: Referee) -> Bool {
   drag = @drag() else return referee.grabbed_at is none
   drag.was_seek_waiting == referee.was_seek_owed
-    and if drag.is_pinned { referee.grabbed_at == drag.along } else { referee.grabbed_at is none }
+    and if drag.is_grabbed { referee.grabbed_at == drag.along } else { referee.grabbed_at is none }
 }
 
 // Whatever the referee takes an event to ask for, the bar's claims do too.
@@ -70,7 +70,7 @@ internal proof fn ScrubBar.shares_request(self, referee: Referee, event: Event) 
   claim if referee.request(event) is some(time) and @wanted_by(event) is some(wanted) {
     wanted == time
       or referee.is_released
-      or (event is :release and @is_dragging() and not @is_pinned())
+      or (event is :release and @is_dragging() and not @is_grabbed())
   }
 }
 
@@ -82,8 +82,8 @@ internal spec fn ScrubBar.agrees_on_pauses(self, referee: PauseReferee) -> Bool 
     and state.newest.commands_done <= referee.newest_report.commands_done <= @player.commands_sent
     and (state.newest == referee.newest_report
       or referee.newest_report.commands_done < referee.last_toggle)
-    and @player.is_held() == referee.is_paused_for_drag
+    and @player.is_paused_for_drag() == referee.is_paused_for_drag
     and state.is_playing == referee.is_known_playing
-    and (not referee.is_resume_owed or @player.hold?.before.is_playing == true)
+    and (not referee.is_resume_owed or @player.drag_pause?.before.is_playing == true)
     and (not referee.is_known_stopped or @is_stopped())
 }

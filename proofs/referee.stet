@@ -119,10 +119,10 @@ pub fn Referee.judge(
 // depends on the finger or the chapters, or if the thumb may yet move on to a destination.
 pub fn Referee.request(self, event: Event) -> Duration? {
   thumb = @picture.thumb
-  is_held = @options.carries_on and @picture.has_destination
+  is_held_short = @options.carries_on and @picture.has_destination
   if @dragged_from is some(start) {
     return match event {
-      :release if @grabbed_at is none => if is_held { none } else { thumb }
+      :release if @grabbed_at is none => if is_held_short { none } else { thumb }
       :release | :cancel if @is_undisturbed() or @had_destination => none
       :release | :cancel => if @was_seek_owed { @asked } else { start }
       else => none
@@ -131,7 +131,7 @@ pub fn Referee.request(self, event: Event) -> Duration? {
 
   match event {
     :jump(time) => time
-    _ if is_held => none
+    _ if is_held_short => none
     :skip(_) if @key_start() is none => none
     :skip(amount) if @key_start() is some(from) and from + amount != from => from + amount
     :press(_) | :next_chapter | :previous_chapter => none

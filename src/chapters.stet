@@ -6,11 +6,11 @@ pub fn snap(
   starts: [Duration],
   aim: Duration,
   radius: Duration,
-  reach: Span,
+  pickable: Span,
   leeway: Span,
 ) -> Duration {
   // Otherwise a chapter near the live edge would make the edge impossible to drag to.
-  if aim == reach.start or aim == reach.end { return aim }
+  if aim == pickable.start or aim == pickable.end { return aim }
   nearby = starts.filter(start => leeway.has(start) and (start - aim).abs() <= radius)
   nearby.min_by(start => ((start - aim).abs(), start)) else aim
 }

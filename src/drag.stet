@@ -33,7 +33,7 @@ pub data Drag {
   // How far along the bar the finger was from the thumb, if its press grabbed that.
   gap: F64 = 0.0,
   // Whether the thumb was grabbed, and the finger has yet to move sideways.
-  is_pinned: Bool = false,
+  is_grabbed: Bool = false,
 }
 
 pub fn Touch.speed(self, band_height: F64) -> Speed {
@@ -50,7 +50,7 @@ pub fn is_grab(gap: F64, radius: F64) -> Bool {
 }
 
 // At full speed the aim is under the finger, less the gap. At any other it moves on from where it
-// was, or from the thumb if that was pinned or the speed has changed, since a new radius might not
+// was, or from the thumb if that was grabbed or the speed has changed, since a new radius might not
 // hold the thumb on its chapter.
 pub fn Drag.moved(
   self,
@@ -58,26 +58,26 @@ pub fn Drag.moved(
   speed: Speed,
   thumb: Duration,
   window: Span,
-  reach: Span,
+  pickable: Span,
 ) -> Drag {
   aim = if speed is :full {
     window.time_at(along - @gap)
   } else {
-    from = if speed == @speed and not @is_pinned { @aim } else { thumb }
-    reach.nearest(from) + window.share((along - @along) * speed.rate)
+    from = if speed == @speed and not @is_grabbed { @aim } else { thumb }
+    pickable.nearest(from) + window.share((along - @along) * speed.rate)
   }
 
   is_resting = speed is not :full and along == @along
   wanted = if is_resting { @wanted } else { aim }
-  Drag { ..self, along, speed, aim: reach.nearest(aim), wanted, is_pinned: false }
+  Drag { ..self, along, speed, aim: pickable.nearest(aim), wanted, is_grabbed: false }
 }
 
 // Where a move may put the thumb. Off the bar, that's only in the direction that the finger went.
-pub fn Drag.leeway(self, along: F64, speed: Speed, thumb: Duration, reach: Span) -> Span {
-  if speed is :full { return reach }
-  from = reach.nearest(thumb)
+pub fn Drag.leeway(self, along: F64, speed: Speed, thumb: Duration, pickable: Span) -> Span {
+  if speed is :full { return pickable }
+  from = pickable.nearest(thumb)
   Span(
-    if along < @along { reach.start } else { from },
-    if along > @along { reach.end } else { from },
+    if along < @along { pickable.start } else { from },
+    if along > @along { pickable.end } else { from },
   )
 }

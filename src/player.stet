@@ -47,7 +47,7 @@ pub type Player {
   pub readonly window: Span,
   // Outside this module, only the proofs read these two.
   pub readonly state: PlayState,
-  pub readonly hold: Hold? = none,
+  pub readonly drag_pause: DragPause? = none,
 }
   claim @report.commands_done <= @commands_sent
   claim if @report.commands_done == @commands_sent { @window == @report.window }
@@ -63,7 +63,7 @@ pub data PlayState {
 }
 
 // A pause that was sent for a drag, and the state just before it.
-pub data Hold { sent_at: MonotonicTime, before: PlayState }
+pub data DragPause { sent_at: MonotonicTime, before: PlayState }
 
 fn PlayState.hear(edit self, report: Report) {
   if report.commands_done < @since_command { return }
@@ -92,7 +92,7 @@ pub fn Player.new(report: Report) -> Player {
 
 pub fn Player.is_busy(self) -> Bool { @report.commands_done < @commands_sent }
 
-pub fn Player.is_held(self) -> Bool { @hold is not none }
+pub fn Player.is_paused_for_drag(self) -> Bool { @drag_pause is not none }
 
 // Whether a report was taken before the last command finished, or before one that came earlier.
 pub fn Player.is_stale(self, report: Report) -> Bool {
@@ -106,11 +106,11 @@ pub fn Player.hear(edit self, report: Report, slack: Duration) {
     fail Miscounted { sent: @commands_sent, done: report.commands_done }
   }
 
-  // Reports lag, so the news that the player had already stopped can come after a hold began.
-  if edit @hold is some(hold)
-      and report.taken_at < hold.sent_at
+  // Reports lag, so the news that the player had already stopped can come after a drag's pause.
+  if edit @drag_pause is some(pause)
+      and report.taken_at < pause.sent_at
       and report.commands_done < @state.since_command {
-    hold.before.hear(report)
+    pause.before.hear(report)
   }
 
   @state.hear(report)
@@ -140,25 +140,25 @@ pub fn Player.seek(edit self, target: Duration) -> Command {
 }
 
 // Pauses for a drag. It only asks once, so that a player that can't pause isn't flooded.
-pub fn Player.start_hold(edit self, now: MonotonicTime) -> Command? {
-  if not @state.is_playing or @hold is not none { return none }
-  @hold = Hold { sent_at: now, before: @state }
+pub fn Player.pause_for_drag(edit self, now: MonotonicTime) -> Command? {
+  if not @state.is_playing or @drag_pause is not none { return none }
+  @drag_pause = DragPause { sent_at: now, before: @state }
   @set_playing(false)
 }
 
 // Lets a new drag pause a player that has been playing despite an earlier one's pause.
-pub fn Player.drop_broken_hold(edit self) {
-  if @state.is_playing { @hold = none }
+pub fn Player.forget_broken_pause(edit self) {
+  if @state.is_playing { @drag_pause = none }
 }
 
-pub fn Player.end_hold(edit self) -> Command? {
-  hold = try @hold.take()
-  if hold.before.is_playing { @set_playing(true) } else { none }
+pub fn Player.resume_after_drag(edit self) -> Command? {
+  pause = try @drag_pause.take()
+  if pause.before.is_playing { @set_playing(true) } else { none }
 }
 
 // Pauses, and forgets any resume that was owed.
 pub fn Player.pause(edit self) -> Command {
-  @hold = none
+  @drag_pause = none
   @set_playing(false)
 }
 

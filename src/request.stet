@@ -3,7 +3,7 @@
 pub data Request {
   // Where to seek, if the limits allow it by then.
   place: Duration,
-  // How far the viewer tried to go. It's beyond that place if they settled for a held thumb.
+  // How far the viewer tried to go. It's beyond that place if they settled for a thumb held short.
   wanted: Duration,
   // Whether a section that stops it may leave a destination.
   may_carry_on: Bool = true,

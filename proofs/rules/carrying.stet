@@ -25,7 +25,7 @@ spec fn Call.carries_once_way_is_clear(self) -> Bool {
       and not @after.has_window_expired()
       and not @after.must_wait(@after.player.position, stop) {
     @after.wake_at() == @after.now
-      and (@event is not :tick or @before.scrub is not none or @before.player.is_held())
+      and (@event is not :tick or @before.scrub is not none or @before.player.is_paused_for_drag())
   }
 }
 

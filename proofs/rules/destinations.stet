@@ -103,8 +103,8 @@ spec fn ScrubBar.is_goal_in_step(self) -> Bool {
 
   is_waiting = @due() is not none or @drag()?.was_seek_waiting == true
   is_picked = @goal is some(goal) and goal.stop is none and not goal.is_live
-  (if @is_pinned() { @goal == @standing_goal() } else { is_picked or not @is_dragging() })
-    and (not @is_carrying() or (@goal is not none and not @player.is_held()))
+  (if @is_grabbed() { @goal == @standing_goal() } else { is_picked or not @is_dragging() })
+    and (not @is_carrying() or (@goal is not none and not @player.is_paused_for_drag()))
     and (is_waiting or @standing_goal() is none or @standing_goal()?.stop is not none)
 }
 
@@ -126,8 +126,8 @@ spec fn ScrubBar.goal_kept_by(self, event: Event) -> Goal? {
     return if goal.stop is none and goal.time <= drag.thumb_before { none } else { goal }
   }
 
-  // Under a pinned thumb the goal doesn't change at all, which is claimed by itself.
-  if @destination() is none or @is_pinned() { none } else { @goal }
+  // Under a grabbed thumb the goal doesn't change at all, which is claimed by itself.
+  if @destination() is none or @is_grabbed() { none } else { @goal }
 }
 
 spec fn ScrubBar.time_of(self, goal: Goal) -> Duration {

@@ -38,11 +38,11 @@ spec fn Call.never_goes_against_finger(self) -> Bool {
 // A press that starts a drag within the radius grabs the thumb, until the finger moves sideways,
 // lifts or presses again. With a radius of 0, none does.
 spec fn Call.grabs_only_near_thumb(self) -> Bool {
-  @after.is_pinned() == match @event {
-    :press(touch) => @before.is_grabbed_by(touch)
-    :move(touch) => @before.is_pinned() and @before.drag()?.along == touch.along
+  @after.is_grabbed() == match @event {
+    :press(touch) => @before.would_grab(touch)
+    :move(touch) => @before.is_grabbed() and @before.drag()?.along == touch.along
     :release | :cancel => false
-    else => @before.is_pinned()
+    else => @before.is_grabbed()
   }
 }
 
@@ -50,7 +50,8 @@ spec fn Call.grabs_only_near_thumb(self) -> Bool {
 spec fn Call.keeps_gap_of_grab(self) -> Bool {
   if @after.drag() is some(drag) {
     match @event {
-      :press(touch) => identical(drag.gap, if drag.is_pinned { @before.gap_to(touch) } else { 0.0 })
+      :press(touch) =>
+        identical(drag.gap, if drag.is_grabbed { @before.gap_to(touch) } else { 0.0 })
       else => identical(some(drag.gap), @before.drag()?.gap)
     }
   }
@@ -59,7 +60,7 @@ spec fn Call.keeps_gap_of_grab(self) -> Bool {
 // Grabbing the thumb never moves it, unless it's out of reach. Nor does it move the player, or
 // change where the viewer is bound.
 spec fn Call.moves_nothing_for_grab(self) -> Bool {
-  if @after.is_pinned() {
+  if @after.is_grabbed() {
     (@after.thumb() == @before.thumb() or @after.thumb() == @after.reach().nearest(@before.thumb()))
       and not @is_seek()
       and @after.goal == @before.goal
@@ -96,9 +97,9 @@ spec fn ScrubBar.is_undisturbed(self) -> Bool {
 
 spec fn ScrubBar.gap_to(self, touch: Touch) -> F64 { touch.along - @window().fraction_at(@thumb()) }
 
-spec fn ScrubBar.is_grabbed_by(self, touch: Touch) -> Bool {
+spec fn ScrubBar.would_grab(self, touch: Touch) -> Bool {
   radius = @options.grab_radius
   not @is_dragging() and radius > 0.0 and @gap_to(touch).abs() <= radius + F64.epsilon()
 }
 
-spec fn ScrubBar.is_tap(self, event: Event) -> Bool { event is :release and @is_pinned() }
+spec fn ScrubBar.is_tap(self, event: Event) -> Bool { event is :release and @is_grabbed() }

@@ -18,7 +18,7 @@ spec fn Call.takes_request_as_made(self) -> Bool {
       :jump(time) => scrub.asked.is_for(time)
       :skip(amount) if @after.can_step(@before.place(), amount) =>
         scrub.asked.is_for(@before.place() + amount)
-      :release if @before.drag() is some(drag) and not drag.is_pinned =>
+      :release if @before.drag() is some(drag) and not drag.is_grabbed =>
         scrub.asked.place == @before.place() and scrub.asked.wanted == drag.wanted
       :cancel if @before.drag() is some(drag) and not drag.was_seek_waiting =>
         scrub.asked.is_for(drag.thumb_before)
@@ -62,8 +62,8 @@ spec fn Call.moves_waiting_thumb_only_by_limits(self) -> Bool {
       and @before.scrub is some(scrub)
       and @before.destination() is none
       and @after.scrub is not none {
-    place = if scrub.phase is :waiting(_) { scrub.asked.place } else { scrub.target }
-    @after.thumb() == scrub.target or @after.thumb() == @after.reach().nearest(place)
+    place = if scrub.phase is :waiting(_) { scrub.asked.place } else { scrub.thumb }
+    @after.thumb() == scrub.thumb or @after.thumb() == @after.reach().nearest(place)
   }
 }
 
@@ -94,7 +94,7 @@ spec fn Call.ends_scrub_only_when_done(self) -> Bool {
       and @before.follows_reports()
       and @before.scrub is some(scrub)
       and @after.scrub is none {
-    scrub.last_sought == @final_target(scrub)
+    scrub.last_sought == @final_thumb(scrub)
       or @after.has_window_expired()
       or @needs_no_seek()
       or @before.is_carrying()
@@ -113,7 +113,7 @@ spec fn Call.has_request(self) -> Bool {
 spec fn ScrubBar.asked_for(self, event: Event) -> Duration? {
   if @drag() is some(drag) {
     return match event {
-      :release if not drag.is_pinned => if @destination() is none { @thumb() } else { none }
+      :release if not drag.is_grabbed => if @destination() is none { @thumb() } else { none }
       :release | :cancel
         if drag.goal_before is some(goal)
           and goal.destination(drag.thumb_before, @window()) is not none => none
@@ -142,7 +142,7 @@ spec fn ScrubBar.waiting_request(self) -> Request? {
 spec fn ScrubBar.request_kept_by(self, event: Event) -> Request? {
   is_live = @standing_goal()?.is_live == true and @has_standing_destination()
   is_kept = match event {
-    :release if @is_dragging() => @is_pinned() and not is_live
+    :release if @is_dragging() => @is_grabbed() and not is_live
     :cancel => not is_live
     _ if @is_dragging() => true
     :press(_) => true
@@ -157,7 +157,7 @@ spec fn ScrubBar.request_kept_by(self, event: Event) -> Request? {
 
 // How far the viewer tried to go, by this release or by a request that this event leaves waiting.
 spec fn ScrubBar.wanted_by(self, event: Event) -> Duration? {
-  if event is :release and @drag() is some(drag) and not drag.is_pinned { return drag.wanted }
+  if event is :release and @drag() is some(drag) and not drag.is_grabbed { return drag.wanted }
   @request_kept_by(event)?.wanted
 }
 
@@ -167,15 +167,15 @@ spec fn ScrubBar.can_step(self, from: Duration, amount: Duration) -> Bool {
 }
 
 // Where a scrub has to have sought, if this event ends it.
-spec fn Call.final_target(self, scrub: Scrub) -> Duration {
+spec fn Call.final_thumb(self, scrub: Scrub) -> Duration {
   reach =
     limits.reachable(@after.available(), @after.unskippable, @before.origin_after(scrub, @event))
-  is_held = @before.destination() is not none and @before.goal?.stop is none
+  is_held_short = @before.destination() is not none and @before.goal?.stop is none
   picked = if @before.is_dragging() {
     @before.place()
-  } else if is_held and @event is :stay {
-    scrub.target
-  } else if is_held and @before.goal?.is_live == true {
+  } else if is_held_short and @event is :stay {
+    scrub.thumb
+  } else if is_held_short and @before.goal?.is_live == true {
     @after.window().end
   } else {
     scrub.asked.place
@@ -183,14 +183,14 @@ spec fn Call.final_target(self, scrub: Scrub) -> Duration {
 
   match @event {
     :jump(time) => reach.nearest(time)
-    // These choose a new target, which `next_command`'s claim covers.
+    // These choose a new place, which `next_command`'s claim covers.
     :skip(_) | :next_chapter | :previous_chapter | :cancel => @after.thumb()
-    :release if scrub.phase is :dragging(drag) and drag.is_pinned => if drag.was_seek_waiting {
+    :release if scrub.phase is :dragging(drag) and drag.is_grabbed => if drag.was_seek_waiting {
       @after.thumb()
     } else {
       drag.thumb_before
     }
-    else => if scrub.phase is :landing { scrub.target } else { reach.nearest(picked) }
+    else => if scrub.phase is :landing { scrub.thumb } else { reach.nearest(picked) }
   }
 }
 

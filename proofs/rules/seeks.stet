@@ -83,13 +83,13 @@ spec fn Call.starts_nothing_unasked(self) -> Bool {
 
 // Whether the bar has done all that it can for now.
 spec fn ScrubBar.is_up_to_date(self) -> Bool {
-  scrub = @scrub else return not @player.is_held()
+  scrub = @scrub else return not @player.is_paused_for_drag()
   match scrub.phase {
     :dragging(_) => true
     :waiting(due) => @player.is_busy() or @now < due
     :landing => @player.is_busy()
-    :withdrawn => @player.is_busy() and scrub.target == @player.position
-    :carrying => @player.is_busy() and scrub.target >= @player.position
+    :withdrawn => @player.is_busy() and scrub.thumb == @player.position
+    :carrying => @player.is_busy() and scrub.thumb >= @player.position
   }
 }
 
@@ -99,7 +99,7 @@ spec fn is_request(event: Event) -> Bool {
 
 spec fn Call.was_asked(self) -> Bool {
   match @event {
-    :release => @before.is_dragging() and not @before.is_pinned()
+    :release => @before.is_dragging() and not @before.is_grabbed()
     :jump(_) => not @after.is_dragging()
     :skip(_) | :next_chapter | :previous_chapter =>
       not @after.is_dragging() and @after.thumb() != @before.thumb()

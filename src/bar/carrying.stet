@@ -13,12 +13,12 @@ fn ScrubBar.carry_on(edit self) -> Command? {
     return none
   }
 
-  target = @reach().nearest(place)
-  scrub = Scrub { origin: @player.position, target, asked: Request(place), phase: :carrying }
+  thumb = @reach().nearest(place)
+  scrub = Scrub { origin: @player.position, thumb, asked: Request(place), phase: :carrying }
   @scrub = scrub
   if @player.is_busy() { return none }
   @pick(place, goal.is_live)
-  @seek_target(scrub)
+  @seek_thumb(scrub)
 }
 
 // A section that has to play out, expire or be removed before the viewer is carried on.
@@ -50,9 +50,9 @@ fn ScrubBar.stop_at(edit self, target: Duration) {
 
 fn ScrubBar.stay(edit self) {
   if @is_dragging() { return }
-  is_held = @destination() is not none and @goal?.stop is none
+  is_held_short = @destination() is not none and @goal?.stop is none
   @goal = none
   edit scrub = @scrub else return
   scrub.asked.may_carry_on = false
-  if is_held { scrub.asked.place = scrub.target }
+  if is_held_short { scrub.asked.place = scrub.thumb }
 }

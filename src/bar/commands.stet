@@ -2,14 +2,14 @@
 part of scrubbar
 
 fn ScrubBar.next_command(edit self) -> Command? {
-  // A target is kept until it has been sought, or there's nowhere or no need to seek.
+  // The thumb is kept until it has been sought, or there's nowhere or no need to seek.
   claim if old @scrub is some(scrub) and scrub.phase is not :withdrawn | :carrying {
-    @scrub?.target == scrub.target
-      or (@scrub is none and (scrub.last_sought == scrub.target or @has_window_expired()))
+    @scrub?.thumb == scrub.thumb
+      or (@scrub is none and (scrub.last_sought == scrub.thumb or @has_window_expired()))
       or (@scrub is none and (old self).is_already_in_section(scrub))
   }
 
-  if @is_dragging() and @player.start_hold(@now) is some(command) { return command }
+  if @is_dragging() and @player.pause_for_drag(@now) is some(command) { return command }
   if @player.is_busy() { return none }
   scrub = try @scrub
   match scrub.phase {
@@ -17,27 +17,27 @@ fn ScrubBar.next_command(edit self) -> Command? {
     :waiting(due) if @now < due => none
     // Waiting for a better report would never end, if the window is shorter than their lag.
     :waiting(_) if @has_window_expired() => @finish()
-    :waiting(_) => @seek_target(scrub)
+    :waiting(_) => @seek_thumb(scrub)
     :landing | :withdrawn | :carrying => @finish()
   }
 }
 
 // Sends a scrub's last seek, or ends it if the player is already there.
-fn ScrubBar.seek_target(edit self, scrub: Scrub) -> Command? {
+fn ScrubBar.seek_thumb(edit self, scrub: Scrub) -> Command? {
   proved require not @player.is_busy()
 
-  @stop_at(scrub.target)
-  is_there = (scrub.last_sought == scrub.target and @player.position == scrub.target)
+  @stop_at(scrub.thumb)
+  is_there = (scrub.last_sought == scrub.thumb and @player.position == scrub.thumb)
     or @is_already_in_section(scrub)
 
-  if is_there { @finish() } else { @seek(scrub, scrub.target, :landing) }
+  if is_there { @finish() } else { @seek(scrub, scrub.thumb, :landing) }
 }
 
 // Whether a section holds the viewer short, and the player is as far into it as they may go. A seek
 // would only replay some of it, or skip some by landing on the next keyframe.
 fn ScrubBar.is_already_in_section(self, scrub: Scrub) -> Bool {
   wanted = @drag()?.wanted else scrub.asked.wanted
-  if wanted <= scrub.target { return false }
+  if wanted <= scrub.thumb { return false }
   limit = @reach().end
   reported = @player.report.position
 
@@ -50,7 +50,7 @@ fn ScrubBar.is_already_in_section(self, scrub: Scrub) -> Bool {
 
 fn ScrubBar.seek(edit self, scrub: Scrub, time: Duration, phase: Phase) -> Command {
   proved require not @player.is_busy()
-  proved require phase is :dragging(_) or (phase is :landing and time == scrub.target)
+  proved require phase is :dragging(_) or (phase is :landing and time == scrub.thumb)
   proved require phase.can_follow(time)
 
   @scrub = if phase is :dragging(_) {
@@ -67,5 +67,5 @@ fn ScrubBar.seek(edit self, scrub: Scrub, time: Duration, phase: Phase) -> Comma
 fn ScrubBar.finish(edit self) -> Command? {
   @scrub = none
   if @goal?.stop is none { @goal = none }
-  @player.end_hold()
+  @player.resume_after_drag()
 }

@@ -2,9 +2,9 @@
 part of scrubbar
 
 fn ScrubBar.press(edit self, touch: Touch) {
-  claim @is_pinned() == (old self).is_grabbed_by(touch)
+  claim @is_grabbed() == (old self).would_grab(touch)
 
-  @player.drop_broken_hold()
+  @player.forget_broken_pause()
   touched = @window().time_at(touch.along)
   drag = Drag {
     thumb_before: @drag()?.thumb_before else @thumb(),
@@ -19,7 +19,7 @@ fn ScrubBar.press(edit self, touch: Touch) {
 
   gap = touch.along - @window().fraction_at(@thumb())
   if not @is_dragging() and is_grab(gap, @options.grab_radius) {
-    @move_thumb(@thumb(), :dragging(Drag { ..drag, aim: @thumb(), gap, is_pinned: true }))
+    @move_thumb(@thumb(), :dragging(Drag { ..drag, aim: @thumb(), gap, is_grabbed: true }))
   } else {
     @follow_finger(drag, @pickable())
   }
@@ -28,7 +28,7 @@ fn ScrubBar.press(edit self, touch: Touch) {
 fn ScrubBar.move(edit self, touch: Touch) {
   drag = @drag() else return
   speed = touch.speed(@options.band_height)
-  if drag.is_pinned and touch.along == drag.along {
+  if drag.is_grabbed and touch.along == drag.along {
     @move_thumb(@thumb(), :dragging(Drag { ..drag, speed }))
     return
   }
@@ -39,7 +39,7 @@ fn ScrubBar.move(edit self, touch: Touch) {
 }
 
 fn ScrubBar.follow_finger(edit self, drag: Drag, leeway: Span) {
-  proved require not drag.is_pinned
+  proved require not drag.is_grabbed
 
   radius = @window().share(@options.chapter_radius * drag.speed.rate)
   snapped = chapters.snap(@chapter_starts, drag.aim, radius, @pickable(), leeway)
@@ -56,11 +56,11 @@ fn ScrubBar.follow_finger(edit self, drag: Drag, leeway: Span) {
 fn ScrubBar.release(edit self) {
   scrub = @scrub else return
   :dragging(drag) = scrub.phase else return
-  if not drag.is_pinned {
+  if not drag.is_grabbed {
     @ask(Request { place: @place(), wanted: drag.wanted }, @now)
-  } else if not drag.was_seek_waiting and scrub.last_sought is some(target) {
+  } else if not drag.was_seek_waiting and scrub.last_sought is some(thumb) {
     // The tap came while a seek was landing. It has no preview to undo, so that isn't sent again.
-    @scrub = Scrub { ..scrub, target, phase: :landing }
+    @scrub = Scrub { ..scrub, thumb, phase: :landing }
   } else {
     // A tap asks for nothing, but mustn't lose what was asked for before it.
     @cancel()
@@ -72,12 +72,12 @@ fn ScrubBar.cancel(edit self) {
   :dragging(drag) = scrub.phase else return
   @goal = drag.goal_before
   if not drag.was_seek_waiting and scrub.last_sought is none {
-    @scrub = Scrub { ..scrub, target: @player.position, phase: :withdrawn }
+    @scrub = Scrub { ..scrub, thumb: @player.position, phase: :withdrawn }
     return
   }
 
   // The limits come later, since a goal needs the old thumb to tell whether it was held short.
-  @scrub = Scrub { ..scrub, target: drag.thumb_before, phase: :waiting(@now) }
+  @scrub = Scrub { ..scrub, thumb: drag.thumb_before, phase: :waiting(@now) }
   if drag.was_seek_waiting {
     @note_request(scrub.asked)
   } else {

@@ -22,7 +22,7 @@ fn ScrubBar.drag_preview(self, drag: Drag) -> Preview {
 // When a preview can be sought, or none if it's not worth a seek.
 fn ScrubBar.preview_due(self, drag: Drag, preview: Preview) -> MonotonicTime? {
   scrub = try @scrub
-  if drag.is_pinned or @has_window_expired() or @is_already_in_section(scrub) { return none }
+  if drag.is_grabbed or @has_window_expired() or @is_already_in_section(scrub) { return none }
 
   // Without `nearest`, a finger resting on a sliding window's start would seek again and again.
   if scrub.last_sought is some(time) and @available().nearest(time) == preview.time { return none }

@@ -27,20 +27,20 @@ fn ScrubBar.move_thumb(edit self, time: Duration, phase: Phase) {
   proved require phase is :dragging(_) | :waiting(_)
   proved require phase.can_follow(@scrub?.last_sought)
 
-  target = @reach().nearest(time)
+  thumb = @reach().nearest(time)
   @scrub = if @scrub is some(scrub) {
-    Scrub { ..scrub, target, phase }
+    Scrub { ..scrub, thumb, phase }
   } else {
-    Scrub { origin: @player.position, target, asked: Request(@thumb(), may_carry_on: false), phase }
+    Scrub { origin: @player.position, thumb, asked: Request(@thumb(), may_carry_on: false), phase }
   }
 }
 
-// The window and the sections can change while a target waits to be sought. A request is judged
+// The window and the sections can change while the thumb waits to be sought. A request is judged
 // afresh each time, but a drag goes on from wherever they've pushed it.
-fn ScrubBar.keep_target_in_reach(edit self) {
+fn ScrubBar.keep_thumb_in_reach(edit self) {
   var scrub = @scrub else return
   if scrub.phase is not :dragging(_) | :waiting(_) { return }
-  goal = if @goal?.stop is none and not @is_pinned() { @goal } else { none }
+  goal = if @goal?.stop is none and not @is_grabbed() { @goal } else { none }
   if goal?.is_live == true and @destination() is some(live_edge) {
     scrub.asked = Request(max(scrub.asked.place, live_edge))
     @scrub = scrub
@@ -54,7 +54,7 @@ fn ScrubBar.keep_target_in_reach(edit self) {
 // The place that the viewer has picked, which the next key or move goes on from. A finger that
 // grabs the thumb goes on from that, wherever they were bound.
 fn ScrubBar.place(self) -> Duration {
-  if @is_pinned() { @thumb() } else { @destination() else @unsettled_place() else @thumb() }
+  if @is_grabbed() { @thumb() } else { @destination() else @unsettled_place() else @thumb() }
 }
 
 // A request's place, if it's beyond a section that the seek that's out may yet leave behind.
@@ -62,7 +62,7 @@ fn ScrubBar.unsettled_place(self) -> Duration? {
   scrub = try @scrub
   if scrub.phase is not :waiting(_) or scrub.sought_from is none { return none }
   place = min(scrub.asked.place, @window().end)
-  if min(place, try scrub.last_sought) > scrub.target { place } else { none }
+  if min(place, try scrub.last_sought) > scrub.thumb { place } else { none }
 }
 
 // Where a key or a drag may pick its place.

@@ -6,7 +6,7 @@ type Scrub {
   // Where playback has got to, which unskippable sections are judged from. After the first seek it
   // only moves forward, so that a viewer who goes back over one can still change their mind.
   origin: Duration,
-  target: Duration,
+  thumb: Duration,
   // A drag leaves this alone until its release, so that a cancel can take it up again.
   asked: Request,
   last_sought: Duration? = none,
@@ -16,25 +16,26 @@ type Scrub {
   previewed: Duration? = none,
   phase: Phase,
 }
-  claim if @phase is :landing { @last_sought == @target }
+  claim if @phase is :landing { @last_sought == @thumb }
   claim if @phase is :withdrawn | :carrying { @last_sought is none }
   claim if @last_sought is none { @sought_from is none and @previewed is none }
   claim @phase.can_follow(@last_sought)
 
 type Phase =
   | dragging(Drag)
-  // The seek to the target is due at this time, or when the player is free after it.
+  // The seek to the thumb is due at this time, or when the player is free after it.
   | waiting(MonotonicTime)
-  // That seek has been sent. The target is fixed, or it would chase a sliding window forever.
+  // That seek has been sent. The thumb is fixed, or it would chase a sliding window forever.
   | landing
-  // A canceled drag left nothing to seek. The target is playback, until the player is free.
+  // A canceled drag left nothing to seek. The thumb is playback, until the player is free.
   | withdrawn
   // The bar's own jump to the destination is waiting for the player to be free.
   | carrying
 
-// If a thumb is pinned with no seek waiting, any that was sent went to where the thumb was grabbed.
+// If a thumb is grabbed with no seek waiting, any that was sent went to where the thumb was
+// grabbed.
 spec fn Phase.can_follow(self, last_sought: Duration?) -> Bool {
-  if self is :dragging(drag) and drag.is_pinned and last_sought is some(time) {
+  if self is :dragging(drag) and drag.is_grabbed and last_sought is some(time) {
     drag.was_seek_waiting or time == drag.thumb_before
   } else {
     true
@@ -45,7 +46,7 @@ fn ScrubBar.drag(self) -> Drag? {
   if @scrub is some(scrub) and scrub.phase is :dragging(drag) { drag } else { none }
 }
 
-fn ScrubBar.is_pinned(self) -> Bool { @drag()?.is_pinned == true }
+fn ScrubBar.is_grabbed(self) -> Bool { @drag()?.is_grabbed == true }
 
 fn ScrubBar.is_seek_waiting(self) -> Bool { @scrub?.phase is some(:waiting(_)) }
 
