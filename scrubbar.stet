@@ -22,6 +22,7 @@ import ./src/options as tuning
 import ./src/player as playback { Player }
 import ./src/previews { Preview }
 import ./src/request { Request }
+import ./src/seek { Seek }
 import ./src/span
 
 pub type Command = playback.Command
@@ -74,8 +75,9 @@ pub type ScrubBar {
   scrub: Scrub? = none,
   // With `carries_on`, the last place asked for, until the player is sent there.
   goal: Goal? = none,
-  // The last place that was sought, until the viewer asks for anything. It outlasts its scrub.
-  sent_to: Duration? = none,
+  // Where the last seek went, until the viewer asks for anything. Only `:next_chapter` reads this,
+  // and it can't use `Scrub.last_seek`, since the key usually comes after that scrub has ended.
+  just_sought: Duration? = none,
 }
 
 // Starts from the player's current state. Commands are counted on from the report's count.

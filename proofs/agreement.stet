@@ -28,9 +28,9 @@ internal spec fn ScrubBar.agrees_on_scrub(self, referee: Referee) -> Bool {
   @is_up_to_date()
     and @thumb() == referee.picture.thumb
     and (@scrub is not none) == referee.picture.is_scrubbing
-    and @scrub?.last_sought == referee.sought
-    and @scrub?.sought_from == referee.sought_from
-    and @scrub?.previewed == referee.previewed
+    and @last_seek()?.time == referee.sought
+    and @last_seek()?.sent_from == referee.sought_from
+    and @last_seek()?.preview == referee.previewed
     and @is_undisturbed() == (referee.sought is none and not referee.has_asked)
     and @drag()?.thumb_before == referee.dragged_from
     and referee.deadline <= @now + @options.key_delay

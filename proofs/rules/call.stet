@@ -50,4 +50,6 @@ spec fn ScrubBar.due(self) -> MonotonicTime? {
 
 spec fn ScrubBar.is_landing(self) -> Bool { @scrub?.phase is some(:landing) }
 
-spec fn ScrubBar.has_sought(self) -> Bool { @scrub?.last_sought is not none }
+spec fn ScrubBar.last_seek(self) -> Seek? { @scrub?.last_seek }
+
+spec fn ScrubBar.has_sought(self) -> Bool { @last_seek() is not none }

@@ -33,7 +33,7 @@ spec fn Call.goes_on_following_reports(self) -> Bool {
 // Sections are judged from the reported position, which a scrub's seeks can't take back.
 spec fn Call.judges_sections_from_playback(self) -> Bool {
   if @before.scrub is some(scrub)
-      and scrub.last_sought is not none
+      and scrub.last_seek is not none
       and @after.scrub is not none
       and not @is_carried() {
     @after.origin()
@@ -52,17 +52,17 @@ spec fn Call.moves_origin_only_by_report(self) -> Bool {
 
 // A preview lasts until a report shows that another kind of seek has taken the player from it.
 spec fn Call.remembers_preview(self) -> Bool {
-  if @after.scrub is some(scrub) {
-    is_heard = @event is :report(_) and not @is_ignored()
-    has_left = is_heard and @before.scrub?.is_on_preview(@after.player.report.position) == false
-    previewed = if has_left or @is_carried() { none } else { @before.scrub?.previewed }
+  (earlier, last) = (@before.last_seek(), @after.last_seek())
+  position = @after.player.report.position
+  is_heard = @event is :report(_) and not @is_ignored()
+  has_left = is_heard and earlier?.is_on_preview(position) == false
+  preview = if has_left or @is_carried() { none } else { earlier?.preview }
+  if @after.scrub is not none {
     match @command {
-      some(:seek(time)) if @after.is_dragging() =>
-        scrub.previewed == time and scrub.sought_from is none
-      some(:seek(_)) =>
-        scrub.previewed == previewed and scrub.sought_from == @after.player.report.position
-      else => scrub.previewed == previewed
-        and scrub.sought_from == if is_heard { none } else { @before.scrub?.sought_from }
+      some(:seek(time)) if @after.is_dragging() => last?.preview == time and last?.sent_from is none
+      some(:seek(_)) => last?.preview == preview and last?.sent_from == position
+      else => last?.preview == preview
+        and last?.sent_from == if is_heard { none } else { earlier?.sent_from }
     }
   }
 }
@@ -100,14 +100,14 @@ spec fn ScrubBar.is_reported(self, time: Duration) -> Bool {
 // Where an event that isn't ignored leaves the origin of a scrub that has already sought.
 spec fn ScrubBar.origin_after(self, scrub: Scrub, event: Event) -> Duration {
   :report(report) = event else return scrub.origin
-  if not scrub.is_watched(report) { return scrub.origin }
+  if scrub.last_seek?.is_watched(report) == false { return scrub.origin }
   is_rounded = @player.position - @options.position_slack <= report.position <= @player.position
   max(scrub.origin, if is_rounded { @player.position } else { report.position })
 }
 
 // Where sections are judged from after an event that isn't ignored, less any slack.
 spec fn ScrubBar.played_to(self, event: Event) -> Duration {
-  if @scrub is some(scrub) and scrub.last_sought is not none { return @origin_after(scrub, event) }
+  if @scrub is some(scrub) and scrub.last_seek is not none { return @origin_after(scrub, event) }
   if event is :report(report) { report.position } else { @player.report.position }
 }
 

@@ -79,7 +79,7 @@ spec fn Call.honors_allowed_place(self) -> Bool {
     limit = @limit_after()
     is_held_short = @before.wanted_by(@event) is some(wanted) and time <= limit < wanted
     if @after.scrub is none or @is_carried() {
-      @before.scrub?.last_sought == time or (is_held_short and @after.is_at_limit(limit))
+      @before.last_seek()?.time == time or (is_held_short and @after.is_at_limit(limit))
     } else {
       @after.thumb() == time
     }
@@ -94,7 +94,7 @@ spec fn Call.ends_scrub_only_when_done(self) -> Bool {
       and @before.follows_reports()
       and @before.scrub is some(scrub)
       and @after.scrub is none {
-    scrub.last_sought == @final_thumb(scrub)
+    scrub.last_seek?.time == @final_thumb(scrub)
       or @after.has_window_expired()
       or @needs_no_seek()
       or @before.is_carrying()

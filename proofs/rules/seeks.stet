@@ -26,9 +26,9 @@ spec fn Call.sends_one_seek_at_a_time(self) -> Bool {
 // Outside a drag, each seek is to the thumb. A scrub remembers its last.
 spec fn Call.seeks_thumb(self) -> Bool {
   if @command is some(:seek(time)) {
-    @after.scrub?.last_sought == time and (@after.is_dragging() or time == @after.thumb())
+    @after.last_seek()?.time == time and (@after.is_dragging() or time == @after.thumb())
   } else {
-    @after.scrub is none or @after.scrub?.last_sought == @before.scrub?.last_sought
+    @after.scrub is none or @after.last_seek()?.time == @before.last_seek()?.time
   }
 }
 

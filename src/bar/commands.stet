@@ -5,7 +5,7 @@ fn ScrubBar.next_command(edit self) -> Command? {
   // The thumb is kept until it has been sought, or there's nowhere or no need to seek.
   claim if old @scrub is some(scrub) and scrub.phase is not :withdrawn | :carrying {
     @scrub?.thumb == scrub.thumb
-      or (@scrub is none and (scrub.last_sought == scrub.thumb or @has_window_expired()))
+      or (@scrub is none and (scrub.last_seek?.time == scrub.thumb or @has_window_expired()))
       or (@scrub is none and (old self).is_already_in_section(scrub))
   }
 
@@ -27,10 +27,13 @@ fn ScrubBar.seek_thumb(edit self, scrub: Scrub) -> Command? {
   proved require not @player.is_busy()
 
   @stop_at(scrub.thumb)
-  is_there = (scrub.last_sought == scrub.thumb and @player.position == scrub.thumb)
+  is_there = (scrub.last_seek?.time == scrub.thumb and @player.position == scrub.thumb)
     or @is_already_in_section(scrub)
 
-  if is_there { @finish() } else { @seek(scrub, scrub.thumb, :landing) }
+  if is_there { return @finish() }
+  preview = scrub.last_seek?.preview
+  sent = Seek { time: scrub.thumb, sent_from: @player.report.position, preview }
+  @send_seek(scrub, sent, :landing)
 }
 
 // Whether a section holds the viewer short, and the player is as far into it as they may go. A seek
@@ -42,25 +45,20 @@ fn ScrubBar.is_already_in_section(self, scrub: Scrub) -> Bool {
   reported = @player.report.position
 
   // `live_margin` can put the limit ahead of playback, but a destination can wait for that part.
-  can_wait = @destination() is not none and scrub.last_sought is none
+  can_wait = @destination() is not none and scrub.last_seek is none
   reported <= limit < wanted
     and (limit <= reported + @options.position_slack or can_wait)
     and @unskippable.any(section => covers(section, limit) and section.start <= @player.position)
 }
 
-fn ScrubBar.seek(edit self, scrub: Scrub, time: Duration, phase: Phase) -> Command {
+fn ScrubBar.send_seek(edit self, scrub: Scrub, sent: Seek, phase: Phase) -> Command {
   proved require not @player.is_busy()
-  proved require phase is :dragging(_) or (phase is :landing and time == scrub.thumb)
-  proved require phase.can_follow(time)
+  proved require phase is :dragging(_) or (phase is :landing and sent.time == scrub.thumb)
+  proved require phase.can_follow(sent.time)
 
-  @scrub = if phase is :dragging(_) {
-    Scrub { ..scrub, last_sought: time, sought_from: none, previewed: time, phase }
-  } else {
-    Scrub { ..scrub, last_sought: time, sought_from: @player.report.position, phase }
-  }
-
-  @sent_to = time
-  @player.seek(time)
+  @scrub = Scrub { ..scrub, last_seek: sent, phase }
+  @just_sought = sent.time
+  @player.seek(sent.time)
 }
 
 // Resuming only after the last seek has landed avoids a burst of sound from the wrong place.

@@ -58,7 +58,7 @@ fn ScrubBar.release(edit self) {
   :dragging(drag) = scrub.phase else return
   if not drag.is_grabbed {
     @ask(Request { place: @place(), wanted: drag.wanted }, @now)
-  } else if not drag.was_seek_waiting and scrub.last_sought is some(thumb) {
+  } else if not drag.was_seek_waiting and scrub.last_seek?.time is some(thumb) {
     // The tap came while a seek was landing. It has no preview to undo, so that isn't sent again.
     @scrub = Scrub { ..scrub, thumb, phase: :landing }
   } else {
@@ -71,7 +71,7 @@ fn ScrubBar.cancel(edit self) {
   scrub = @scrub else return
   :dragging(drag) = scrub.phase else return
   @goal = drag.goal_before
-  if not drag.was_seek_waiting and scrub.last_sought is none {
+  if not drag.was_seek_waiting and scrub.last_seek is none {
     @scrub = Scrub { ..scrub, thumb: @player.position, phase: :withdrawn }
     return
   }

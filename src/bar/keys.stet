@@ -31,7 +31,7 @@ fn ScrubBar.move_destination(edit self, place: Duration) {
 fn ScrubBar.next_chapter(self) -> Duration? {
   // A seek to a chapter can land on the keyframe before it, and would only land there again.
   if @destination() is none
-      and @sent_to is some(start)
+      and @just_sought is some(start)
       and @place() < start <= @place() + @options.chapter_grace
       and @chapter_starts.has(start) {
     return chapters.next(@chapter_starts, start)

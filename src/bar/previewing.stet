@@ -8,7 +8,7 @@ fn ScrubBar.seek_preview(edit self, scrub: Scrub, drag: Drag) -> Command? {
   due = try @preview_due(drag, preview)
   if @now < due { return none }
   phase = Phase.dragging(Drag { ..drag, paced_from: @now })
-  @seek(scrub, preview.time, phase)
+  @send_seek(scrub, Seek { time: preview.time, preview: preview.time }, phase)
 }
 
 fn ScrubBar.drag_preview(self, drag: Drag) -> Preview {
@@ -25,7 +25,9 @@ fn ScrubBar.preview_due(self, drag: Drag, preview: Preview) -> MonotonicTime? {
   if drag.is_grabbed or @has_window_expired() or @is_already_in_section(scrub) { return none }
 
   // Without `nearest`, a finger resting on a sliding window's start would seek again and again.
-  if scrub.last_sought is some(time) and @available().nearest(time) == preview.time { return none }
+  if scrub.last_seek?.time is some(time) and @available().nearest(time) == preview.time {
+    return none
+  }
 
   interval = if preview.is_buffered {
     @options.buffered_interval

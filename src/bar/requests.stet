@@ -13,7 +13,7 @@ fn ScrubBar.ask(edit self, asked: Request, due: MonotonicTime) {
 }
 
 fn ScrubBar.note_request(edit self, asked: Request) {
-  @sent_to = none
+  @just_sought = none
   if edit @scrub is some(scrub) { scrub.asked = asked }
 }
 
@@ -25,7 +25,7 @@ fn ScrubBar.pick(edit self, time: Duration, is_live: Bool = false) {
 // Moves the thumb as near to a time as is allowed, and starts a scrub if there isn't one.
 fn ScrubBar.move_thumb(edit self, time: Duration, phase: Phase) {
   proved require phase is :dragging(_) | :waiting(_)
-  proved require phase.can_follow(@scrub?.last_sought)
+  proved require phase.can_follow(@last_seek()?.time)
 
   thumb = @reach().nearest(time)
   @scrub = if @scrub is some(scrub) {
@@ -60,9 +60,10 @@ fn ScrubBar.place(self) -> Duration {
 // A request's place, if it's beyond a section that the seek that's out may yet leave behind.
 fn ScrubBar.unsettled_place(self) -> Duration? {
   scrub = try @scrub
-  if scrub.phase is not :waiting(_) or scrub.sought_from is none { return none }
+  sent = try scrub.last_seek
+  if scrub.phase is not :waiting(_) or sent.sent_from is none { return none }
   place = min(scrub.asked.place, @window().end)
-  if min(place, try scrub.last_sought) > scrub.thumb { place } else { none }
+  if min(place, sent.time) > scrub.thumb { place } else { none }
 }
 
 // Where a key or a drag may pick its place.

@@ -9,17 +9,12 @@ type Scrub {
   thumb: Duration,
   // A drag leaves this alone until its release, so that a cancel can take it up again.
   asked: Request,
-  last_sought: Duration? = none,
-  // Where the player was when that seek was sent, while it's still out and isn't a preview.
-  sought_from: Duration? = none,
-  // The last preview that was sought, until another kind of seek has taken the player from it.
-  previewed: Duration? = none,
+  last_seek: Seek? = none,
   phase: Phase,
 }
-  claim if @phase is :landing { @last_sought == @thumb }
-  claim if @phase is :withdrawn | :carrying { @last_sought is none }
-  claim if @last_sought is none { @sought_from is none and @previewed is none }
-  claim @phase.can_follow(@last_sought)
+  claim if @phase is :landing { @last_seek?.time == @thumb }
+  claim if @phase is :withdrawn | :carrying { @last_seek is none }
+  claim @phase.can_follow(@last_seek?.time)
 
 type Phase =
   | dragging(Drag)
@@ -56,25 +51,10 @@ fn ScrubBar.origin(self) -> Duration { @scrub?.origin else @player.position }
 
 fn ScrubBar.follow_playback(edit self, report: Report) {
   edit scrub = @scrub else return
-  if scrub.last_sought is none {
+  if scrub.last_seek is some(sent) {
+    if sent.is_watched(report) { scrub.origin = max(scrub.origin, @player.position) }
+    scrub.last_seek = sent.after_report(report.position)
+  } else {
     scrub.origin = @player.position
-  } else if scrub.is_watched(report) {
-    scrub.origin = max(scrub.origin, @player.position)
   }
-
-  if not scrub.is_on_preview(report.position) { scrub.previewed = none }
-  scrub.sought_from = none
-}
-
-// Whether a report shows where the viewer has got to. If a paused preview counted, it would be a
-// way past a section that's listed late.
-fn Scrub.is_watched(self, report: Report) -> Bool {
-  report.is_playing or not @is_on_preview(report.position)
-}
-
-// A later seek has failed if the player hasn't moved, and is nearer the preview than that seek.
-fn Scrub.is_on_preview(self, position: Duration) -> Bool {
-  preview = @previewed else return false
-  (some(from), some(sought)) = (@sought_from, @last_sought) else return true
-  position == from and (position - preview).abs() < (position - sought).abs()
 }
