@@ -15,7 +15,7 @@ part proofs/rules/pauses, proofs/rules/destinations, proofs/rules/carrying
 part proofs/agreement
 
 import ./src/chapters
-import ./src/drag as dragging { Drag, is_grab }
+import ./src/steering as dragging { Steering, is_grab }
 import ./src/goal { Goal }
 import ./src/limits { covers }
 import ./src/options as tuning
@@ -192,7 +192,7 @@ pub fn ScrubBar.destination(self) -> Duration? { (try @goal).destination(@thumb(
 pub fn ScrubBar.is_dragging(self) -> Bool { @drag() is not none }
 
 // The speed of the drag, for a label such as "Half speed". It's none if there's no drag.
-pub fn ScrubBar.speed(self) -> Speed? { @drag()?.speed }
+pub fn ScrubBar.speed(self) -> Speed? { @drag()?.steering.speed }
 
 // The times at the two ends of the bar.
 pub fn ScrubBar.window(self) -> Span { @player.window }

@@ -32,7 +32,7 @@ internal spec fn ScrubBar.agrees_on_scrub(self, referee: Referee) -> Bool {
     and @last_seek()?.sent_from == referee.sought_from
     and @last_seek()?.preview == referee.previewed
     and @is_undisturbed() == (referee.sought is none and not referee.has_asked)
-    and @drag()?.thumb_before == referee.dragged_from
+    and @drag()?.before.thumb == referee.dragged_from
     and referee.deadline <= @now + @options.key_delay
     and if @due() is some(due) { due <= referee.deadline }
 }
@@ -57,8 +57,12 @@ internal spec fn ScrubBar.agrees_on_goal(self, referee: Referee) -> Bool {
 
 internal spec fn ScrubBar.agrees_on_grab(self, referee: Referee) -> Bool {
   drag = @drag() else return referee.grabbed_at is none
-  drag.was_seek_waiting == referee.was_seek_owed
-    and if drag.is_grabbed { referee.grabbed_at == drag.along } else { referee.grabbed_at is none }
+  drag.before.was_seek_waiting == referee.was_seek_owed
+    and if drag.steering.is_grabbed {
+      referee.grabbed_at == drag.steering.along
+    } else {
+      referee.grabbed_at is none
+    }
 }
 
 // Whatever the referee takes an event to ask for, the bar's claims do too.

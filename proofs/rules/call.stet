@@ -39,7 +39,7 @@ spec fn Call.was_in_step(self) -> Bool { @before.is_goal_in_step() }
 // Whether any seek that this event leads to is for the viewer's drag, key, jump or cancel.
 spec fn ScrubBar.is_viewer_led(self, event: Event) -> Bool {
   is_withdrawal = (event is :cancel and @is_undisturbed())
-    or (@is_tap(event) and @drag()?.was_seek_waiting == false)
+    or (@is_tap(event) and @drag()?.before.was_seek_waiting == false)
 
   is_request(event) or @due() is not none or (@is_dragging() and not is_withdrawal)
 }

@@ -83,7 +83,7 @@ spec fn Call.gains_no_goal_from_canceled_drag(self) -> Bool {
     @before.has_sought()
       and @before.scrub?.asked.may_carry_on == true
       and @before.drag() is some(drag)
-      and goal.time == @after.available().nearest(drag.thumb_before)
+      and goal.time == @after.available().nearest(drag.before.thumb)
   }
 }
 
@@ -101,7 +101,7 @@ spec fn ScrubBar.is_goal_in_step(self) -> Bool {
     return @goal is none and @standing_goal() is none and not @is_carrying()
   }
 
-  is_waiting = @due() is not none or @drag()?.was_seek_waiting == true
+  is_waiting = @due() is not none or @drag()?.before.was_seek_waiting == true
   is_picked = @goal is some(goal) and goal.stop is none and not goal.is_live
   (if @is_grabbed() { @goal == @standing_goal() } else { is_picked or not @is_dragging() })
     and (not @is_carrying() or (@goal is not none and not @player.is_paused_for_drag()))
@@ -110,11 +110,11 @@ spec fn ScrubBar.is_goal_in_step(self) -> Bool {
 
 // The goal that would be left if any drag were canceled.
 spec fn ScrubBar.standing_goal(self) -> Goal? {
-  if @drag() is some(drag) { drag.goal_before } else { @goal }
+  if @drag() is some(drag) { drag.before.goal } else { @goal }
 }
 
 spec fn ScrubBar.has_standing_destination(self) -> Bool {
-  thumb = @drag()?.thumb_before else @thumb()
+  thumb = @drag()?.before.thumb else @thumb()
   @standing_goal() is some(goal) and goal.destination(thumb, @window()) is not none
 }
 
@@ -122,8 +122,8 @@ spec fn ScrubBar.has_standing_destination(self) -> Bool {
 spec fn ScrubBar.goal_kept_by(self, event: Event) -> Goal? {
   if is_request(event) or event is :move(_) | :stay { return none }
   if (event is :cancel or @is_tap(event)) and @drag() is some(drag) {
-    goal = try drag.goal_before
-    return if goal.stop is none and goal.time <= drag.thumb_before { none } else { goal }
+    goal = try drag.before.goal
+    return if goal.stop is none and goal.time <= drag.before.thumb { none } else { goal }
   }
 
   // Under a grabbed thumb the goal doesn't change at all, which is claimed by itself.

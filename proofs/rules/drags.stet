@@ -16,9 +16,10 @@ spec fn Call.obeys_drag_rules(self) -> Bool {
 spec fn Call.follows_last_touch(self) -> Bool {
   if @after.drag() is some(drag) {
     match @event {
-      :press(touch) | :move(touch) =>
-        drag.along == touch.along and drag.speed == touch.speed(@after.options.band_height)
-      else => identical(some(drag.along), @before.drag()?.along) and drag.speed == @before.speed()
+      :press(touch) | :move(touch) => drag.steering.along == touch.along
+        and drag.steering.speed == touch.speed(@after.options.band_height)
+      else => identical(some(drag.steering.along), @before.drag()?.steering.along)
+        and drag.steering.speed == @before.speed()
     }
   }
 }
@@ -30,8 +31,8 @@ spec fn Call.never_goes_against_finger(self) -> Bool {
       and @before.drag() is some(drag)
       and @after.speed() != :full {
     from = @after.reach().nearest(@before.place())
-    (@after.thumb() <= from or touch.along > drag.along)
-      and (@after.thumb() >= from or touch.along < drag.along)
+    (@after.thumb() <= from or touch.along > drag.steering.along)
+      and (@after.thumb() >= from or touch.along < drag.steering.along)
   }
 }
 
@@ -40,7 +41,7 @@ spec fn Call.never_goes_against_finger(self) -> Bool {
 spec fn Call.grabs_only_near_thumb(self) -> Bool {
   @after.is_grabbed() == match @event {
     :press(touch) => @before.would_grab(touch)
-    :move(touch) => @before.is_grabbed() and @before.drag()?.along == touch.along
+    :move(touch) => @before.is_grabbed() and @before.drag()?.steering.along == touch.along
     :release | :cancel => false
     else => @before.is_grabbed()
   }
@@ -50,9 +51,11 @@ spec fn Call.grabs_only_near_thumb(self) -> Bool {
 spec fn Call.keeps_gap_of_grab(self) -> Bool {
   if @after.drag() is some(drag) {
     match @event {
-      :press(touch) =>
-        identical(drag.gap, if drag.is_grabbed { @before.gap_to(touch) } else { 0.0 })
-      else => identical(some(drag.gap), @before.drag()?.gap)
+      :press(touch) => identical(
+        drag.steering.gap,
+        if drag.steering.is_grabbed { @before.gap_to(touch) } else { 0.0 },
+      )
+      else => identical(some(drag.steering.gap), @before.drag()?.steering.gap)
     }
   }
 }
@@ -69,17 +72,18 @@ spec fn Call.moves_nothing_for_grab(self) -> Bool {
 
 // A drag lasts from a press until its release or cancel, and remembers where the thumb was.
 spec fn Call.remembers_thumb_before_drag(self) -> Bool {
-  @after.drag()?.thumb_before == match @event {
-    :press(_) => some(@before.drag()?.thumb_before else @before.thumb())
+  @after.drag()?.before.thumb == match @event {
+    :press(_) => some(@before.drag()?.before.thumb else @before.thumb())
     :release | :cancel => none
-    else => @before.drag()?.thumb_before
+    else => @before.drag()?.before.thumb
   }
 }
 
 // A drag remembers whether a seek was waiting, which is all that a tap can leave owed.
 spec fn Call.remembers_request_before_drag(self) -> Bool {
   if @after.drag() is some(drag) {
-    drag.was_seek_waiting == (@before.drag()?.was_seek_waiting else @before.is_seek_waiting())
+    drag.before.was_seek_waiting
+      == (@before.drag()?.before.was_seek_waiting else @before.is_seek_waiting())
   }
 }
 
@@ -92,7 +96,7 @@ spec fn Call.knows_if_cancel_needs_seek(self) -> Bool {
 
 // Whether nothing has moved the player in this scrub, and nothing but a drag is waiting to.
 spec fn ScrubBar.is_undisturbed(self) -> Bool {
-  not @has_sought() and @due() is none and @drag()?.was_seek_waiting != true
+  not @has_sought() and @due() is none and @drag()?.before.was_seek_waiting != true
 }
 
 spec fn ScrubBar.gap_to(self, touch: Touch) -> F64 { touch.along - @window().fraction_at(@thumb()) }

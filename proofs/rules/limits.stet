@@ -22,7 +22,7 @@ spec fn Call.leaves_player_at_limit(self) -> Bool {
       and @after.scrub is some(scrub)
       and @after.player.report.position == @after.reach().end
       and @after.is_covered(@after.reach().end) {
-    (@after.drag()?.wanted else scrub.asked.wanted) <= @after.reach().end
+    (@after.drag()?.steering.wanted else scrub.asked.wanted) <= @after.reach().end
   }
 }
 

@@ -18,10 +18,10 @@ spec fn Call.takes_request_as_made(self) -> Bool {
       :jump(time) => scrub.asked.is_for(time)
       :skip(amount) if @after.can_step(@before.place(), amount) =>
         scrub.asked.is_for(@before.place() + amount)
-      :release if @before.drag() is some(drag) and not drag.is_grabbed =>
-        scrub.asked.place == @before.place() and scrub.asked.wanted == drag.wanted
-      :cancel if @before.drag() is some(drag) and not drag.was_seek_waiting =>
-        scrub.asked.is_for(drag.thumb_before)
+      :release if @before.drag() is some(drag) and not drag.steering.is_grabbed =>
+        scrub.asked.place == @before.place() and scrub.asked.wanted == drag.steering.wanted
+      :cancel if @before.drag() is some(drag) and not drag.before.was_seek_waiting =>
+        scrub.asked.is_for(drag.before.thumb)
       else => true
     }
   }
@@ -113,12 +113,16 @@ spec fn Call.has_request(self) -> Bool {
 spec fn ScrubBar.asked_for(self, event: Event) -> Duration? {
   if @drag() is some(drag) {
     return match event {
-      :release if not drag.is_grabbed => if @destination() is none { @thumb() } else { none }
+      :release if not drag.steering.is_grabbed => if @destination() is none {
+        @thumb()
+      } else {
+        none
+      }
       :release | :cancel
-        if drag.goal_before is some(goal)
-          and goal.destination(drag.thumb_before, @window()) is not none => none
-      :release | :cancel if drag.was_seek_waiting => @scrub?.asked.place
-      :release | :cancel if not @is_undisturbed() => drag.thumb_before
+        if drag.before.goal is some(goal)
+          and goal.destination(drag.before.thumb, @window()) is not none => none
+      :release | :cancel if drag.before.was_seek_waiting => @scrub?.asked.place
+      :release | :cancel if not @is_undisturbed() => drag.before.thumb
       else => none
     }
   }
@@ -135,7 +139,7 @@ spec fn ScrubBar.asked_for(self, event: Event) -> Duration? {
 
 // The request that's still to be sought, even if a drag has set it aside.
 spec fn ScrubBar.waiting_request(self) -> Request? {
-  if @due() is not none or @drag()?.was_seek_waiting == true { @scrub?.asked } else { none }
+  if @due() is not none or @drag()?.before.was_seek_waiting == true { @scrub?.asked } else { none }
 }
 
 // That request, unless this event may replace it, or it's a destination that follows the live edge.
@@ -157,7 +161,10 @@ spec fn ScrubBar.request_kept_by(self, event: Event) -> Request? {
 
 // How far the viewer tried to go, by this release or by a request that this event leaves waiting.
 spec fn ScrubBar.wanted_by(self, event: Event) -> Duration? {
-  if event is :release and @drag() is some(drag) and not drag.is_grabbed { return drag.wanted }
+  if event is :release and @drag() is some(drag) and not drag.steering.is_grabbed {
+    return drag.steering.wanted
+  }
+
   @request_kept_by(event)?.wanted
 }
 
@@ -185,11 +192,13 @@ spec fn Call.final_thumb(self, scrub: Scrub) -> Duration {
     :jump(time) => reach.nearest(time)
     // These choose a new place, which `next_command`'s claim covers.
     :skip(_) | :next_chapter | :previous_chapter | :cancel => @after.thumb()
-    :release if scrub.phase is :dragging(drag) and drag.is_grabbed => if drag.was_seek_waiting {
-      @after.thumb()
-    } else {
-      drag.thumb_before
-    }
+    :release
+      if scrub.phase is :dragging(drag)
+        and drag.steering.is_grabbed => if drag.before.was_seek_waiting {
+          @after.thumb()
+        } else {
+          drag.before.thumb
+        }
     else => if scrub.phase is :landing { scrub.thumb } else { reach.nearest(picked) }
   }
 }

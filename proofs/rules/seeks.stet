@@ -111,5 +111,5 @@ spec fn Call.was_seek_owed(self) -> Bool {
   @was_asked()
     or (@before.due() is not none and not @after.is_dragging())
     or (@event is :cancel and @before.is_dragging() and not @before.is_undisturbed())
-    or (@before.is_tap(@event) and @before.drag()?.was_seek_waiting == true)
+    or (@before.is_tap(@event) and @before.drag()?.before.was_seek_waiting == true)
 }

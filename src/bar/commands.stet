@@ -39,7 +39,7 @@ fn ScrubBar.seek_thumb(edit self, scrub: Scrub) -> Command? {
 // Whether a section holds the viewer short, and the player is as far into it as they may go. A seek
 // would only replay some of it, or skip some by landing on the next keyframe.
 fn ScrubBar.is_already_in_section(self, scrub: Scrub) -> Bool {
-  wanted = @drag()?.wanted else scrub.asked.wanted
+  wanted = @drag()?.steering.wanted else scrub.asked.wanted
   if wanted <= scrub.thumb { return false }
   limit = @reach().end
   reported = @player.report.position

@@ -12,7 +12,7 @@ fn ScrubBar.seek_preview(edit self, scrub: Scrub, drag: Drag) -> Command? {
 }
 
 fn ScrubBar.drag_preview(self, drag: Drag) -> Preview {
-  radius = @window().share(@options.preview_radius * drag.speed.rate)
+  radius = @window().share(@options.preview_radius * drag.steering.speed.rate)
 
   // A stale report can move the window past the thumb, which follows at the next event.
   reach = @reach()
@@ -22,7 +22,9 @@ fn ScrubBar.drag_preview(self, drag: Drag) -> Preview {
 // When a preview can be sought, or none if it's not worth a seek.
 fn ScrubBar.preview_due(self, drag: Drag, preview: Preview) -> MonotonicTime? {
   scrub = try @scrub
-  if drag.is_grabbed or @has_window_expired() or @is_already_in_section(scrub) { return none }
+  if drag.steering.is_grabbed or @has_window_expired() or @is_already_in_section(scrub) {
+    return none
+  }
 
   // Without `nearest`, a finger resting on a sliding window's start would seek again and again.
   if scrub.last_seek?.time is some(time) and @available().nearest(time) == preview.time {

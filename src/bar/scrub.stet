@@ -30,8 +30,8 @@ type Phase =
 // If a thumb is grabbed with no seek waiting, any that was sent went to where the thumb was
 // grabbed.
 spec fn Phase.can_follow(self, last_sought: Duration?) -> Bool {
-  if self is :dragging(drag) and drag.is_grabbed and last_sought is some(time) {
-    drag.was_seek_waiting or time == drag.thumb_before
+  if self is :dragging(drag) and drag.steering.is_grabbed and last_sought is some(time) {
+    drag.before.was_seek_waiting or time == drag.before.thumb
   } else {
     true
   }
@@ -41,7 +41,7 @@ fn ScrubBar.drag(self) -> Drag? {
   if @scrub is some(scrub) and scrub.phase is :dragging(drag) { drag } else { none }
 }
 
-fn ScrubBar.is_grabbed(self) -> Bool { @drag()?.is_grabbed == true }
+fn ScrubBar.is_grabbed(self) -> Bool { @drag()?.steering.is_grabbed == true }
 
 fn ScrubBar.is_seek_waiting(self) -> Bool { @scrub?.phase is some(:waiting(_)) }
 

@@ -1,5 +1,4 @@
 // Turns a finger's movement into media time, more slowly the further the finger is from the bar.
-import ./goal { Goal }
 import ./span { Span }
 
 pub data Touch {
@@ -17,13 +16,7 @@ pub table Speed | rate: F64 {
   fine          | 0.05
 }
 
-pub data Drag {
-  thumb_before: Duration,
-  // Whether that place had been asked for, and was still to be sought, when the finger came down.
-  was_seek_waiting: Bool,
-  goal_before: Goal?,
-  // When the drag began or last sought a preview.
-  paced_from: MonotonicTime,
+pub data Steering {
   along: F64,
   speed: Speed,
   // The time that the finger has steered to, before any snap to a chapter.
@@ -32,7 +25,7 @@ pub data Drag {
   wanted: Duration,
   // How far along the bar the finger was from the thumb, if its press grabbed that.
   gap: F64 = 0.0,
-  // Whether the thumb was grabbed, and the finger has yet to move sideways.
+  // Whether the press took hold of the thumb, and the finger has yet to move sideways.
   is_grabbed: Bool = false,
 }
 
@@ -52,14 +45,14 @@ pub fn is_grab(gap: F64, radius: F64) -> Bool {
 // At full speed the aim is under the finger, less the gap. At any other it moves on from where it
 // was, or from the thumb if that was grabbed or the speed has changed, since a new radius might not
 // hold the thumb on its chapter.
-pub fn Drag.moved(
+pub fn Steering.moved(
   self,
   along: F64,
   speed: Speed,
   thumb: Duration,
   window: Span,
   pickable: Span,
-) -> Drag {
+) -> Steering {
   aim = if speed is :full {
     window.time_at(along - @gap)
   } else {
@@ -69,15 +62,27 @@ pub fn Drag.moved(
 
   is_resting = speed is not :full and along == @along
   wanted = if is_resting { @wanted } else { aim }
-  Drag { ..self, along, speed, aim: pickable.nearest(aim), wanted, is_grabbed: false }
+  Steering { ..self, along, speed, aim: pickable.nearest(aim), wanted, is_grabbed: false }
 }
 
 // Where a move may put the thumb. Off the bar, that's only in the direction that the finger went.
-pub fn Drag.leeway(self, along: F64, speed: Speed, thumb: Duration, pickable: Span) -> Span {
+pub fn Steering.leeway(self, along: F64, speed: Speed, thumb: Duration, pickable: Span) -> Span {
   if speed is :full { return pickable }
   from = pickable.nearest(thumb)
   Span(
     if along < @along { pickable.start } else { from },
     if along > @along { pickable.end } else { from },
   )
+}
+
+// Returns the steering once its aim has snapped, and the leeway has left the thumb at `place`.
+pub fn Steering.settled(self, snapped: Duration, place: Duration) -> Steering {
+  // The aim is on the wrong side if the chapter or limit that kept the thumb has gone. Left there,
+  // it would keep the thumb still until the finger had made up the gap.
+  aim = if place == snapped { @aim } else { place }
+
+  // A finger only wants more than its aim if it's pushing past a limit. Any other wants just the
+  // place that it got, or a snap back to a chapter could count as being held short.
+  wanted = if @wanted > @aim { @wanted } else { place }
+  Steering { ..self, aim, wanted }
 }
