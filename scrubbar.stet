@@ -73,7 +73,7 @@ pub type ScrubBar {
   unskippable: List<Span> = [],
   // While there's a scrub, the thumb follows the viewer and not the player.
   scrub: Scrub? = none,
-  // With `carries_on`, the last place asked for, until the player is sent there.
+  // With `carries_on`, where the viewer is bound, until the player is sent there.
   goal: Goal? = none,
   // Where the last seek went, until the viewer asks for anything. Only `:next_chapter` reads this,
   // and it can't use `Scrub.last_seek`, since the key usually comes after that scrub has ended.
@@ -150,7 +150,8 @@ pub fn ScrubBar.handle(edit self, event: Event, now: MonotonicTime) -> Command? 
     :pause | :tick => {}
   }
 
-  @keep_thumb_in_reach()
+  @follow_live_edge()
+  @apply_limits()
   prove if (old self).follows_reports() { @origin() >= (old self).played_to(event) }
   prove if (old self).follows_reports()
       and (old self).asked_for(event) is some(time)
@@ -207,7 +208,7 @@ pub fn ScrubBar.wake_at(self) -> MonotonicTime? {
   if @player.is_busy() { return none }
   match scrub.phase {
     :dragging(drag) => @preview_due(drag, @drag_preview(drag))
-    :waiting(due) => due
+    :waiting(_, due) => due
     :landing | :withdrawn | :carrying => none
   }
 }

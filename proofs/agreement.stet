@@ -44,7 +44,7 @@ internal spec fn ScrubBar.agrees_on_origin(self, referee: Referee) -> Bool {
 }
 
 internal spec fn ScrubBar.agrees_on_request(self, referee: Referee) -> Bool {
-  (some(asked), some(place)) = (@waiting_request(), referee.asked) else return true
+  (some(asked), some(place)) = (@standing_request(), referee.asked) else return true
   asked.place == place and (asked.wanted == place or referee.is_released)
 }
 
@@ -57,7 +57,7 @@ internal spec fn ScrubBar.agrees_on_goal(self, referee: Referee) -> Bool {
 
 internal spec fn ScrubBar.agrees_on_grab(self, referee: Referee) -> Bool {
   drag = @drag() else return referee.grabbed_at is none
-  drag.before.was_seek_waiting == referee.was_seek_owed
+  (drag.before.request is not none) == referee.was_seek_owed
     and if drag.steering.is_grabbed {
       referee.grabbed_at == drag.steering.along
     } else {

@@ -1,4 +1,5 @@
-// Remembers the place that a viewer asked for, so that a section only delays it.
+// With `carries_on`, where the viewer is bound. Unlike a request, it outlasts a seek that a section
+// stopped. Callers only see it, as the destination, while the thumb is held short of it.
 import ./span { Span }
 
 pub data Goal {

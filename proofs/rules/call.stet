@@ -38,14 +38,14 @@ spec fn Call.was_in_step(self) -> Bool { @before.is_goal_in_step() }
 
 // Whether any seek that this event leads to is for the viewer's drag, key, jump or cancel.
 spec fn ScrubBar.is_viewer_led(self, event: Event) -> Bool {
-  is_withdrawal = (event is :cancel and @is_undisturbed())
-    or (@is_tap(event) and @drag()?.before.was_seek_waiting == false)
+  is_withdrawal =
+    (event is :cancel and @is_undisturbed()) or (@is_tap(event) and @drag()?.before.request is none)
 
   is_request(event) or @due() is not none or (@is_dragging() and not is_withdrawal)
 }
 
 spec fn ScrubBar.due(self) -> MonotonicTime? {
-  if @scrub?.phase is some(:waiting(due)) { due } else { none }
+  if @scrub?.phase is some(:waiting(_, due)) { due } else { none }
 }
 
 spec fn ScrubBar.is_landing(self) -> Bool { @scrub?.phase is some(:landing) }

@@ -81,7 +81,7 @@ spec fn Call.remembers_goal_before_drag(self) -> Bool {
 spec fn Call.gains_no_goal_from_canceled_drag(self) -> Bool {
   if @event is :cancel and @before.standing_goal() is none and @after.goal is some(goal) {
     @before.has_sought()
-      and @before.scrub?.asked.may_carry_on == true
+      and @before.scrub?.may_carry_on == true
       and @before.drag() is some(drag)
       and goal.time == @after.available().nearest(drag.before.thumb)
   }
@@ -101,7 +101,7 @@ spec fn ScrubBar.is_goal_in_step(self) -> Bool {
     return @goal is none and @standing_goal() is none and not @is_carrying()
   }
 
-  is_waiting = @due() is not none or @drag()?.before.was_seek_waiting == true
+  is_waiting = @standing_request() is not none
   is_picked = @goal is some(goal) and goal.stop is none and not goal.is_live
   (if @is_grabbed() { @goal == @standing_goal() } else { is_picked or not @is_dragging() })
     and (not @is_carrying() or (@goal is not none and not @player.is_paused_for_drag()))

@@ -79,12 +79,9 @@ spec fn Call.remembers_thumb_before_drag(self) -> Bool {
   }
 }
 
-// A drag remembers whether a seek was waiting, which is all that a tap can leave owed.
+// A drag remembers any request that was waiting, which is all that a tap can leave owed.
 spec fn Call.remembers_request_before_drag(self) -> Bool {
-  if @after.drag() is some(drag) {
-    drag.before.was_seek_waiting
-      == (@before.drag()?.before.was_seek_waiting else @before.is_seek_waiting())
-  }
+  if @after.drag() is some(drag) { drag.before.request == @before.standing_request() }
 }
 
 // A cancel needs a seek from when a scrub first seeks or is asked for a place, until it ends.
@@ -95,9 +92,7 @@ spec fn Call.knows_if_cancel_needs_seek(self) -> Bool {
 }
 
 // Whether nothing has moved the player in this scrub, and nothing but a drag is waiting to.
-spec fn ScrubBar.is_undisturbed(self) -> Bool {
-  not @has_sought() and @due() is none and @drag()?.before.was_seek_waiting != true
-}
+spec fn ScrubBar.is_undisturbed(self) -> Bool { not @has_sought() and @standing_request() is none }
 
 spec fn ScrubBar.gap_to(self, touch: Touch) -> F64 { touch.along - @window().fraction_at(@thumb()) }
 

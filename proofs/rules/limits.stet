@@ -15,14 +15,12 @@ spec fn Call.seeks_only_where_allowed(self) -> Bool {
   if @command is some(:seek(time)) { @after.now >= @now and @after.allows(time) }
 }
 
-// Asking to go past a section never seeks a player that's at the furthest allowed place in it.
+// Asking to go past a section never seeks a player that's at the furthest allowed place in it. Nor
+// does the bar's own jump. A claim on `next_command` covers the requests that aren't stated here.
 spec fn Call.leaves_player_at_limit(self) -> Bool {
-  if @before.follows_reports()
-      and @is_seek()
-      and @after.scrub is some(scrub)
-      and @after.player.report.position == @after.reach().end
-      and @after.is_covered(@after.reach().end) {
-    (@after.drag()?.steering.wanted else scrub.asked.wanted) <= @after.reach().end
+  if @was_in_step() and @before.follows_reports() and @is_seek() and @after.is_player_at_limit() {
+    wanted = @after.drag()?.steering.wanted else @request()?.wanted
+    not @is_carried() and if wanted is some(time) { time <= @after.reach().end }
   }
 }
 
@@ -119,6 +117,11 @@ spec fn Call.limit_after(self) -> Duration {
 
 spec fn ScrubBar.is_at_limit(self, limit: Duration) -> Bool {
   @is_covered(limit) and @is_reported(limit)
+}
+
+// Whether the last fresh report put the player in a section, just at the furthest allowed place.
+spec fn ScrubBar.is_player_at_limit(self) -> Bool {
+  @player.report.position == @reach().end and @is_covered(@reach().end)
 }
 
 spec fn ScrubBar.is_covered(self, time: Duration) -> Bool {

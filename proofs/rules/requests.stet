@@ -5,6 +5,7 @@ spec fn Call.obeys_request_rules(self) -> Bool {
   @takes_request_as_made()
     and @keeps_request()
     and @waits_nearest_request()
+    and @seeks_nearest_request()
     and @moves_thumb_for_jump()
     and @moves_waiting_thumb_only_by_limits()
     and @honors_allowed_place()
@@ -13,33 +14,35 @@ spec fn Call.obeys_request_rules(self) -> Bool {
 
 // A request is taken as it was made, whatever the limits are.
 spec fn Call.takes_request_as_made(self) -> Bool {
-  if @was_in_step() and @has_request() and @after.scrub is some(scrub) {
-    match @event {
-      :jump(time) => scrub.asked.is_for(time)
-      :skip(amount) if @after.can_step(@before.place(), amount) =>
-        scrub.asked.is_for(@before.place() + amount)
-      :release if @before.drag() is some(drag) and not drag.steering.is_grabbed =>
-        scrub.asked.place == @before.place() and scrub.asked.wanted == drag.steering.wanted
-      :cancel if @before.drag() is some(drag) and not drag.before.was_seek_waiting =>
-        scrub.asked.is_for(drag.before.thumb)
-      else => true
-    }
+  if @was_in_step() and @new_request() is some(request) and @after.due() is not none {
+    @after.request() == request
   }
 }
 
 // It's kept that way until it's sought or replaced, whatever the limits do and through any drag.
 spec fn Call.keeps_request(self) -> Bool {
   if @was_in_step()
-      and @before.request_kept_by(@event) is some(asked)
-      and @after.scrub is some(scrub) {
-    scrub.asked.place == asked.place and scrub.asked.wanted == asked.wanted
+      and @before.request_kept_by(@event) is some(request)
+      and @after.scrub is not none {
+    @after.standing_request() == request or @is_sought()
   }
 }
 
-// The thumb waits at the allowed place that's nearest to the request, and its seek goes there.
+// The thumb waits at the allowed place that's nearest to the request.
 spec fn Call.waits_nearest_request(self) -> Bool {
-  if not @is_ignored() and @has_request() and @after.scrub is some(scrub) {
-    @after.thumb() == @after.reach().nearest(scrub.asked.place)
+  if not @is_ignored() and @after.request() is some(request) {
+    @after.thumb() == @after.reach().nearest(request.place)
+  }
+}
+
+// Its seek goes there too, as the limits stand by then. Where a call both sends the seek and
+// settles a place that `request` doesn't state, the claim on `apply_limits` says the same.
+spec fn Call.seeks_nearest_request(self) -> Bool {
+  if @is_sought() {
+    @after.reach().has(@after.thumb())
+      and if @was_in_step() and @request() is some(request) {
+        @after.thumb() == @after.reach().nearest(request.place)
+      }
   }
 }
 
@@ -62,7 +65,7 @@ spec fn Call.moves_waiting_thumb_only_by_limits(self) -> Bool {
       and @before.scrub is some(scrub)
       and @before.destination() is none
       and @after.scrub is not none {
-    place = if scrub.phase is :waiting(_) { scrub.asked.place } else { scrub.thumb }
+    place = if scrub.phase is :waiting(request, _) { request.place } else { scrub.thumb }
     @after.thumb() == scrub.thumb or @after.thumb() == @after.reach().nearest(place)
   }
 }
@@ -103,9 +106,30 @@ spec fn Call.ends_scrub_only_when_done(self) -> Bool {
   }
 }
 
-// Whether the viewer's request is still waiting, or this call sent its seek.
-spec fn Call.has_request(self) -> Bool {
-  (@after.due() is not none or (@is_seek() and not @is_carried())) and not @after.is_dragging()
+// Whether this call sent the seek for the viewer's request.
+spec fn Call.is_sought(self) -> Bool {
+  @is_seek() and not @is_carried() and not @after.is_dragging()
+}
+
+// The request that this call makes, or else leaves as it was.
+spec fn Call.request(self) -> Request? { @new_request() else @before.request_kept_by(@event) }
+
+// The request that a jump, skip, release or cancel makes. A chapter key's place is only tested.
+spec fn Call.new_request(self) -> Request? {
+  place = @before.place()
+  if @before.drag() is some(drag) {
+    return match @event {
+      :release if not drag.steering.is_grabbed => Request { place, wanted: drag.steering.wanted }
+      :cancel if drag.before.request is none => Request(drag.before.thumb)
+      else => none
+    }
+  }
+
+  match @event {
+    :jump(time) => Request(time)
+    :skip(amount) if @after.can_step(place, amount) => Request(place + amount)
+    else => none
+  }
 }
 
 // The place that an event asks for or leaves asked for, if no finger, chapter or destination has a
@@ -121,7 +145,7 @@ spec fn ScrubBar.asked_for(self, event: Event) -> Duration? {
       :release | :cancel
         if drag.before.goal is some(goal)
           and goal.destination(drag.before.thumb, @window()) is not none => none
-      :release | :cancel if drag.before.was_seek_waiting => @scrub?.asked.place
+      :release | :cancel if drag.before.request is some(request) => request.place
       :release | :cancel if not @is_undisturbed() => drag.before.thumb
       else => none
     }
@@ -132,15 +156,13 @@ spec fn ScrubBar.asked_for(self, event: Event) -> Duration? {
     _ if @destination() is not none => none
     :skip(amount) if @place() + amount != @place() => @place() + amount
     :press(_) | :next_chapter | :previous_chapter => none
-    _ if @due() is not none => @scrub?.asked.place
+    _ if @request() is some(request) => request.place
     else => if @is_undisturbed() { none } else { @thumb() }
   }
 }
 
 // The request that's still to be sought, even if a drag has set it aside.
-spec fn ScrubBar.waiting_request(self) -> Request? {
-  if @due() is not none or @drag()?.before.was_seek_waiting == true { @scrub?.asked } else { none }
-}
+spec fn ScrubBar.standing_request(self) -> Request? { @request() else @drag()?.before.request }
 
 // That request, unless this event may replace it, or it's a destination that follows the live edge.
 spec fn ScrubBar.request_kept_by(self, event: Event) -> Request? {
@@ -156,7 +178,7 @@ spec fn ScrubBar.request_kept_by(self, event: Event) -> Request? {
     else => not is_live
   }
 
-  if is_kept { @waiting_request() } else { none }
+  if is_kept { @standing_request() } else { none }
 }
 
 // How far the viewer tried to go, by this release or by a request that this event leaves waiting.
@@ -185,7 +207,7 @@ spec fn Call.final_thumb(self, scrub: Scrub) -> Duration {
   } else if is_held_short and @before.goal?.is_live == true {
     @after.window().end
   } else {
-    scrub.asked.place
+    @before.request()?.place else scrub.thumb
   }
 
   match @event {
@@ -193,12 +215,12 @@ spec fn Call.final_thumb(self, scrub: Scrub) -> Duration {
     // These choose a new place, which `next_command`'s claim covers.
     :skip(_) | :next_chapter | :previous_chapter | :cancel => @after.thumb()
     :release
-      if scrub.phase is :dragging(drag)
-        and drag.steering.is_grabbed => if drag.before.was_seek_waiting {
-          @after.thumb()
-        } else {
-          drag.before.thumb
-        }
+      if scrub.phase is :dragging(drag) and drag.steering.is_grabbed => if drag.before.request
+          is not none {
+            @after.thumb()
+          } else {
+            drag.before.thumb
+          }
     else => if scrub.phase is :landing { scrub.thumb } else { reach.nearest(picked) }
   }
 }

@@ -75,7 +75,7 @@ spec fn Call.starts_nothing_unasked(self) -> Bool {
       and not @after.is_carrying() {
     is_unchanged = @after.scrub is some(scrub)
       and @before.scrub is some(before)
-      and identical(scrub, Scrub { ..before, asked: scrub.asked })
+      and identical(scrub, Scrub { ..before, may_carry_on: scrub.may_carry_on })
 
     (@after.scrub is none or is_unchanged) and not @is_seek()
   }
@@ -86,7 +86,7 @@ spec fn ScrubBar.is_up_to_date(self) -> Bool {
   scrub = @scrub else return not @player.is_paused_for_drag()
   match scrub.phase {
     :dragging(_) => true
-    :waiting(due) => @player.is_busy() or @now < due
+    :waiting(_, due) => @player.is_busy() or @now < due
     :landing => @player.is_busy()
     :withdrawn => @player.is_busy() and scrub.thumb == @player.position
     :carrying => @player.is_busy() and scrub.thumb >= @player.position
@@ -111,5 +111,5 @@ spec fn Call.was_seek_owed(self) -> Bool {
   @was_asked()
     or (@before.due() is not none and not @after.is_dragging())
     or (@event is :cancel and @before.is_dragging() and not @before.is_undisturbed())
-    or (@before.is_tap(@event) and @before.drag()?.before.was_seek_waiting == true)
+    or (@before.is_tap(@event) and @before.drag()?.before.request is not none)
 }

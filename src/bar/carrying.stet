@@ -14,11 +14,11 @@ fn ScrubBar.carry_on(edit self) -> Command? {
   }
 
   thumb = @reach().nearest(place)
-  scrub = Scrub { origin: @player.position, thumb, asked: Request(place), phase: :carrying }
+  scrub = Scrub { origin: @player.position, thumb, may_carry_on: true, phase: :carrying }
   @scrub = scrub
   if @player.is_busy() { return none }
-  @pick(place, goal.is_live)
-  @seek_thumb(scrub)
+  @set_goal(place, goal.is_live)
+  @seek_thumb(scrub, wanted: place)
 }
 
 // A section that has to play out, expire or be removed before the viewer is carried on.
@@ -48,11 +48,13 @@ fn ScrubBar.stop_at(edit self, target: Duration) {
   if @goal is some(goal) { @goal = goal.after_seek(target, @window()) }
 }
 
+// Drops the destination. A request that's still waiting settles for the thumb.
 fn ScrubBar.stay(edit self) {
   if @is_dragging() { return }
-  is_held_short = @destination() is not none and @goal?.stop is none
+  if @is_request_held_short() and @scrub?.phase is some(:waiting(request, due)) {
+    @move_thumb(@thumb(), :waiting(Request { ..request, place: @thumb() }, due))
+  }
+
   @goal = none
-  edit scrub = @scrub else return
-  scrub.asked.may_carry_on = false
-  if is_held_short { scrub.asked.place = scrub.thumb }
+  if edit @scrub is some(scrub) { scrub.may_carry_on = false }
 }

@@ -6,7 +6,16 @@ fn ScrubBar.next_command(edit self) -> Command? {
   claim if old @scrub is some(scrub) and scrub.phase is not :withdrawn | :carrying {
     @scrub?.thumb == scrub.thumb
       or (@scrub is none and (scrub.last_seek?.time == scrub.thumb or @has_window_expired()))
-      or (@scrub is none and (old self).is_already_in_section(scrub))
+      or (@scrub is none
+        and scrub.phase is :waiting(request, _)
+        and (old self).is_already_in_section(scrub, request.wanted))
+  }
+
+  // This is `leaves_player_at_limit` for any request, even one whose place no rule states.
+  claim if (old self).request() is some(request)
+      and (old self).is_player_at_limit()
+      and (old self).thumb() <= (old self).reach().end < request.wanted {
+    result is not some(:seek(_))
   }
 
   if @is_dragging() and @player.pause_for_drag(@now) is some(command) { return command }
@@ -14,21 +23,21 @@ fn ScrubBar.next_command(edit self) -> Command? {
   scrub = try @scrub
   match scrub.phase {
     :dragging(drag) => @seek_preview(scrub, drag)
-    :waiting(due) if @now < due => none
+    :waiting(_, due) if @now < due => none
     // Waiting for a better report would never end, if the window is shorter than their lag.
-    :waiting(_) if @has_window_expired() => @finish()
-    :waiting(_) => @seek_thumb(scrub)
+    :waiting(_, _) if @has_window_expired() => @finish()
+    :waiting(request, _) => @seek_thumb(scrub, request.wanted)
     :landing | :withdrawn | :carrying => @finish()
   }
 }
 
 // Sends a scrub's last seek, or ends it if the player is already there.
-fn ScrubBar.seek_thumb(edit self, scrub: Scrub) -> Command? {
+fn ScrubBar.seek_thumb(edit self, scrub: Scrub, wanted: Duration) -> Command? {
   proved require not @player.is_busy()
 
   @stop_at(scrub.thumb)
   is_there = (scrub.last_seek?.time == scrub.thumb and @player.position == scrub.thumb)
-    or @is_already_in_section(scrub)
+    or @is_already_in_section(scrub, wanted)
 
   if is_there { return @finish() }
   preview = scrub.last_seek?.preview
@@ -38,8 +47,7 @@ fn ScrubBar.seek_thumb(edit self, scrub: Scrub) -> Command? {
 
 // Whether a section holds the viewer short, and the player is as far into it as they may go. A seek
 // would only replay some of it, or skip some by landing on the next keyframe.
-fn ScrubBar.is_already_in_section(self, scrub: Scrub) -> Bool {
-  wanted = @drag()?.steering.wanted else scrub.asked.wanted
+fn ScrubBar.is_already_in_section(self, scrub: Scrub, wanted: Duration) -> Bool {
   if wanted <= scrub.thumb { return false }
   limit = @reach().end
   reported = @player.report.position

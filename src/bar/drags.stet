@@ -9,14 +9,13 @@ type Drag {
 }
 
 // How things stood when the finger first came down, for a cancel or a tap to put back.
-type BeforeDrag { thumb: Duration, was_seek_waiting: Bool, goal: Goal? }
+type BeforeDrag { thumb: Duration, request: Request?, goal: Goal? }
 
 fn ScrubBar.press(edit self, touch: Touch) {
   claim @is_grabbed() == (old self).would_grab(touch)
 
   @player.forget_broken_pause()
-  before = @drag()?.before
-    else BeforeDrag { thumb: @thumb(), was_seek_waiting: @is_seek_waiting(), goal: @goal }
+  before = @drag()?.before else BeforeDrag { thumb: @thumb(), request: @request(), goal: @goal }
 
   touched = @window().time_at(touch.along)
   steering = Steering {
@@ -58,40 +57,49 @@ fn ScrubBar.follow_finger(edit self, drag: Drag, leeway: Span) {
   radius = @window().share(@options.chapter_radius * drag.steering.speed.rate)
   snapped = chapters.snap(@chapter_starts, drag.steering.aim, radius, @pickable(), leeway)
   place = leeway.nearest(snapped)
-  @pick(place)
+  @set_goal(place)
   @move_thumb(place, :dragging(Drag { ..drag, steering: drag.steering.settled(snapped, place) }))
 }
 
 fn ScrubBar.release(edit self) {
-  scrub = @scrub else return
-  :dragging(drag) = scrub.phase else return
-  if not drag.steering.is_grabbed {
-    @ask(Request { place: @place(), wanted: drag.steering.wanted }, @now)
-  } else if not drag.before.was_seek_waiting and scrub.last_seek?.time is some(thumb) {
-    // The tap came while a seek was landing. It has no preview to undo, so that isn't sent again.
-    @scrub = Scrub { ..scrub, thumb, phase: :landing }
+  drag = @drag() else return
+  if drag.steering.is_grabbed {
+    @tap(drag.before)
   } else {
-    // A tap asks for nothing, but mustn't lose what was asked for before it.
-    @cancel()
+    @ask(Request { place: @place(), wanted: drag.steering.wanted }, @now)
+  }
+}
+
+// The release of a grabbed thumb asks for nothing, but mustn't lose what was asked for before it.
+fn ScrubBar.tap(edit self, before: BeforeDrag) {
+  if before.request is none and @scrub is some(scrub) and scrub.last_seek is some(sent) {
+    // A seek was landing, and a grab has no preview to undo, so that seek isn't sent again.
+    @scrub = Scrub { ..scrub, thumb: sent.time, phase: :landing }
+  } else {
+    @put_back(before)
   }
 }
 
 fn ScrubBar.cancel(edit self) {
   scrub = @scrub else return
-  :dragging(drag) = scrub.phase else return
-  @goal = drag.before.goal
-  if not drag.before.was_seek_waiting and scrub.last_seek is none {
-    @scrub = Scrub { ..scrub, thumb: @player.position, phase: :withdrawn }
-    return
-  }
+  before = @drag()?.before else return
+  @put_back(before)
 
-  // The limits come later, since a goal needs the old thumb to tell whether it was held short.
-  @scrub = Scrub { ..scrub, thumb: drag.before.thumb, phase: :waiting(@now) }
-  if drag.before.was_seek_waiting {
-    @note_request(scrub.asked)
+  // A request that had been sought is made again, and this time a section may stop it.
+  was_sought = before.request is none and scrub.last_seek is not none
+  if was_sought and scrub.may_carry_on and @goal is none { @set_goal(before.thumb) }
+}
+
+// Ends a drag as if it hadn't happened. That takes a seek if one was waiting, or the player has
+// moved.
+fn ScrubBar.put_back(edit self, before: BeforeDrag) {
+  scrub = @scrub else return
+  @goal = before.goal
+  if before.request is none and scrub.last_seek is none {
+    @scrub = Scrub { ..scrub, thumb: @player.position, phase: :withdrawn }
   } else {
-    // A request that had been sought is made again, and this time a section may stop it.
-    @note_request(Request(drag.before.thumb, scrub.asked.may_carry_on))
-    if scrub.asked.may_carry_on and @goal is none { @pick(drag.before.thumb) }
+    // A live goal needs the old thumb, and not the request's place, to tell that it's held short.
+    @move_thumb(before.thumb, :waiting(before.request else Request(before.thumb), @now))
+    @just_sought = none
   }
 }

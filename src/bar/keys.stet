@@ -9,22 +9,24 @@ fn ScrubBar.step_to(edit self, time: Duration) {
   if not ((time > from and place > from) or (time < from and place < from)) { return }
   target = @reach().nearest(place)
   if target > @thumb() or (target < @thumb() and place < from) {
-    @pick(place)
     @ask(Request(time), @now + @options.key_delay)
+  } else if @scrub?.phase is some(:waiting(_, due)) {
+    // The thumb can't follow the key, so the seek that's waiting isn't put off.
+    @ask(Request(time), due)
   } else {
-    @note_request(Request(time))
     @move_destination(place)
   }
 }
 
-// This starts no scrub, and leaves any seek that's waiting as it is.
+// Moves just the destination, which starts no scrub and needs no seek.
 fn ScrubBar.move_destination(edit self, place: Duration) {
+  @note_change_of_mind()
   if @is_carrying() and @goal is some(goal) {
     // The thumb's place isn't a stop until the player has been sent there.
     @goal = Goal { time: place, stop: goal.stop }
   } else {
-    @pick(place)
-    if not @is_seek_waiting() { @stop_at(@thumb()) }
+    @set_goal(place)
+    @stop_at(@thumb())
   }
 }
 

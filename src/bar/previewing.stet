@@ -22,9 +22,8 @@ fn ScrubBar.drag_preview(self, drag: Drag) -> Preview {
 // When a preview can be sought, or none if it's not worth a seek.
 fn ScrubBar.preview_due(self, drag: Drag, preview: Preview) -> MonotonicTime? {
   scrub = try @scrub
-  if drag.steering.is_grabbed or @has_window_expired() or @is_already_in_section(scrub) {
-    return none
-  }
+  if drag.steering.is_grabbed or @has_window_expired() { return none }
+  if @is_already_in_section(scrub, drag.steering.wanted) { return none }
 
   // Without `nearest`, a finger resting on a sliding window's start would seek again and again.
   if scrub.last_seek?.time is some(time) and @available().nearest(time) == preview.time {

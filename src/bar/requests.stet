@@ -1,54 +1,72 @@
 // Keeps what the viewer has asked for, and applies the window and the sections to it.
+//
+// The scrub's phase holds the drag or the request. After each event, `apply_limits` works out the
+// thumb and the goal from that, so the code for an event needn't keep them within the limits.
 part of scrubbar
 
 fn ScrubBar.jump(edit self, time: Duration) {
   if @is_dragging() { return }
-  @pick(time, is_live: @player.report.is_sliding and time >= @window().end)
-  @ask(Request(time), @now)
+  @ask(Request(time), @now, is_live: @player.report.is_sliding and time >= @window().end)
 }
 
-fn ScrubBar.ask(edit self, asked: Request, due: MonotonicTime) {
-  @move_thumb(asked.place, :waiting(due))
-  @note_request(asked)
+// Takes a new request, in place of whatever the viewer had asked for before.
+fn ScrubBar.ask(edit self, request: Request, due: MonotonicTime, is_live: Bool = false) {
+  @set_goal(request.place, is_live)
+  @move_thumb(request.place, :waiting(request, due))
+  @note_change_of_mind()
 }
 
-fn ScrubBar.note_request(edit self, asked: Request) {
+// Asking for anything overrides both the last seek and an earlier choice to stay.
+fn ScrubBar.note_change_of_mind(edit self) {
   @just_sought = none
-  if edit @scrub is some(scrub) { scrub.asked = asked }
+  if edit @scrub is some(scrub) { scrub.may_carry_on = true }
 }
 
 // Replaces the goal, if the bar keeps one.
-fn ScrubBar.pick(edit self, time: Duration, is_live: Bool = false) {
+fn ScrubBar.set_goal(edit self, time: Duration, is_live: Bool = false) {
   if @options.carries_on { @goal = Goal { time: @available().nearest(time), is_live } }
 }
 
-// Moves the thumb as near to a time as is allowed, and starts a scrub if there isn't one.
-fn ScrubBar.move_thumb(edit self, time: Duration, phase: Phase) {
-  proved require phase is :dragging(_) | :waiting(_)
+// This starts a scrub if there isn't one.
+fn ScrubBar.move_thumb(edit self, thumb: Duration, phase: Phase) {
+  proved require phase is :dragging(_) | :waiting(_, _)
   proved require phase.can_follow(@last_seek()?.time)
 
-  thumb = @reach().nearest(time)
   @scrub = if @scrub is some(scrub) {
     Scrub { ..scrub, thumb, phase }
   } else {
-    Scrub { origin: @player.position, thumb, asked: Request(@thumb(), may_carry_on: false), phase }
+    Scrub { origin: @player.position, thumb, phase }
   }
 }
 
-// The window and the sections can change while the thumb waits to be sought. A request is judged
-// afresh each time, but a drag goes on from wherever they've pushed it.
-fn ScrubBar.keep_thumb_in_reach(edit self) {
-  var scrub = @scrub else return
-  if scrub.phase is not :dragging(_) | :waiting(_) { return }
-  goal = if @goal?.stop is none and not @is_grabbed() { @goal } else { none }
-  if goal?.is_live == true and @destination() is some(live_edge) {
-    scrub.asked = Request(max(scrub.asked.place, live_edge))
-    @scrub = scrub
+// A jump to live that's held short goes on asking for the window's end while it waits.
+fn ScrubBar.follow_live_edge(edit self) {
+  if @goal?.is_live == true
+      and @is_request_held_short()
+      and @scrub?.phase is some(:waiting(request, due)) {
+    @move_thumb(@thumb(), :waiting(Request(max(request.place, @window().end)), due))
   }
+}
 
-  place = if @is_dragging() { @place() } else { scrub.asked.place }
-  if goal is some(picked) { @pick(place, picked.is_live) }
-  @move_thumb(place, scrub.phase)
+// The window and the sections can change while a place waits to be sought. A request is judged
+// afresh each time, but a drag goes on from wherever they've pushed it.
+fn ScrubBar.apply_limits(edit self) {
+  claim if @request() is some(request) { @thumb() == @reach().nearest(request.place) }
+
+  if not @is_dragging() and not @is_seek_waiting() { return }
+  place = @request()?.place else @place()
+  thumb = @reach().nearest(place)
+  if edit @scrub is some(scrub) { scrub.thumb = thumb }
+
+  // A goal that has a stop keeps its time, and one under a grabbed thumb isn't this drag's.
+  if @goal is some(goal) and goal.stop is none and not @is_grabbed() {
+    @set_goal(place, goal.is_live)
+  }
+}
+
+// Whether there's a destination whose request has yet to be sought.
+fn ScrubBar.is_request_held_short(self) -> Bool {
+  @destination() is not none and @goal?.stop is none
 }
 
 // The place that the viewer has picked, which the next key or move goes on from. A finger that
@@ -59,11 +77,9 @@ fn ScrubBar.place(self) -> Duration {
 
 // A request's place, if it's beyond a section that the seek that's out may yet leave behind.
 fn ScrubBar.unsettled_place(self) -> Duration? {
-  scrub = try @scrub
-  sent = try scrub.last_seek
-  if scrub.phase is not :waiting(_) or sent.sent_from is none { return none }
-  place = min(scrub.asked.place, @window().end)
-  if min(place, sent.time) > scrub.thumb { place } else { none }
+  place = min(try @request()?.place, @window().end)
+  sent = try @scrub?.last_seek
+  if sent.sent_from is not none and min(place, sent.time) > @thumb() { place } else { none }
 }
 
 // Where a key or a drag may pick its place.

@@ -7,8 +7,9 @@ type Scrub {
   // only moves forward, so that a viewer who goes back over one can still change their mind.
   origin: Duration,
   thumb: Duration,
-  // A drag leaves this alone until its release, so that a cancel can take it up again.
-  asked: Request,
+  // Whether the viewer has asked for a place, and not chosen to stay since. If so, a section that
+  // stops a cancel on its way back can leave a destination.
+  may_carry_on: Bool = false,
   last_seek: Seek? = none,
   phase: Phase,
 }
@@ -18,8 +19,8 @@ type Scrub {
 
 type Phase =
   | dragging(Drag)
-  // The seek to the thumb is due at this time, or when the player is free after it.
-  | waiting(MonotonicTime)
+  // The request's seek is due at this time, or when the player is free after it.
+  | waiting(Request, MonotonicTime)
   // That seek has been sent. The thumb is fixed, or it would chase a sliding window forever.
   | landing
   // A canceled drag left nothing to seek. The thumb is playback, until the player is free.
@@ -31,7 +32,7 @@ type Phase =
 // grabbed.
 spec fn Phase.can_follow(self, last_sought: Duration?) -> Bool {
   if self is :dragging(drag) and drag.steering.is_grabbed and last_sought is some(time) {
-    drag.before.was_seek_waiting or time == drag.before.thumb
+    drag.before.request is not none or time == drag.before.thumb
   } else {
     true
   }
@@ -43,7 +44,11 @@ fn ScrubBar.drag(self) -> Drag? {
 
 fn ScrubBar.is_grabbed(self) -> Bool { @drag()?.steering.is_grabbed == true }
 
-fn ScrubBar.is_seek_waiting(self) -> Bool { @scrub?.phase is some(:waiting(_)) }
+fn ScrubBar.request(self) -> Request? {
+  if @scrub is some(scrub) and scrub.phase is :waiting(request, _) { request } else { none }
+}
+
+fn ScrubBar.is_seek_waiting(self) -> Bool { @request() is not none }
 
 fn ScrubBar.is_carrying(self) -> Bool { @scrub?.phase is some(:carrying) }
 
