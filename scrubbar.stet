@@ -94,36 +94,21 @@ pub fn ScrubBar.handle(edit self, event: Event, now: MonotonicTime) -> Command? 
   claim if fails { identical(self, old self) }
 
   // Each of these is spelled out by a file in proofs/rules/.
+  claim if succeeds { call(old self, event, now, result, self).obeys_input_rules() }
+  claim if succeeds { call(old self, event, now, result, self).obeys_seek_rules() }
+  claim if succeeds { call(old self, event, now, result, self).obeys_limit_rules() }
   claim if succeeds {
-    Call.new(old self, event, now, result, self).obeys_input_rules()
+    call(old self, event, now, result, self).obeys_request_rules()
+  }
+
+  claim if succeeds { call(old self, event, now, result, self).obeys_drag_rules() }
+  claim if succeeds { call(old self, event, now, result, self).obeys_pause_rules() }
+  claim if succeeds {
+    call(old self, event, now, result, self).obeys_destination_rules()
   }
 
   claim if succeeds {
-    Call.new(old self, event, now, result, self).obeys_seek_rules()
-  }
-
-  claim if succeeds {
-    Call.new(old self, event, now, result, self).obeys_limit_rules()
-  }
-
-  claim if succeeds {
-    Call(old self, event, now, result, self).obeys_request_rules()
-  }
-
-  claim if succeeds {
-    Call.new(old self, event, now, result, self).obeys_drag_rules()
-  }
-
-  claim if succeeds {
-    Call.new(old self, event, now, result, self).obeys_pause_rules()
-  }
-
-  claim if succeeds {
-    Call(old self, event, now, result, self).obeys_destination_rules()
-  }
-
-  claim if succeeds {
-    Call(old self, event, now, result, self).obeys_carrying_rules()
+    call(old self, event, now, result, self).obeys_carrying_rules()
   }
 
   if event is :report(report) {
@@ -165,15 +150,7 @@ pub fn ScrubBar.handle(edit self, event: Event, now: MonotonicTime) -> Command? 
     @scrub?.thumb == time and @destination() is none and not @is_undisturbed()
   }
 
-  // The bar's own jump never shares a call with a key, a waiting seek or the end of a drag's pause,
-  // so that the caller sees how each of those turns out. If it's due, `wake_at` asks for a tick.
-  is_viewers_turn = event is :skip(_) | :next_chapter | :previous_chapter
-    or @is_seek_waiting()
-    or @player.is_paused_for_drag()
-  var command: Command? = if event is :pause { @player.pause() } else { @next_command() }
-  if command is none and not is_viewers_turn { command = @carry_on() }
-  if @scrub is none and @destination() is some(time) and @has_played_to(time) { @goal = none }
-  command
+  @answer(event)
 }
 
 // The time at which to draw the thumb.

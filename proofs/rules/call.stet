@@ -13,7 +13,7 @@ spec data Call {
   after: ScrubBar,
 }
 
-spec fn Call.new(
+spec fn call(
   before: ScrubBar,
   event: Event,
   now: MonotonicTime,

@@ -1,6 +1,17 @@
 // Decides what to tell the player, once an event has been taken in.
 part of scrubbar
 
+fn ScrubBar.answer(edit self, event: Event) -> Command? {
+  // The bar's own jump never shares a call with a key, a waiting seek or the end of a drag's pause,
+  // so that the caller sees how each of those turns out. If it's due, `wake_at` asks for a tick.
+  is_key = event is :skip(_) | :next_chapter | :previous_chapter
+  is_viewers_turn = is_key or @is_seek_waiting() or @player.is_paused_for_drag()
+  var command: Command? = if event is :pause { @player.pause() } else { @next_command() }
+  if command is none and not is_viewers_turn { command = @carry_on() }
+  if @scrub is none and @destination() is some(time) and @has_played_to(time) { @goal = none }
+  command
+}
+
 fn ScrubBar.next_command(edit self) -> Command? {
   // The thumb is kept until it has been sought, or there's nowhere or no need to seek.
   claim if old @scrub is some(scrub) and scrub.phase is not :withdrawn | :carrying {
