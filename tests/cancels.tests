@@ -103,8 +103,7 @@ test "a cancel still takes the player back from a preview" {
 
 test "a cancel seeks a section's start again, though the first seek landed a little way in" {
   carries_on = each(false, true)
-  var rig = Rig(playing(500s), Options { carries_on })
-  rig.send(:unskippable([ad]))
+  var rig = Rig(playing(500s), Options { carries_on }, sections: [ad])
   rig.send(:jump(800s))
   rig.press(0.2)
   rig.report_at(0.1s, paused(602s, done: 2))

@@ -1,9 +1,9 @@
 import scrubbar { Command, Event, Report, Span, Touch }
 import ../src/helpers { at, paused, playing }
-import ./rig { Rig, ad_breaks, carrying, live }
+import ./rig { Rig, ad_breaks, carrying_on, live }
 
 test "one jump gets the viewer past every section" {
-  var rig = carrying(playing(100s))
+  var rig = Rig(playing(100s), carrying_on, sections: ad_breaks)
   rig.act(:jump(900s))
   expect rig.sent == [:seek(300s)] and rig.bar.thumb() == 300s and rig.bar.destination() == 900s
   rig.play_to(329.9s)
@@ -16,8 +16,7 @@ test "one jump gets the viewer past every section" {
 }
 
 test "with the option off, that jump ends at the first section" {
-  var rig = Rig(playing(100s))
-  rig.send(:unskippable(ad_breaks))
+  var rig = Rig(playing(100s), sections: ad_breaks)
   rig.send(:jump(900s))
   for position in [300s, 329.9s, 330.2s, 630s] {
     expect rig.bar.destination() is none
@@ -28,8 +27,7 @@ test "with the option off, that jump ends at the first section" {
 }
 
 test "a drag steers and snaps its destination, and the viewer is carried on to it" {
-  var rig = carrying(playing(100s))
-  rig.send(:chapters([500s]))
+  var rig = Rig(playing(100s), carrying_on, sections: ad_breaks, chapters: [500s])
   rig.act(:press(Touch { along: 0.504 }))
   expect rig.bar.thumb() == 300s and rig.bar.destination() == 500s and rig.bar.preview() == 500s
   rig.move(0.484, away: 60.0)
@@ -42,7 +40,7 @@ test "a drag steers and snaps its destination, and the viewer is carried on to i
 }
 
 test "skips inside a section add up, and are sought when it ends" {
-  var rig = carrying(playing(310s))
+  var rig = Rig(playing(310s), carrying_on, sections: ad_breaks)
   for amount in [10s, 10s, 10s, 10s, -10s] { rig.send(:skip(amount)) }
   expect rig.sent == [] and rig.bar.preview() is none
   expect rig.bar.thumb() == 310s and rig.bar.destination() == 340s
@@ -51,7 +49,7 @@ test "skips inside a section add up, and are sought when it ends" {
 }
 
 test "a destination that playback reaches is dropped with no seek" {
-  var rig = carrying(playing(310s))
+  var rig = Rig(playing(310s), carrying_on, sections: ad_breaks)
   rig.send(:skip(10s))
   rig.play_to(319.4s)
   expect rig.bar.destination() == 320s
@@ -60,7 +58,7 @@ test "a destination that playback reaches is dropped with no seek" {
 }
 
 test "a key sends no seek if playback gets to the section first, and the viewer can stay" {
-  var rig = carrying(playing(299.9s))
+  var rig = Rig(playing(299.9s), carrying_on, sections: ad_breaks)
   rig.send(:skip(60s))
   rig.play_to(300.1s)
   rig.play_to(300.3s)
@@ -72,7 +70,7 @@ test "a key sends no seek if playback gets to the section first, and the viewer 
 }
 
 test "a seek that lands short isn't repeated, and a paused player is carried on but not started" {
-  var rig = carrying(playing(100s))
+  var rig = Rig(playing(100s), carrying_on, sections: ad_breaks)
   rig.send(:jump(900s))
   for position in [298s, 299s, 310s] { rig.play_to(position) }
   rig.act(:pause)
@@ -82,7 +80,8 @@ test "a seek that lands short isn't repeated, and a paused player is carried on 
 }
 
 test "a jump to live waits out sections that touch, and then goes to the window's new end" {
-  var rig = carrying(live(100s, Span(0s, 600s)), [Span(300s, 330s), Span(330s, 345s)])
+  var rig =
+    Rig(live(100s, Span(0s, 600s)), carrying_on, sections: [Span(300s, 330s), Span(330s, 345s)])
   rig.act(:jump(600s))
   rig.play_to(330s, after: 30s)
   expect rig.sent == [:seek(300s)] and rig.bar.destination() == 630s
@@ -91,7 +90,8 @@ test "a jump to live waits out sections that touch, and then goes to the window'
 }
 
 test "a jump to live follows the window's end past each section" {
-  var rig = carrying(live(100s, Span(0s, 600s)), [Span(300s, 330s), Span(400s, 430s)])
+  var rig =
+    Rig(live(100s, Span(0s, 600s)), carrying_on, sections: [Span(300s, 330s), Span(400s, 430s)])
   rig.act(:jump(600s))
   rig.play_to(330s, after: 30s)
   expect rig.sent == [:seek(300s), :seek(400s)] and rig.bar.destination() == 630s
@@ -101,7 +101,11 @@ test "a jump to live follows the window's end past each section" {
 }
 
 fn paused_near_expiry() -> Rig {
-  carrying(Report { ..live(310s, Span(300s, 900s)), is_playing: false })
+  Rig(
+    Report { ..live(310s, Span(300s, 900s)), is_playing: false },
+    carrying_on,
+    sections: ad_breaks,
+  )
 }
 
 test "a section that expires lets a paused viewer go on, to the nearest place that's left" {
@@ -128,7 +132,11 @@ test "the bar asks for a tick when the section will expire" {
 }
 
 test "it doesn't keep asking for a section that's too far off ever to expire" {
-  var rig = carrying(live(310s, Span(-Duration.from_ms(Int.max_value()), 1000s)))
+  var rig = Rig(
+    live(310s, Span(-Duration.from_ms(Int.max_value()), 1000s)),
+    carrying_on,
+    sections: ad_breaks,
+  )
   rig.send(:jump(500s))
   due = rig.bar.wake_at() else panic("the first tick is asked for")
   expect rig.bar.handle(:tick, due) is none
@@ -146,14 +154,14 @@ test "a destination waits for a report while all of the window has expired" {
 }
 
 test "each stop gets one seek, even if they all fail" {
-  var rig = carrying(each(playing(100s), live(100s, Span(0s, 1000s))))
+  var rig = Rig(each(playing(100s), live(100s, Span(0s, 1000s))), carrying_on, sections: ad_breaks)
   rig.send(:jump(900s))
   for second in 101..700 { rig.play_to(second * 1s, after: 1s) }
   expect rig.sent == [:seek(300s), :seek(600s), :seek(900s)]
 }
 
 test "a canceled drag doesn't earn a stop a second seek" {
-  var rig = carrying(paused(100s))
+  var rig = Rig(paused(100s), carrying_on, sections: ad_breaks)
   rig.send(:jump(900s))
   rig.play_to(298s)
   rig.press(0.1)
@@ -165,7 +173,7 @@ test "a canceled drag doesn't earn a stop a second seek" {
 }
 
 test "a section that's listed before the last stop still has to be watched" {
-  var rig = carrying(playing(100s))
+  var rig = Rig(playing(100s), carrying_on, sections: ad_breaks)
   rig.send(:jump(900s))
   rig.play_to(101s)
   rig.send(:unskippable([Span(90s, 120s), Span(200s, 230s)]))
@@ -177,7 +185,7 @@ test "a section that's listed before the last stop still has to be watched" {
 
 test "a window that shrinks limits the jump, but never turns it backward" {
   (end, sent) = each<(Duration, List<Command>)>((400s, [:seek(400s)]), (320s, []))
-  var rig = carrying(playing(310s))
+  var rig = Rig(playing(310s), carrying_on, sections: ad_breaks)
   rig.send(:jump(500s))
   rig.player.window = Span(0s, end)
   rig.play_to(330s)
@@ -185,7 +193,7 @@ test "a window that shrinks limits the jump, but never turns it backward" {
 }
 
 test "the report that ends a scrub can carry the viewer on" {
-  var rig = carrying(playing(100s))
+  var rig = Rig(playing(100s), carrying_on, sections: ad_breaks)
   rig.send(:jump(900s))
   rig.send(:unskippable([]))
   rig.report()
@@ -193,7 +201,7 @@ test "the report that ends a scrub can carry the viewer on" {
 }
 
 test "a stale report never carries the viewer on" {
-  var rig = carrying(playing(100s))
+  var rig = Rig(playing(100s), carrying_on, sections: ad_breaks)
   rig.send(:jump(900s))
   rig.play_to(310s, after: 10s)
   rig.send(:report(each(playing(335s, done: 0, taken: 11s), playing(335s, done: 1, taken: 9s))))
@@ -203,7 +211,7 @@ test "a stale report never carries the viewer on" {
 
 // The first section is removed while a drag's seek to it is landing, so the resume has to go first.
 fn resuming(along: F64) -> Rig {
-  var rig = carrying(playing(100s))
+  var rig = Rig(playing(100s), carrying_on, sections: ad_breaks)
   rig.act(:press(Touch { along }))
   rig.send(:release)
   rig.send(:unskippable(ad_breaks[1..]))
@@ -243,7 +251,7 @@ test "a key or a canceled drag doesn't lose a jump that waits for the player" {
 }
 
 test "late news of a stop calls off the resume, but not the destination" {
-  var rig = carrying(playing(100s))
+  var rig = Rig(playing(100s), carrying_on, sections: ad_breaks)
   rig.wait(1s)
   rig.press(0.5)
   rig.send(:report(paused(100s, taken: 500ms)))
@@ -258,7 +266,7 @@ test "late news of a stop calls off the resume, but not the destination" {
 
 test "a section that's removed during a drag carries the viewer on once that's canceled" {
   is_playing = each(true, false)
-  var rig = carrying(Report { ..playing(310s), is_playing })
+  var rig = Rig(Report { ..playing(310s), is_playing }, carrying_on, sections: ad_breaks)
   rig.send(:jump(500s))
   rig.act(:press(Touch { along: 0.1 }))
   rig.send(:unskippable([]))

@@ -1,35 +1,32 @@
 import scrubbar { Event, Options, Report, Span }
 import ../src/helpers { paused }
-import ./rig { Rig, carrying, either_way, live }
+import ./rig { Rig, ad_breaks, carrying_on, live }
 
-fn with_chapters(position: Duration) -> Rig {
-  var rig = Rig(paused(position))
-  rig.send(:chapters([500s, 200s, 995s, 201s, 500s]))
-  rig
-}
+// Out of order, with one twice, two that are close and one near the end.
+const chapters = [500s, 200s, 995s, 201s, 500s]
 
 test "a drag sticks to the closest chapter, and lets go further on" {
   (along, thumb) = each((0.489, 489s), (0.49, 500s), (0.51, 500s), (0.511, 511s), (0.205, 201s))
-  var rig = with_chapters(0s)
+  var rig = Rig(paused(0s), chapters: chapters)
   rig.press(along)
   expect rig.bar.thumb() == thumb
 }
 
 test "fine scrubbing can creep away from a chapter" {
-  var rig = with_chapters(0s)
+  var rig = Rig(paused(0s), chapters: chapters)
   rig.press(0.5)
   for step in 1..=20 { rig.move(0.5 + F64(step) / 1000.0, 200.0) }
   expect rig.bar.thumb() == 501s
 }
 
 test "a chapter doesn't hide the end of the bar" {
-  var rig = with_chapters(0s)
+  var rig = Rig(paused(0s), chapters: chapters)
   rig.press(1.0)
   expect rig.bar.thumb() == 1000s
 }
 
 test "chapter keys add up, and stop at the last chapter" {
-  var rig = with_chapters(0s)
+  var rig = Rig(paused(0s), chapters: chapters)
   for thumb in [200s, 201s, 500s, 995s, 995s] {
     rig.send(:next_chapter)
     expect rig.bar.thumb() == thumb
@@ -40,7 +37,7 @@ test "chapter keys add up, and stop at the last chapter" {
 }
 
 test "going back restarts the chapter, and then visits even the shortest" {
-  var rig = with_chapters(504s)
+  var rig = Rig(paused(504s), chapters: chapters)
   for thumb in [500s, 201s, 200s, 0s, 0s] {
     rig.send(:previous_chapter)
     expect rig.bar.thumb() == thumb
@@ -48,14 +45,13 @@ test "going back restarts the chapter, and then visits even the shortest" {
 }
 
 test "going back just after a chapter began goes to the one before" {
-  var rig = with_chapters(503s)
+  var rig = Rig(paused(503s), chapters: chapters)
   rig.send(:previous_chapter)
   expect rig.bar.thumb() == 201s
 }
 
 test "a chapter is no way past an unskippable section" {
-  var rig = with_chapters(0s)
-  rig.send(:unskippable([Span(195s, 200s)]))
+  var rig = Rig(paused(0s), sections: [Span(195s, 200s)], chapters: chapters)
   rig.send(:next_chapter)
   expect rig.bar.thumb() == 195s
   rig.press(0.194)
@@ -63,7 +59,7 @@ test "a chapter is no way past an unskippable section" {
 }
 
 test "a new list of chapters replaces the old one" {
-  var rig = with_chapters(0s)
+  var rig = Rig(paused(0s), chapters: chapters)
   rig.send(:chapters([600s]))
   rig.send(:next_chapter)
   expect rig.bar.thumb() == 600s
@@ -74,9 +70,7 @@ test "a new list of chapters replaces the old one" {
 
 test "a chapter hides neither end of the reach from a finger that's beyond it" {
   (along, thumb) = each((-0.001, 0s), (0.304, 300s))
-  var rig = Rig(paused(100s))
-  rig.send(:chapters([5s, 295s]))
-  rig.send(:unskippable([Span(300s, 330s)]))
+  var rig = Rig(paused(100s), sections: [Span(300s, 330s)], chapters: [5s, 295s])
   rig.press(along)
   expect rig.bar.thumb() == thumb
   rig.move(along)
@@ -84,8 +78,7 @@ test "a chapter hides neither end of the reach from a finger that's beyond it" {
 }
 
 test "halfway between two chapters, a drag sticks to the earlier, whatever their order" {
-  var rig = Rig(paused(0s))
-  rig.send(:chapters(each([495s, 505s], [505s, 495s])))
+  var rig = Rig(paused(0s), chapters: each([495s, 505s], [505s, 495s]))
   rig.press(0.5)
   expect rig.bar.thumb() == 495s
 }
@@ -105,8 +98,10 @@ test "going back doesn't go forward when the window has left playback behind" {
 
 // The key has sought the first of two chapters, and the paused player has landed here.
 fn landed_at(position: Duration, grab_radius: F64 = 0.0) -> Rig {
-  var rig = either_way(paused(500s), Options { grab_radius })
-  rig.send(:chapters([600s, 700s]))
+  var rig = Rig(paused(500s), Options { grab_radius, carries_on: each(false, true) }, chapters: [
+    600s,
+    700s,
+  ])
   rig.send(:next_chapter)
   rig.wait(0.3s)
   rig.report_at(0.5s, paused(position, done: 1))
@@ -154,8 +149,7 @@ test "the key doesn't pass over a chapter for a seek that was only near its star
 }
 
 test "with a destination, the key counts from that, wherever the last seek landed" {
-  var rig = carrying(paused(500s))
-  rig.send(:chapters([600s, 700s, 800s]))
+  var rig = Rig(paused(500s), carrying_on, sections: ad_breaks, chapters: [600s, 700s, 800s])
   rig.send(:jump(750s))
   rig.play_to(598s)
   rig.send(:next_chapter)
@@ -170,8 +164,11 @@ test "the key visits each chapter once and in order, however short of it each se
   starts: List<Start>,
   shortfalls: [Shortfall; 4],
 ) {
-  var rig = either_way(paused(0s), Options { chapter_grace: 5s })
-  rig.send(:chapters(starts.map(start => start * 1s)))
+  var rig = Rig(
+    paused(0s),
+    Options { chapter_grace: 5s, carries_on: each(false, true) },
+    chapters: starts.map(start => start * 1s),
+  )
   for press in 0..=starts.size {
     rig.send(:next_chapter)
     rig.wait(1s)

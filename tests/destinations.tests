@@ -1,11 +1,11 @@
-import scrubbar { Event, Span, Touch }
+import scrubbar { Span, Touch }
 import ../src/helpers { playing }
-import ./rig { ad_breaks, carrying, live }
+import ./rig { Rig, ad_breaks, carrying_on, live }
 
 test "each jump replaces the destination, which the window limits" {
   (time, destination) =
     each<(Duration, Duration?)>((500s, 500s), (2h, 1000s), (300s, none), (200s, none))
-  var rig = carrying(playing(100s))
+  var rig = Rig(playing(100s), carrying_on, sections: ad_breaks)
   rig.send(:jump(900s))
   expect rig.bar.thumb() == 300s and rig.bar.destination() == 900s and rig.bar.preview() == 900s
   rig.settle()
@@ -15,7 +15,7 @@ test "each jump replaces the destination, which the window limits" {
 }
 
 test "sections that come and go move the thumb until its seek is sent" {
-  var rig = carrying(playing(100s), [])
+  var rig = Rig(playing(100s), carrying_on)
   rig.send(:pause)
   rig.send(:jump(900s))
   expect rig.bar.thumb() == 900s and rig.bar.destination() is none
@@ -29,28 +29,29 @@ test "sections that come and go move the thumb until its seek is sent" {
 }
 
 test "a jump from inside the section sends no seek, even from within the live margin" {
-  var rig = carrying(each(playing(301s), live(301s, Span(300s, 1000s))))
+  var rig =
+    Rig(each(playing(301s), live(301s, Span(300s, 1000s))), carrying_on, sections: ad_breaks)
   rig.send(:jump(900s))
   expect rig.sent == [] and rig.bar.preview() is none
   expect rig.bar.thumb() == 301s and rig.bar.destination() == 900s
 }
 
 test "a jump from a section that has expired still seeks the one that stops it" {
-  var rig = carrying(live(310s, Span(400s, 1000s)))
+  var rig = Rig(live(310s, Span(400s, 1000s)), carrying_on, sections: ad_breaks)
   rig.act(:jump(900s))
   expect rig.sent == [:seek(600s)]
 }
 
 test "only a jump to a sliding window's end, or beyond, follows that end" {
   (time, destination) = each((599s, 599s), (600s, 610s), (1h, 610s))
-  var rig = carrying(live(100s, Span(0s, 600s)))
+  var rig = Rig(live(100s, Span(0s, 600s)), carrying_on, sections: ad_breaks)
   rig.act(:jump(time))
   rig.play_to(310s, after: 10s)
   expect rig.bar.destination() == destination
 }
 
 test "a destination at the end of a window that only grows keeps its time" {
-  var rig = carrying(playing(310s))
+  var rig = Rig(playing(310s), carrying_on, sections: ad_breaks)
   rig.send(:jump(1h))
   rig.player.window = Span(0s, 1010s)
   rig.play_to(320s)
@@ -58,7 +59,7 @@ test "a destination at the end of a window that only grows keeps its time" {
 }
 
 test "a waiting jump to live keeps its time until a section makes it a destination" {
-  var rig = carrying(live(100s, Span(0s, 600s)), [])
+  var rig = Rig(live(100s, Span(0s, 600s)), carrying_on)
   rig.send(:pause)
   rig.send(:jump(600s))
   rig.player.commands_done = 0
@@ -70,7 +71,7 @@ test "a waiting jump to live keeps its time until a section makes it a destinati
 }
 
 test "staying drops the destination, but not the seek to the section" {
-  var rig = carrying(playing(100s))
+  var rig = Rig(playing(100s), carrying_on, sections: ad_breaks)
   rig.send(:pause)
   rig.send(:jump(900s))
   rig.send(:stay)
@@ -79,8 +80,7 @@ test "staying drops the destination, but not the seek to the section" {
 }
 
 test "chapter keys count from the destination" {
-  var rig = carrying(playing(310s))
-  rig.send(:chapters([200s, 500s, 700s]))
+  var rig = Rig(playing(310s), carrying_on, sections: ad_breaks, chapters: [200s, 500s, 700s])
   for _ in 0..3 { rig.send(:next_chapter) }
   expect rig.bar.destination() == 700s
   rig.send(:previous_chapter)
@@ -91,7 +91,7 @@ test "chapter keys count from the destination" {
 }
 
 test "a key that moves only the destination puts off no seek" {
-  var rig = carrying(playing(295s))
+  var rig = Rig(playing(295s), carrying_on, sections: ad_breaks)
   rig.send(:skip(10s))
   rig.wait(200ms)
   rig.send(:skip(10s))
@@ -104,7 +104,7 @@ test "a key that moves only the destination puts off no seek" {
 }
 
 test "a key back to the thumb leaves no destination, and sends no seek" {
-  var rig = carrying(playing(100s))
+  var rig = Rig(playing(100s), carrying_on, sections: ad_breaks)
   rig.send(:jump(310s))
   if each(true, false) { rig.report() }
   rig.send(:skip(-10s))
@@ -115,7 +115,7 @@ test "a key back to the thumb leaves no destination, and sends no seek" {
 }
 
 test "a section that's listed behind a seek doesn't turn a forward key back" {
-  var rig = carrying(playing(100s))
+  var rig = Rig(playing(100s), carrying_on, sections: ad_breaks)
   rig.send(:jump(900s))
   rig.send(:unskippable([Span(200s, 230s)] + ad_breaks))
   rig.send(:skip(10s))
@@ -124,7 +124,7 @@ test "a section that's listed behind a seek doesn't turn a forward key back" {
 
 test "a key back from live fixes the destination, and one forward leaves it live" {
   (amount, destination) = each((-10s, 590s), (10s, 605s))
-  var rig = carrying(live(310s, Span(0s, 600s)))
+  var rig = Rig(live(310s, Span(0s, 600s)), carrying_on, sections: ad_breaks)
   rig.send(:jump(600s))
   rig.send(:skip(amount))
   rig.play_to(315s, after: 5s)
@@ -132,7 +132,7 @@ test "a key back from live fixes the destination, and one forward leaves it live
 }
 
 test "a drag past a section previews its start, and staying is ignored" {
-  var rig = carrying(playing(100s))
+  var rig = Rig(playing(100s), carrying_on, sections: ad_breaks)
   rig.act(:press(Touch { along: 0.9 }))
   rig.send(:buffered([Span(800s, 1000s)]))
   rig.send(:stay)
@@ -144,7 +144,8 @@ test "a drag past a section previews its start, and staying is ignored" {
 }
 
 test "a drag from inside the section sends no seek, however long it rests" {
-  var rig = carrying(each(playing(301s), live(301s, Span(300s, 1000s))))
+  var rig =
+    Rig(each(playing(301s), live(301s, Span(300s, 1000s))), carrying_on, sections: ad_breaks)
   rig.act(:press(Touch { along: 1.0 }))
   expect rig.bar.wake_at() is none
   rig.wait(1s)
@@ -153,7 +154,7 @@ test "a drag from inside the section sends no seek, however long it rests" {
 }
 
 test "previews don't chase a section that plays under a resting finger" {
-  var rig = carrying(playing(100s))
+  var rig = Rig(playing(100s), carrying_on, sections: ad_breaks)
   rig.act(:press(Touch { along: 0.5 }))
   rig.wait(1s)
   rig.player.is_playing = true
@@ -164,7 +165,7 @@ test "previews don't chase a section that plays under a resting finger" {
 }
 
 test "a cancel puts the destination back, and a release replaces it" {
-  var rig = carrying(playing(310s))
+  var rig = Rig(playing(310s), carrying_on, sections: ad_breaks)
   rig.act(:jump(900s))
   expect rig.sent == []
   rig.act(:press(Touch { along: 0.1 }))
@@ -180,7 +181,7 @@ test "a cancel puts the destination back, and a release replaces it" {
 }
 
 test "a cancel leaves no destination if there was none, however many presses came first" {
-  var rig = carrying(playing(100s))
+  var rig = Rig(playing(100s), carrying_on, sections: ad_breaks)
   for _ in 0..each(1, 2) { rig.press(0.9) }
   rig.send(:cancel)
   expect rig.bar.destination() is none
@@ -190,7 +191,7 @@ test "a cancel leaves no destination if there was none, however many presses cam
 
 test "a cancel takes up a key that was waiting, wherever the sections are by then" {
   (watched, stop) = each((0, 300s), (1, 600s))
-  var rig = carrying(playing(100s), ad_breaks[each(0, 2)..])
+  var rig = Rig(playing(100s), carrying_on, sections: ad_breaks[each(0, 2)..])
   rig.send(:skip(800s))
   rig.press(0.2)
   rig.send(:unskippable(ad_breaks[watched..]))
@@ -200,7 +201,7 @@ test "a cancel takes up a key that was waiting, wherever the sections are by the
 }
 
 test "a cancel takes up a waiting jump to live, even if the window has moved past its old end" {
-  var rig = carrying(live(290s, Span(280s, 340s)))
+  var rig = Rig(live(290s, Span(280s, 340s)), carrying_on, sections: ad_breaks)
   rig.send(:pause)
   rig.send(:jump(340s))
   rig.press(0.5)

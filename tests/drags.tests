@@ -165,8 +165,7 @@ test "a pointer that wasn't pressed does nothing" {
 }
 
 test "a drag stops at an unskippable section" {
-  var rig = Rig(paused(100s))
-  rig.send(:unskippable([Span(300s, 330s)]))
+  var rig = Rig(paused(100s), sections: [Span(300s, 330s)])
   rig.press(0.9)
   expect rig.bar.thumb() == 300s
   rig.send(:release)

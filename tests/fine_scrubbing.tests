@@ -34,8 +34,7 @@ test "many tiny moves go as far as one long one" {
 }
 
 test "pushing against a limit doesn't have to be undone" {
-  var rig = Rig(paused(0s))
-  rig.send(:unskippable([Span(300s, 330s)]))
+  var rig = Rig(paused(0s), sections: [Span(300s, 330s)])
   rig.press(0.2)
   rig.move(0.9, 60.0)
   rig.move(0.8, 60.0)
@@ -50,12 +49,6 @@ test "a limit that moves during a drag doesn't have to be undone either" {
   expect rig.bar.thumb() == 250s
 }
 
-fn with_a_chapter() -> Rig {
-  var rig = Rig(paused(100s))
-  rig.send(:chapters([500s]))
-  rig
-}
-
 // Makes each move, given as (along, away, thumb), and checks where it leaves the thumb.
 fn expect_moves(edit rig: Rig, moves: [(F64, F64, Duration)]) {
   for (along, away, thumb) in moves {
@@ -65,7 +58,7 @@ fn expect_moves(edit rig: Rig, moves: [(F64, F64, Duration)]) {
 }
 
 test "sliding straight off the bar keeps the thumb on its chapter" {
-  var rig = with_a_chapter()
+  var rig = Rig(paused(100s), chapters: [500s])
   rig.press(0.509)
   expect rig.bar.thumb() == 500s
   expect_moves(edit rig, [(0.509, 60.0, 500s), (0.509, 120.0, 500s), (0.509, 200.0, 500s)])
@@ -73,35 +66,34 @@ test "sliding straight off the bar keeps the thumb on its chapter" {
 }
 
 test "so does sliding off the bar of a two-hour film" {
-  var rig = Rig(Report { ..paused(100s), window: Span(0s, 2h) })
-  rig.send(:chapters([3600s]))
+  var rig = Rig(Report { ..paused(100s), window: Span(0s, 2h) }, chapters: [3600s])
   rig.press(0.509)
   expect_moves(edit rig, [(0.509, 60.0, 3600s), (0.509, 200.0, 3600s)])
 }
 
 test "a move that changes speed goes on from the chapter, at the new speed" {
-  var rig = with_a_chapter()
+  var rig = Rig(paused(100s), chapters: [500s])
   rig.press(0.504)
   expect rig.bar.thumb() == 500s
   expect_moves(edit rig, [(0.524, 60.0, 510s)])
 }
 
 test "a chapter that the thumb has left only catches it on the way back" {
-  var rig = with_a_chapter()
+  var rig = Rig(paused(100s), chapters: [500s])
   rig.press(0.5)
   expect_moves(edit rig, [(0.56, 200.0, 503s), (0.56, 60.0, 503s)])
   expect_moves(edit rig, [(0.561, 60.0, 503.5s), (0.56, 60.0, 500s)])
 }
 
 test "a chapter that's caught off the bar keeps the thumb as it slows further" {
-  var rig = with_a_chapter()
+  var rig = Rig(paused(100s), chapters: [500s])
   rig.press(0.48)
   expect rig.bar.thumb() == 480s
   expect_moves(edit rig, [(0.512, 60.0, 500s), (0.512, 200.0, 500s), (0.492, 200.0, 499s)])
 }
 
 test "taking away the thumb's chapter doesn't send it against the finger" {
-  var rig = with_a_chapter()
+  var rig = Rig(paused(100s), chapters: [500s])
   rig.press(0.48)
   expect_moves(edit rig, [(0.512, 60.0, 500s)])
   rig.send(:chapters([]))

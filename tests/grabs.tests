@@ -1,26 +1,20 @@
 import scrubbar { Event, Options, Report, Span, Touch }
 import ../src/helpers { paused, playing }
-import ./rig { Rig, ad, ad_breaks, either_way, live }
+import ./rig { Rig, ad, ad_breaks, live }
 
-fn grabbing(report: Report = playing(500s), grab_radius: F64 = 0.02) -> Rig {
-  Rig(report, Options { grab_radius })
-}
-
-fn press(along: F64, away: F64 = 0.0) -> Event { :press(Touch { along, away }) }
+const grabs = Options { grab_radius: 0.02 }
 
 // The viewer is watching the first break, on their way to 500 s.
 fn on_the_way() -> Rig {
-  var rig = Rig(playing(310s), Options { grab_radius: 0.02, carries_on: true })
-  rig.send(:unskippable(ad_breaks))
+  var rig = Rig(playing(310s), Options { ..grabs, carries_on: true }, sections: ad_breaks)
   rig.send(:jump(500s))
   rig
 }
 
 test "a grab pauses and doesn't snap, and a radius of 0 never grabs" {
   (grab_radius, along, thumb) = each((0.02, 0.51, 500s), (0.0, 0.51, 505s), (0.0, 0.5, 505s))
-  var rig = grabbing(playing(500s), grab_radius)
-  rig.send(:chapters([505s]))
-  rig.act(press(along))
+  var rig = Rig(playing(500s), Options { grab_radius }, chapters: [505s])
+  rig.act(:press(Touch { along }))
   expect rig.sent == [:pause] and rig.bar.thumb() == thumb
 }
 
@@ -34,28 +28,28 @@ test "a press grabs from as far as the radius, on either side and at any speed" 
     (1.0, 0.0, 500s),
   )
 
-  var rig = grabbing(playing(500s), grab_radius)
-  rig.act(press(along, each(0.0, 160.0)))
+  var rig = Rig(playing(500s), Options { grab_radius })
+  rig.act(:press(Touch { along, away: each(0.0, 160.0) }))
   expect rig.bar.thumb() == thumb
 }
 
 test "a press beyond the bar's end is measured from where it is" {
   (along, thumb) = each((1.01, 995s), (1.02, 1000s))
-  var rig = grabbing(playing(995s))
-  rig.act(press(along))
+  var rig = Rig(playing(995s), grabs)
+  rig.act(:press(Touch { along }))
   expect rig.bar.thumb() == thumb
 }
 
 test "a press outside the radius seeks as ever" {
-  var rig = grabbing()
-  rig.act(press(0.53))
+  var rig = Rig(playing(500s), grabs)
+  rig.act(:press(Touch { along: 0.53 }))
   rig.act(:release)
   expect rig.sent == [:pause, :seek(530s), :resume]
 }
 
 test "a grabbed thumb keeps its gap from the finger" {
-  var rig = grabbing()
-  rig.act(press(0.51))
+  var rig = Rig(playing(500s), grabs)
+  rig.act(:press(Touch { along: 0.51 }))
   rig.move(0.61)
   expect rig.bar.thumb() == 600s
   rig.act(:release)
@@ -63,8 +57,8 @@ test "a grabbed thumb keeps its gap from the finger" {
 }
 
 test "fine scrubbing starts from the thumb, and the gap is kept on coming back to the bar" {
-  var rig = grabbing()
-  rig.act(press(0.49, 160.0))
+  var rig = Rig(playing(500s), grabs)
+  rig.act(:press(Touch { along: 0.49, away: 160.0 }))
   expect rig.bar.thumb() == 500s
   rig.move(0.59, 160.0)
   expect rig.bar.thumb() == 505s
@@ -73,8 +67,8 @@ test "fine scrubbing starts from the thumb, and the gap is kept on coming back t
 }
 
 test "a finger that moves away and back has asked for that place" {
-  var rig = grabbing()
-  rig.act(press(0.51))
+  var rig = Rig(playing(500s), grabs)
+  rig.act(:press(Touch { along: 0.51 }))
   rig.move(0.52)
   rig.move(0.51)
   rig.act(:release)
@@ -82,31 +76,29 @@ test "a finger that moves away and back has asked for that place" {
 }
 
 test "chapters and sections act on the shifted touch, and a second press ends the shift" {
-  var rig = grabbing()
-  rig.send(:chapters([700s]))
-  rig.send(:unskippable([Span(800s, 830s)]))
-  rig.act(press(0.51))
+  var rig = Rig(playing(500s), grabs, sections: [Span(800s, 830s)], chapters: [700s])
+  rig.act(:press(Touch { along: 0.51 }))
   rig.move(0.715)
   expect rig.bar.thumb() == 700s
   rig.move(0.91)
   expect rig.bar.thumb() == 800s
-  rig.act(press(0.79))
+  rig.act(:press(Touch { along: 0.79 }))
   expect rig.bar.thumb() == 790s
   rig.move(0.6)
   expect rig.bar.thumb() == 600s
 }
 
 test "a second press ends a grab that hasn't moved" {
-  var rig = grabbing()
-  for _ in 0..2 { rig.act(press(0.51)) }
+  var rig = Rig(playing(500s), grabs)
+  for _ in 0..2 { rig.act(:press(Touch { along: 0.51 })) }
   rig.act(:release)
   expect rig.sent == [:pause, :seek(510s), :resume]
 }
 
 test "previews wait for the first sideways move, and are paced from the press" {
-  var rig = grabbing()
+  var rig = Rig(playing(500s), grabs)
   rig.send(:buffered([Span(503s, 700s)]))
-  rig.act(press(0.51))
+  rig.act(:press(Touch { along: 0.51 }))
   rig.play_to(501s, after: 2s)
   expect rig.sent == [:pause] and rig.bar.thumb() == 500s and rig.bar.wake_at() is none
   rig.move(0.61)
@@ -117,17 +109,17 @@ test "previews wait for the first sideways move, and are paced from the press" {
 }
 
 test "a thumb that has expired is grabbed where it's drawn, and comes into reach" {
-  var rig = grabbing(live(10s, Span(100s, 1100s)))
-  rig.act(press(0.01))
+  var rig = Rig(live(10s, Span(100s, 1100s)), grabs)
+  rig.act(:press(Touch { along: 0.01 }))
   expect rig.bar.thumb() == 102s
   rig.move(0.11)
   expect rig.bar.thumb() == 200s
 }
 
 test "a grabbed thumb stays where a section pushed it, and steers on from there" {
-  var rig = Rig(playing(500s), Options { grab_radius: 0.02, carries_on: each(false, true) })
+  var rig = Rig(playing(500s), Options { ..grabs, carries_on: each(false, true) })
   rig.send(:skip(100s))
-  rig.act(press(0.61, 160.0))
+  rig.act(:press(Touch { along: 0.61, away: 160.0 }))
   rig.send(:unskippable([Span(550s, 580s)]))
   rig.send(:unskippable([]))
   expect rig.bar.thumb() == 550s
@@ -137,7 +129,7 @@ test "a grabbed thumb stays where a section pushed it, and steers on from there"
 
 test "a grab keeps the destination, until a sideways move steers on from the thumb" {
   var rig = on_the_way()
-  rig.act(press(0.32))
+  rig.act(:press(Touch { along: 0.32 }))
   rig.move(0.32, 160.0)
   if each(true, false) { rig.send(:unskippable([])) }
   expect rig.bar.thumb() == 310s and rig.bar.destination() == 500s and rig.bar.preview() == 500s
@@ -149,8 +141,8 @@ test "a grab keeps the destination, until a sideways move steers on from the thu
 
 test "a tap only pauses and resumes, however long it lasts and at whatever speeds" {
   is_playing = each(true, false)
-  var rig = grabbing(Report { ..playing(500s), is_playing })
-  rig.act(press(0.51))
+  var rig = Rig(Report { ..playing(500s), is_playing }, grabs)
+  rig.act(:press(Touch { along: 0.51 }))
   for away in [160.0, 0.0] {
     rig.move(0.51, away)
     expect rig.bar.thumb() == 500s and rig.bar.speed() == if away > 0.0 { :fine } else { :full }
@@ -164,8 +156,8 @@ test "a tap only pauses and resumes, however long it lasts and at whatever speed
 }
 
 test "after a tap the thumb follows playback, which had gone on before it paused" {
-  var rig = grabbing()
-  rig.send(press(0.51))
+  var rig = Rig(playing(500s), grabs)
+  rig.send(:press(Touch { along: 0.51 }))
   rig.player.position = 500.9s
   if each(true, false) { rig.report() }
   expect rig.bar.thumb() == 500s
@@ -175,17 +167,21 @@ test "after a tap the thumb follows playback, which had gone on before it paused
 }
 
 test "a tap leaves a player alone, even outside the allowed range" {
-  var rig = grabbing(live(1s, Span(0s, 600s)))
-  rig.act(press(0.0))
+  var rig = Rig(live(1s, Span(0s, 600s)), grabs)
+  rig.act(:press(Touch { along: 0.0 }))
   expect rig.bar.thumb() == 2s
   rig.act(:release)
   expect rig.sent == [:pause, :resume] and rig.bar.thumb() == 1s
 }
 
 test "no number of taps loses a key, jump or release that's waiting" {
-  var rig = grabbing(paused(500s))
+  var rig = Rig(paused(500s), grabs)
   rig.send(:pause)
-  for event in each<List<Event>>([:skip(100s)], [:jump(600s)], [press(0.6), :release]) {
+  for event in each<List<Event>>(
+    [:skip(100s)],
+    [:jump(600s)],
+    [:press(Touch { along: 0.6 }), :release],
+  ) {
     rig.send(event)
   }
 
@@ -199,7 +195,7 @@ test "no number of taps loses a key, jump or release that's waiting" {
 }
 
 test "a tap during a seek keeps the jump that was waiting behind it" {
-  var rig = either_way(playing(500s), Options { grab_radius: 0.02 })
+  var rig = Rig(playing(500s), Options { ..grabs, carries_on: each(false, true) })
   for time in [600s, 700s] { rig.send(:jump(time)) }
   rig.press(0.71)
   rig.send(:release)
@@ -210,7 +206,7 @@ test "a tap during a seek keeps the jump that was waiting behind it" {
 
 test "a tap doesn't repeat a seek that was landing, wherever that lands" {
   landed = each(600s, 601s, 500s)
-  var rig = grabbing()
+  var rig = Rig(playing(500s), grabs)
   rig.send(:jump(600s))
   rig.press(0.61)
   rig.player.position = landed
@@ -223,7 +219,7 @@ test "a tap doesn't repeat a seek that was landing, wherever that lands" {
 
 test "a viewer who taps is still carried on" {
   var rig = on_the_way()
-  rig.act(press(0.32))
+  rig.act(:press(Touch { along: 0.32 }))
   rig.act(:release)
   expect rig.sent == [:pause, :resume] and rig.bar.destination() == 500s
   rig.play_to(330s)
@@ -232,7 +228,7 @@ test "a viewer who taps is still carried on" {
 
 test "a way that clears during a grab is taken after the tap" {
   var rig = on_the_way()
-  rig.act(press(0.32))
+  rig.act(:press(Touch { along: 0.32 }))
   rig.send(:unskippable([]))
   rig.wait(2s)
   rig.send(:release)
@@ -242,8 +238,7 @@ test "a way that clears during a grab is taken after the tap" {
 }
 
 test "a waiting key goes all the way after a tap, if its section was removed during the grab" {
-  var rig = Rig(playing(500s), Options { grab_radius: 0.02, carries_on: true })
-  rig.send(:unskippable([ad]))
+  var rig = Rig(playing(500s), Options { ..grabs, carries_on: true }, sections: [ad])
   rig.send(:skip(300s))
   rig.press(0.61)
   rig.send(:unskippable([]))
@@ -255,8 +250,8 @@ test "a waiting key goes all the way after a tap, if its section was removed dur
 }
 
 test "a tap keeps a waiting jump's live destination" {
-  var rig = Rig(live(100s, Span(0s, 1000s)), Options { grab_radius: 0.02, carries_on: true })
-  rig.send(:unskippable(ad_breaks))
+  var rig =
+    Rig(live(100s, Span(0s, 1000s)), Options { ..grabs, carries_on: true }, sections: ad_breaks)
   rig.send(:pause)
   rig.send(:jump(1000s))
   rig.press(0.31)

@@ -1,23 +1,17 @@
 // Requests and drags that a section holds short, when the player is already in it.
 import scrubbar { Event, Options, Report, Span, Touch }
 import ../src/helpers { paused, playing }
-import ./rig { Rig, ad, either_way }
-
-fn in_the_ad() -> Rig {
-  var rig = either_way(playing(610s))
-  rig.send(:unskippable([ad]))
-  rig
-}
+import ./rig { Rig, ad }
 
 test "a jump from inside a section sends no seek" {
-  var rig = in_the_ad()
+  var rig = Rig(playing(610s), Options { carries_on: each(false, true) }, sections: [ad])
   rig.send_at(0.9s, :jump(800s))
   rig.report_at(1s, playing(611s))
   expect rig.sent == [] and rig.bar.thumb() == 611s
 }
 
 test "a drag from inside a section only pauses and resumes" {
-  var rig = in_the_ad()
+  var rig = Rig(playing(610s), Options { carries_on: each(false, true) }, sections: [ad])
   rig.wait(0.9s)
   rig.press(0.8)
   rig.report_at(1s, paused(611s, done: 1))
@@ -28,8 +22,7 @@ test "a drag from inside a section only pauses and resumes" {
 
 test "a jump during the seek to a section sends no second seek, though the first lands long" {
   carries_on = each(false, true)
-  var rig = Rig(playing(500s), Options { carries_on })
-  rig.send(:unskippable([ad]))
+  var rig = Rig(playing(500s), Options { carries_on }, sections: [ad])
   rig.send(:jump(800s))
   rig.send_at(0.1s, :jump(800s))
   rig.report_at(0.25s, playing(602s, done: 1))
@@ -39,7 +32,7 @@ test "a jump during the seek to a section sends no second seek, though the first
 }
 
 test "a player that a preview took out of its section is still sent back" {
-  var rig = in_the_ad()
+  var rig = Rig(playing(610s), Options { carries_on: each(false, true) }, sections: [ad])
   rig.press(0.2)
   rig.report_at(0.1s, paused(610s, done: 1))
   rig.send_at(0.8s, :tick)
@@ -53,7 +46,7 @@ test "a player that a preview took out of its section is still sent back" {
 
 test "a click that's over before its pause lands sends no seek, even if that's in the next section" {
   landed = each(611s, 630.5s)
-  var rig = in_the_ad()
+  var rig = Rig(playing(610s), Options { carries_on: each(false, true) }, sections: [ad])
   rig.send(:unskippable([ad, Span(630s, 645s)]))
   rig.press(0.8)
   rig.send(:release)
@@ -67,7 +60,7 @@ test "a click that's over before its pause lands sends no seek, even if that's i
 }
 
 test "a section that's listed during a drag holds it short too" {
-  var rig = either_way(paused(610s))
+  var rig = Rig(paused(610s), Options { carries_on: each(false, true) })
   rig.press(0.8)
   rig.send(:unskippable([ad]))
   if each(false, true) { rig.move(0.8, away: 160.0) }
@@ -77,16 +70,14 @@ test "a section that's listed during a drag holds it short too" {
 }
 
 test "a request for the very place that's playing isn't held short, and is sought" {
-  var rig = either_way(paused(610s))
-  rig.send(:unskippable([ad]))
+  var rig = Rig(paused(610s), Options { carries_on: each(false, true) }, sections: [ad])
   rig.send(each(Event.jump(610s), :press(Touch { along: 0.61 })))
   rig.send(:release)
   expect rig.sent == [:seek(610s)]
 }
 
 test "a finger that steers back from the limit is no longer held short" {
-  var rig = Rig(paused(610s))
-  rig.send(:unskippable([ad]))
+  var rig = Rig(paused(610s), sections: [ad])
   rig.press(0.8)
   rig.move(0.79, away: 60.0)
   rig.send(:release)
@@ -94,7 +85,7 @@ test "a finger that steers back from the limit is no longer held short" {
 }
 
 test "a paused preview of the middle of a section gets the viewer past none of it" {
-  var rig = either_way(paused(500s))
+  var rig = Rig(paused(500s), Options { carries_on: each(false, true) })
   rig.press(0.62)
   rig.wait(1s)
   rig.report()
@@ -111,9 +102,12 @@ test "however the viewer asks to go past a section, only a player that's short o
   is_playing: Bool,
 ) {
   (start, overshoot) = each((599.5s, 2s), (599.5s, -0.2s), (610s, 2s))
-  var rig = either_way(Report { ..playing(start), is_playing })
-  rig.send(:unskippable([ad]))
-  rig.send(:chapters([800s]))
+  var rig = Rig(
+    Report { ..playing(start), is_playing },
+    Options { carries_on: each(false, true) },
+    sections: [ad],
+    chapters: [800s],
+  )
 
   var along = 0.8, has_arrived = start >= ad.start, is_previewing = false
   for step in steps {

@@ -44,8 +44,7 @@ test "skips past the end don't have to be undone" {
 }
 
 test "a skip stops at an unskippable section, and does nothing inside it" {
-  var rig = Rig(playing(95s))
-  rig.send(:unskippable([Span(100s, 130s)]))
+  var rig = Rig(playing(95s), sections: [Span(100s, 130s)])
   for _ in 0..3 {
     rig.send(:skip(60s))
     rig.wait(1s)

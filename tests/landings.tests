@@ -1,12 +1,12 @@
 // Sections that are listed behind a place that the player has been sent to.
-import scrubbar { Report }
+import scrubbar { Options, Report }
 import ../src/helpers { paused }
-import ./rig { Rig, ad, either_way }
+import ./rig { Rig, ad }
 
 // A paused player has shown a preview of 700 s. A release's seek to 800 s is out, and the finger is
 // down there again.
 fn pressed_during_a_release() -> Rig {
-  var rig = either_way(paused(500s))
+  var rig = Rig(paused(500s), Options { carries_on: each(false, true) })
   rig.press(0.7)
   rig.send_at(0.8s, :tick)
   rig.report_at(1s, paused(700s, done: 1))
@@ -34,7 +34,7 @@ test "it does if that seek failed, and left the player on the preview" {
 }
 
 test "so does a section behind a place that was only previewed" {
-  var rig = either_way(paused(500s))
+  var rig = Rig(paused(500s), Options { carries_on: each(false, true) })
   rig.press(0.8)
   rig.send_at(0.8s, :tick)
   rig.report_at(1s, paused(800s, done: 1))
@@ -61,7 +61,7 @@ test "whatever came first, a seek that lands gets the viewer past a section, unl
   way: Way,
   is_playing: Bool,
 ) {
-  var rig = either_way(Report { ..paused(500s), is_playing })
+  var rig = Rig(Report { ..paused(500s), is_playing }, Options { carries_on: each(false, true) })
   for (earlier_way, place) in earlier {
     rig.ask(earlier_way, place * 100s)
     rig.report()

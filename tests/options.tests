@@ -14,16 +14,14 @@ test "band_height sets where a press or a move slows down" {
 
 test "chapter_radius sets how near a drag snaps" {
   (along, thumb) = each((0.55, 500s), (0.551, 551s))
-  var rig = Rig(paused(0s), Options { chapter_radius: 0.05 })
-  rig.send(:chapters([500s]))
+  var rig = Rig(paused(0s), Options { chapter_radius: 0.05 }, chapters: [500s])
   rig.press(along)
   expect rig.bar.thumb() == thumb
 }
 
 test "chapter_grace sets how long going back leaves the chapter" {
   (position, thumb) = each((510s, 200s), (510s + 1us, 500s))
-  var rig = Rig(paused(position), Options { chapter_grace: 10s })
-  rig.send(:chapters([200s, 500s]))
+  var rig = Rig(paused(position), Options { chapter_grace: 10s }, chapters: [200s, 500s])
   rig.send(:previous_chapter)
   expect rig.bar.thumb() == thumb
 }
@@ -62,8 +60,7 @@ test "unbuffered_interval paces the previews of other places" {
 
 test "key_delay sets how long each kind of key waits" {
   delay = each(50ms, 5s)
-  var rig = Rig(paused(100s), Options { key_delay: delay })
-  rig.send(:chapters([90s, 110s]))
+  var rig = Rig(paused(100s), Options { key_delay: delay }, chapters: [90s, 110s])
   (key, target) =
     each((Event.skip(5s), 105s), (Event.next_chapter, 110s), (Event.previous_chapter, 90s))
 

@@ -74,16 +74,14 @@ test "a finger resting on a sliding window's start doesn't chase it" {
 }
 
 test "a buffered place beyond an unskippable section isn't previewed" {
-  var rig = Rig(paused(0s))
-  rig.send(:unskippable([Span(300s, 305s)]))
+  var rig = Rig(paused(0s), sections: [Span(300s, 305s)])
   rig.send(:buffered([Span(305s, 400s)]))
   rig.press(0.35)
   expect rig.bar.preview() == 300s
 }
 
 test "previewing before an unskippable section doesn't trap the viewer there" {
-  var rig = Rig(paused(500s))
-  rig.send(:unskippable([Span(300s, 330s)]))
+  var rig = Rig(paused(500s), sections: [Span(300s, 330s)])
   rig.press(0.1)
   rig.wait(1s)
   rig.report()

@@ -1,11 +1,25 @@
 import scrubbar { Command, Event, Options, Report, ScrubBar, Span, Touch }
 import ../src/helpers { at, playing }
 
+pub const ad = Span(600s, 630s)
+pub const ad_breaks = [Span(300s, 330s), ad]
+pub const carrying_on = Options { carries_on: true }
+
 // A bar with a clock that only moves when it's told to, and a player that only reports when asked.
 pub data Rig { bar: ScrubBar, player: Report, elapsed: Duration = 0s, sent: List<Command> = [] }
 
-pub fn Rig.new(report: Report, options: Options = Options {}) -> Rig {
-  Rig { bar: ScrubBar(report, options), player: report }
+pub fn Rig.new(
+  report: Report,
+  options: Options = Options {},
+  sections: [Span] = [],
+  chapters: [Duration] = [],
+) -> Rig {
+  var rig = Rig { bar: ScrubBar(report, options), player: report }
+
+  // An empty list isn't sent, so that most tests try a bar that has never had one.
+  if not sections.is_empty() { rig.send(:unskippable(sections)) }
+  if not chapters.is_empty() { rig.send(:chapters(chapters)) }
+  rig
 }
 
 pub fn live(position: Duration, window: Span) -> Report {
@@ -44,15 +58,6 @@ pub fn Rig.settle(edit self) {
   }
 }
 
-pub const ad_breaks = [Span(300s, 330s), Span(600s, 630s)]
-
-// A bar that carries the viewer on past these sections.
-pub fn carrying(report: Report, sections: [Span] = ad_breaks) -> Rig {
-  var rig = Rig(report, Options { carries_on: true })
-  rig.send(:unskippable(sections))
-  rig
-}
-
 // Sends an event to a player that finishes each command at once, and reports that.
 pub fn Rig.act(edit self, event: Event) {
   count = @sent.size
@@ -69,13 +74,6 @@ pub fn Rig.play_to(edit self, position: Duration, after: Duration = 200ms) {
   }
 
   @report()
-}
-
-pub const ad = Span(600s, 630s)
-
-// The test runs with carrying on both off and on.
-pub fn either_way(report: Report, options: Options = Options {}) -> Rig {
-  Rig(report, Options { ..options, carries_on: each(false, true) })
 }
 
 // Sets the clock, with no tick, and sends an event.

@@ -1,11 +1,12 @@
 import scrubbar { Options, Span }
 import ../src/helpers { paused, playing }
-import ./rig { Rig, either_way, live }
+import ./rig { Rig, live }
+
+const early_ad = Span(100s, 130s)
 
 test "every section counts, wherever it is in the list" {
   (position, stop) = each((50s, 100s), (200s, 400s), (500s, 700s), (800s, 900s))
-  var rig = Rig(paused(position))
-  rig.send(:unskippable([Span(400s, 430s), Span(700s, 730s), Span(100s, 130s)]))
+  var rig = Rig(paused(position), sections: [Span(400s, 430s), Span(700s, 730s), Span(100s, 130s)])
   rig.send(:jump(900s))
   expect rig.sent == [:seek(stop)]
 }
@@ -23,28 +24,17 @@ test "a section that's taken off the list no longer holds the viewer back" {
 }
 
 test "a section of no length stops nothing" {
-  var rig = either_way(playing(500s))
-  rig.send(:unskippable([Span(600s, 600s)]))
+  var rig =
+    Rig(playing(500s), Options { carries_on: each(false, true) }, sections: [Span(600s, 600s)])
   rig.send(:jump(800s))
   expect rig.sent == [:seek(800s)] and rig.bar.destination() is none
 }
 
-fn with_an_ad(position: Duration) -> Rig {
-  var rig = Rig(playing(position))
-  rig.send(:unskippable([Span(100s, 130s)]))
-  rig
-}
-
-fn play_to(edit rig: Rig, position: Duration) {
-  rig.wait(200ms)
-  rig.player.position = position
-  rig.report()
-}
-
 test "playing into a section while a key waits moves the limit along" {
-  var rig = with_an_ad(99.9s)
+  var rig = Rig(playing(99.9s), sections: [early_ad])
   rig.send(:skip(-10s))
-  play_to(edit rig, 100.1s)
+  rig.wait(200ms)
+  rig.play_to(100.1s, after: 0s)
   rig.send(:skip(60s))
   expect rig.bar.thumb() == 100.1s
   rig.wait(1s)
@@ -52,24 +42,26 @@ test "playing into a section while a key waits moves the limit along" {
 }
 
 test "playing out of a section while a key waits frees the next key" {
-  var rig = with_an_ad(129.9s)
+  var rig = Rig(playing(129.9s), sections: [early_ad])
   rig.send(:skip(-10s))
-  play_to(edit rig, 130.1s)
+  rig.wait(200ms)
+  rig.play_to(130.1s, after: 0s)
   rig.send(:skip(60s))
   rig.wait(1s)
   expect rig.sent == [:seek(179.9s)]
 }
 
 test "looping to before a section while a key waits stops the key there" {
-  var rig = with_an_ad(999.9s)
+  var rig = Rig(playing(999.9s), sections: [early_ad])
   rig.send(:skip(-10s))
-  play_to(edit rig, 0.1s)
+  rig.wait(200ms)
+  rig.play_to(0.1s, after: 0s)
   rig.wait(1s)
   expect rig.sent == [:seek(100s)]
 }
 
 test "ticks while a key waits open no way past a section" {
-  var rig = with_an_ad(95s)
+  var rig = Rig(playing(95s), sections: [early_ad])
   for _ in 0..5 {
     rig.send(:skip(-1s))
     for _ in 0..10 { rig.wait(20ms) }
@@ -82,7 +74,7 @@ test "ticks while a key waits open no way past a section" {
 
 test "after going back over a section, the way forward is open only until the scrub ends" {
   (has_ended, stop) = each((false, 200s), (true, 100s))
-  var rig = with_an_ad(200s)
+  var rig = Rig(playing(200s), sections: [early_ad])
   rig.send(:jump(50s))
   if has_ended { rig.report() }
   rig.send(:jump(200s))
@@ -91,17 +83,18 @@ test "after going back over a section, the way forward is open only until the sc
 }
 
 test "playing out of a section frees the viewer, even after the scrub's first seek" {
-  var rig = with_an_ad(129.9s)
+  var rig = Rig(playing(129.9s), sections: [early_ad])
   rig.send(:jump(129.9s))
   rig.send(:skip(-1s))
   rig.player.is_playing = each(true, false)
-  play_to(edit rig, 130.1s)
+  rig.wait(200ms)
+  rig.play_to(130.1s, after: 0s)
   rig.send(:jump(500s))
   expect rig.sent == [:seek(129.9s), :seek(500s)]
 }
 
 test "a section that plays out under a resting finger doesn't have to be watched again" {
-  var rig = with_an_ad(50s)
+  var rig = Rig(playing(50s), sections: [early_ad])
   rig.press(0.5)
   rig.report()
   rig.wait(1s)
@@ -109,7 +102,8 @@ test "a section that plays out under a resting finger doesn't have to be watched
   // The viewer presses play, which goes straight to the player.
   rig.player.is_playing = true
   rig.wait(31s)
-  play_to(edit rig, 131s)
+  rig.wait(200ms)
+  rig.play_to(131s, after: 0s)
   rig.move(0.6)
   rig.send(:release)
   rig.settle()
@@ -138,8 +132,9 @@ test "a drag's preview is no way past a section that's listed after it" {
 }
 
 test "a watched section still holds the viewer back while it's listed" {
-  var rig = with_an_ad(99s)
-  play_to(edit rig, 131s)
+  var rig = Rig(playing(99s), sections: [early_ad])
+  rig.wait(200ms)
+  rig.play_to(131s, after: 0s)
   rig.send(:jump(50s))
   rig.settle()
   rig.send(:jump(500s))
@@ -147,17 +142,18 @@ test "a watched section still holds the viewer back while it's listed" {
 }
 
 test "a section that's within the live margin doesn't hold the viewer back" {
-  var rig = Rig(live(100s, Span(100s, 700s)), Options { live_margin: 20s })
-  rig.send(:unskippable([Span(100s, 115s)]))
+  var rig =
+    Rig(live(100s, Span(100s, 700s)), Options { live_margin: 20s }, sections: [Span(100s, 115s)])
   rig.send(:jump(500s))
   expect rig.sent == [:seek(500s)]
 }
 
 test "a loop after a scrub's first seek doesn't take back how far the viewer may go" {
-  var rig = with_an_ad(990s)
+  var rig = Rig(playing(990s), sections: [early_ad])
   rig.send(:jump(999.9s))
   rig.send(:skip(-10s))
-  play_to(edit rig, 0.1s)
+  rig.wait(200ms)
+  rig.play_to(0.1s, after: 0s)
   rig.wait(1s)
   expect rig.sent == [:seek(999.9s), :seek(989.9s)]
 }

@@ -5,7 +5,7 @@ import scrubbar { Command, Event, Options, Report, ScrubBar, Span, Touch }
 import ../src/helpers { at, playing }
 
 const frame = 20ms
-const ad = Span(700s, 760s)
+const long_ad = Span(700s, 760s)
 
 data Job { command: Command, finishes: Duration }
 data Letter { report: Report, arrives: Duration }
@@ -45,7 +45,7 @@ fn Session.new(
     should_play: is_playing,
   }
 
-  session.send(:unskippable([ad]))
+  session.send(:unskippable([long_ad]))
   session.send(:chapters([900s, 250s, 705s, 500s]))
   session.send(:buffered([Span(0s, 5s), Span(300s, 600s), Span(705s, 800s)]))
   session
@@ -57,7 +57,7 @@ fn Session.send(edit self, event: Event) {
   match command {
     :seek(time) => {
       expect not @jobs.any(job => job.command is :seek(_))
-      if @has_long_ad { expect time <= max(ad.start, @furthest_played) }
+      if @has_long_ad { expect time <= max(long_ad.start, @furthest_played) }
       expect @short_ads.all(short => time <= max(short.start, @furthest))
       @last_sought = time
       @seek_count += 1
@@ -89,7 +89,7 @@ fn Session.finish_a_job(edit self) {
 
 fn Session.list_short_ads(edit self, ads: [Span]) {
   @short_ads = ads
-  @send(:unskippable([ad] + ads))
+  @send(:unskippable([long_ad] + ads))
 }
 
 fn Session.deliver(edit self, report: Report) {

@@ -6,7 +6,7 @@ import ./rig { Rig }
 // In thousandths of the bar, which are seconds. There are few, so that they often meet.
 type Place = Int where 485 <= it <= 515
 
-const ad = Span(512s, 600s)
+const close_section = Span(512s, 600s)
 
 table away(speed: Speed) -> F64 {
   :full    => 0.0
@@ -50,17 +50,16 @@ test "a drag steers and snaps as the model does" (
 ) {
   starts = chapters.map(place => place * 1s)
   carries_on = each(false, true)
-  var rig = Rig(paused(100s), Options { carries_on })
-  rig.send(:chapters(starts))
-  rig.send(:unskippable([ad]))
+  var rig = Rig(paused(100s), Options { carries_on }, sections: [close_section], chapters: starts)
   rig.press(0.47)
 
   var model = Model { chapters: starts, place: 470, speed: :full, aim: 470s, thumb: 470s }
   for (place, speed) in moves {
     rig.move(F64(place) / 1000.0, away(speed))
-    model.move(place, speed, limit: if carries_on { film.end } else { ad.start })
-    expect rig.bar.thumb() == min(model.thumb, ad.start)
-    expect rig.bar.destination() == if model.thumb > ad.start { model.thumb } else { none }
+    model.move(place, speed, limit: if carries_on { film.end } else { close_section.start })
+    expect rig.bar.thumb() == min(model.thumb, close_section.start)
+    expect rig.bar.destination()
+      == if model.thumb > close_section.start { model.thumb } else { none }
   }
 }
 
@@ -72,9 +71,12 @@ test "so does one that grabs the thumb, once it has moved sideways" (
 ) {
   starts = chapters.map(place => place * 1s)
   carries_on = each(false, true)
-  var rig = Rig(paused(500s), Options { carries_on, grab_radius: 0.015 })
-  rig.send(:chapters(starts))
-  rig.send(:unskippable([ad]))
+  var rig = Rig(
+    paused(500s),
+    Options { carries_on, grab_radius: 0.015 },
+    sections: [close_section],
+    chapters: starts,
+  )
   rig.press(F64(pressed) / 1000.0)
 
   var model = Model { chapters: starts, place: 500, speed: :full, aim: 500s, thumb: 500s }
@@ -83,13 +85,14 @@ test "so does one that grabs the thumb, once it has moved sideways" (
     rig.move(F64(place + pressed - 500) / 1000.0, away(speed))
     if place != 500 { has_moved = true }
     if has_moved {
-      model.move(place, speed, limit: if carries_on { film.end } else { ad.start })
+      model.move(place, speed, limit: if carries_on { film.end } else { close_section.start })
     }
 
-    expect rig.bar.thumb() == min(model.thumb, ad.start)
-    expect rig.bar.destination() == if model.thumb > ad.start { model.thumb } else { none }
+    expect rig.bar.thumb() == min(model.thumb, close_section.start)
+    expect rig.bar.destination()
+      == if model.thumb > close_section.start { model.thumb } else { none }
   }
 
   rig.send(:release)
-  expect rig.sent == if has_moved { [:seek(min(model.thumb, ad.start))] } else { [] }
+  expect rig.sent == if has_moved { [:seek(min(model.thumb, close_section.start))] } else { [] }
 }

@@ -1,7 +1,7 @@
 // Requests whose limits change while they wait to be sought.
 import scrubbar { Command, Event, Options, Report, Span }
-import ../src/helpers { film, paused, playing }
-import ./rig { Rig, ad, either_way }
+import ../src/helpers { paused, playing }
+import ./rig { Rig, ad, carrying_on }
 
 // The viewer jumps from 500 s to 800 s, and the ad is listed while that seek is out.
 fn Rig.jump_before_the_ad_is_listed(edit self) {
@@ -14,8 +14,7 @@ test "a request during a seek is judged from where that lands" {
     each((Event.skip(-10s), 790s), (Event.jump(810s), 810s), (Event.previous_chapter, 750s))
 
   (landed, sought) = each((800s, place), (501s, 600s))
-  var rig = either_way(playing(500s))
-  rig.send(:chapters([0s, 750s]))
+  var rig = Rig(playing(500s), Options { carries_on: each(false, true) }, chapters: [0s, 750s])
   rig.jump_before_the_ad_is_listed()
   rig.send_at(0.9s, event)
   rig.report_at(1s, playing(landed, done: 1))
@@ -24,7 +23,7 @@ test "a request during a seek is judged from where that lands" {
 }
 
 test "the same jump again leaves the viewer where the first one landed" {
-  var rig = either_way(playing(500s))
+  var rig = Rig(playing(500s), Options { carries_on: each(false, true) })
   rig.jump_before_the_ad_is_listed()
   rig.send_at(0.9s, :jump(800s))
   rig.report_at(1s, playing(800s, done: 1))
@@ -33,8 +32,8 @@ test "the same jump again leaves the viewer where the first one landed" {
 
 test "keys back during that seek add up" {
   (event, place) = each((Event.skip(-10s), 780s), (Event.previous_chapter, 700s))
-  var rig = either_way(playing(500s))
-  rig.send(:chapters([0s, 700s, 750s]))
+  var rig =
+    Rig(playing(500s), Options { carries_on: each(false, true) }, chapters: [0s, 700s, 750s])
   rig.jump_before_the_ad_is_listed()
   for time in [0.8s, 0.9s] { rig.send_at(time, event) }
   rig.report_at(1s, playing(800s, done: 1))
@@ -67,7 +66,7 @@ test "a drag that's canceled during that seek doesn't lose its place" {
 }
 
 test "one report of an empty window doesn't lose a key's place" {
-  var rig = either_way(playing(500s))
+  var rig = Rig(playing(500s), Options { carries_on: each(false, true) })
   rig.send(:skip(10s))
   rig.report_at(0.1s, Report { ..playing(0s), window: Span(0s, 0s) })
   rig.report_at(0.2s, playing(500.2s))
@@ -76,23 +75,21 @@ test "one report of an empty window doesn't lose a key's place" {
 }
 
 test "with no seek out and no destination, a key counts from the thumb" {
-  var rig = Rig(playing(595s))
-  rig.send(:unskippable([ad]))
+  var rig = Rig(playing(595s), sections: [ad])
   for amount in [10s, -10s] { rig.send(:skip(amount)) }
   rig.send_at(0.3s, :tick)
   expect rig.sent == [:seek(590s)]
 }
 
 test "so does one during a seek that a section had already held short" {
-  var rig = Rig(playing(500s))
-  rig.send(:unskippable([ad]))
+  var rig = Rig(playing(500s), sections: [ad])
   for event in [Event.jump(800s), :jump(800s), :skip(-10s)] { rig.send(event) }
   rig.report_at(1s, playing(600s, done: 1))
   expect rig.sent == [:seek(600s), :seek(590s)]
 }
 
 test "a request beyond the window goes to its end as that stands at the seek" {
-  var rig = either_way(playing(990s))
+  var rig = Rig(playing(990s), Options { carries_on: each(false, true) })
   rig.send(:skip(30s))
   rig.report_at(0.3s, Report { ..playing(990.3s), window: Span(0s, 1005s) })
   expect rig.sent == [:seek(1005s)]
@@ -100,8 +97,7 @@ test "a request beyond the window goes to its end as that stands at the seek" {
 
 test "a release asks for the destination or the thumb, and not for the finger's place" {
   (carries_on, place) = each((false, 600s), (true, 800s))
-  var rig = Rig(playing(500s), Options { carries_on })
-  rig.send(:unskippable([ad]))
+  var rig = Rig(playing(500s), Options { carries_on }, sections: [ad])
   rig.press(0.8)
   rig.send(:release)
   rig.send(:unskippable([Span(550s, 560s)]))
@@ -111,7 +107,7 @@ test "a release asks for the destination or the thumb, and not for the finger's 
 }
 
 test "a viewer who chose to stay goes no further than the thumb, and a cancel doesn't undo that" {
-  var rig = Rig(playing(500s), Options { carries_on: true })
+  var rig = Rig(playing(500s), carrying_on)
   for event in [Event.unskippable([ad]), :pause, :jump(800s), :stay, :unskippable([])] {
     rig.send(event)
   }
