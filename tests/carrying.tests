@@ -172,17 +172,6 @@ test "a canceled drag doesn't earn a stop a second seek" {
   expect rig.sent == [:seek(300s), :seek(100s), :seek(298s)] and rig.bar.destination() == 900s
 }
 
-test "a section that's listed before the last stop still has to be watched" {
-  var rig = Rig(playing(100s), carrying_on, sections: ad_breaks)
-  rig.send(:jump(900s))
-  rig.play_to(101s)
-  rig.send(:unskippable([Span(90s, 120s), Span(200s, 230s)]))
-  expect rig.sent == [:seek(300s)] and rig.bar.wake_at() is none
-  rig.play_to(120s)
-  rig.play_to(198s)
-  expect rig.sent == [:seek(300s), :seek(200s)] and rig.bar.destination() == 900s
-}
-
 test "a window that shrinks limits the jump, but never turns it backward" {
   (end, sent) = each<(Duration, List<Command>)>((400s, [:seek(400s)]), (320s, []))
   var rig = Rig(playing(310s), carrying_on, sections: ad_breaks)

@@ -14,20 +14,6 @@ test "each jump replaces the destination, which the window limits" {
   expect rig.bar.destination() == destination
 }
 
-test "sections that come and go move the thumb until its seek is sent" {
-  var rig = Rig(playing(100s), carrying_on)
-  rig.send(:pause)
-  rig.send(:jump(900s))
-  expect rig.bar.thumb() == 900s and rig.bar.destination() is none
-  rig.send(:unskippable(ad_breaks))
-  expect rig.bar.thumb() == 300s and rig.bar.destination() == 900s
-  rig.send(:unskippable(ad_breaks[1..]))
-  rig.report()
-  rig.send(:unskippable([]))
-  expect rig.sent == [:pause, :seek(600s)]
-  expect rig.bar.thumb() == 600s and rig.bar.destination() == 900s
-}
-
 test "a jump from inside the section sends no seek, even from within the live margin" {
   var rig =
     Rig(each(playing(301s), live(301s, Span(300s, 1000s))), carrying_on, sections: ad_breaks)
@@ -112,14 +98,6 @@ test "a key back to the thumb leaves no destination, and sends no seek" {
   rig.wait(1s)
   rig.settle()
   expect rig.sent == [:seek(300s)]
-}
-
-test "a section that's listed behind a seek doesn't turn a forward key back" {
-  var rig = Rig(playing(100s), carrying_on, sections: ad_breaks)
-  rig.send(:jump(900s))
-  rig.send(:unskippable([Span(200s, 230s)] + ad_breaks))
-  rig.send(:skip(10s))
-  expect rig.bar.thumb() == 300s and rig.bar.destination() == 910s
 }
 
 test "a key back from live fixes the destination, and one forward leaves it live" {

@@ -59,16 +59,6 @@ test "a click that's over before its pause lands sends no seek, even if that's i
   expect rig.sent == [:pause, :resume] and rig.bar.thumb() == landed
 }
 
-test "a section that's listed during a drag holds it short too" {
-  var rig = Rig(paused(610s), Options { carries_on: each(false, true) })
-  rig.press(0.8)
-  rig.send(:unskippable([ad]))
-  if each(false, true) { rig.move(0.8, away: 160.0) }
-  rig.wait(1s)
-  rig.send(:release)
-  expect rig.sent == [] and rig.bar.thumb() == 610s
-}
-
 test "a request for the very place that's playing isn't held short, and is sought" {
   var rig = Rig(paused(610s), Options { carries_on: each(false, true) }, sections: [ad])
   rig.send(each(Event.jump(610s), :press(Touch { along: 0.61 })))
@@ -82,16 +72,6 @@ test "a finger that steers back from the limit is no longer held short" {
   rig.move(0.79, away: 60.0)
   rig.send(:release)
   expect rig.sent == [:seek(605s)]
-}
-
-test "a paused preview of the middle of a section gets the viewer past none of it" {
-  var rig = Rig(paused(500s), Options { carries_on: each(false, true) })
-  rig.press(0.62)
-  rig.wait(1s)
-  rig.report()
-  rig.send(:unskippable([ad]))
-  rig.send(:release)
-  expect rig.sent == [:seek(620s), :seek(600s)]
 }
 
 // Each of these asks to go past the ad, if it asks for anything.

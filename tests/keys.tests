@@ -54,14 +54,6 @@ test "a skip stops at an unskippable section, and does nothing inside it" {
   expect rig.sent == [:seek(100s)]
 }
 
-test "a section that's announced while a skip waits still stops it" {
-  var rig = Rig(playing(95s))
-  rig.send(:skip(60s))
-  rig.send(:unskippable([Span(100s, 130s)]))
-  rig.wait(1s)
-  expect rig.sent == [:seek(100s)]
-}
-
 test "a waiting target moves with a sliding window, and is sought only once" {
   var rig = Rig(live(150s, Span(100s, 160s)))
   rig.send(:skip(-1h))

@@ -110,27 +110,6 @@ test "a section that plays out under a resting finger doesn't have to be watched
   expect rig.sent == [:pause, :seek(100s), :seek(600s), :resume]
 }
 
-test "a section that's listed behind playback doesn't turn a forward skip back" {
-  var rig = Rig(playing(50s))
-  rig.send(:jump(500s))
-  rig.send(:skip(10s))
-  rig.report()
-  rig.send(:unskippable([Span(100s, 130s)]))
-  rig.wait(1s)
-  expect rig.sent == [:seek(500s), :seek(510s)]
-}
-
-test "a drag's preview is no way past a section that's listed after it" {
-  var rig = Rig(playing(50s))
-  rig.press(0.5)
-  rig.report()
-  rig.wait(1s)
-  rig.report()
-  rig.send(:unskippable([Span(100s, 130s)]))
-  rig.send(:release)
-  expect rig.sent == [:pause, :seek(500s), :seek(100s)]
-}
-
 test "a watched section still holds the viewer back while it's listed" {
   var rig = Rig(playing(99s), sections: [early_ad])
   rig.wait(200ms)

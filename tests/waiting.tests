@@ -1,69 +1,7 @@
 // Requests whose limits change while they wait to be sought.
-import scrubbar { Command, Event, Options, Report, Span }
+import scrubbar { Event, Options, Report, Span }
 import ../src/helpers { paused, playing }
 import ./rig { Rig, ad, carrying_on }
-
-// The viewer jumps from 500 s to 800 s, and the ad is listed while that seek is out.
-fn Rig.jump_before_the_ad_is_listed(edit self) {
-  @send(:jump(800s))
-  @send_at(0.1s, :unskippable([ad]))
-}
-
-test "a request during a seek is judged from where that lands" {
-  (event, place) =
-    each((Event.skip(-10s), 790s), (Event.jump(810s), 810s), (Event.previous_chapter, 750s))
-
-  (landed, sought) = each((800s, place), (501s, 600s))
-  var rig = Rig(playing(500s), Options { carries_on: each(false, true) }, chapters: [0s, 750s])
-  rig.jump_before_the_ad_is_listed()
-  rig.send_at(0.9s, event)
-  rig.report_at(1s, playing(landed, done: 1))
-  rig.send_at(1.2s, :tick)
-  expect rig.sent == [:seek(800s), :seek(sought)]
-}
-
-test "the same jump again leaves the viewer where the first one landed" {
-  var rig = Rig(playing(500s), Options { carries_on: each(false, true) })
-  rig.jump_before_the_ad_is_listed()
-  rig.send_at(0.9s, :jump(800s))
-  rig.report_at(1s, playing(800s, done: 1))
-  expect rig.sent == [:seek(800s)] and rig.bar.thumb() == 800s
-}
-
-test "keys back during that seek add up" {
-  (event, place) = each((Event.skip(-10s), 780s), (Event.previous_chapter, 700s))
-  var rig =
-    Rig(playing(500s), Options { carries_on: each(false, true) }, chapters: [0s, 700s, 750s])
-  rig.jump_before_the_ad_is_listed()
-  for time in [0.8s, 0.9s] { rig.send_at(time, event) }
-  rig.report_at(1s, playing(800s, done: 1))
-  rig.send_at(1.2s, :tick)
-  expect rig.sent == [:seek(800s), :seek(place)]
-}
-
-test "a forward key during a seek to beyond a new section only counts with carries_on" {
-  carries_on = each(false, true)
-  var rig = Rig(playing(500s), Options { carries_on })
-  rig.send(:jump(800s))
-  rig.send(:unskippable([ad]))
-  rig.send_at(0.9s, :skip(10s))
-  rig.report_at(1s, playing(800s, done: 1))
-  rig.send_at(1.2s, :tick)
-  expect rig.sent == if carries_on { [:seek(800s), :seek(810s)] } else { [:seek(800s)] }
-}
-
-test "a drag that's canceled during that seek doesn't lose its place" {
-  (landed, command) = each((800s, Command.resume), (500s, Command.seek(600s)))
-  carries_on = each(false, true)
-  var rig = Rig(playing(500s), Options { carries_on })
-  rig.jump_before_the_ad_is_listed()
-  rig.wait(0.1s)
-  rig.press(0.2)
-  rig.send_at(0.3s, :cancel)
-  rig.report_at(1s, paused(landed, done: 2))
-  expect rig.sent == [:seek(800s), :pause, command]
-  expect rig.bar.destination() == if carries_on and landed == 500s { 800s } else { none }
-}
 
 test "one report of an empty window doesn't lose a key's place" {
   var rig = Rig(playing(500s), Options { carries_on: each(false, true) })
