@@ -37,7 +37,7 @@ test "the limits don't move the thumb while a canceled drag waits for its pause"
   expect rig.sent == [:pause, :resume]
 }
 
-test "a second canceled drag sends no seek either, however far the first had got" {
+test "a second canceled drag sends no seek, however far the first had got" {
   var rig = Rig(playing(100s))
   rig.press(0.5)
   if each(true, false) { rig.send(:cancel) }

@@ -15,7 +15,7 @@ test "one jump gets the viewer past every section" {
   expect rig.sent == [:seek(300s), :seek(600s), :seek(900s)] and rig.bar.destination() is none
 }
 
-test "with the option off, that jump ends at the first section" {
+test "without carries_on, a jump ends at the first section" {
   var rig = Rig(playing(100s), sections: ad_breaks)
   rig.send(:jump(900s))
   for position in [300s, 329.9s, 330.2s, 630s] {
@@ -122,7 +122,7 @@ test "a section that expires lets a paused viewer go on, to the nearest place th
   expect rig.sent == [:seek(sought)]
 }
 
-test "the bar asks for a tick when the section will expire" {
+test "the bar asks for a tick when the section that it's waiting for will expire" {
   var rig = paused_near_expiry()
   rig.send(:jump(500s))
   rig.wait(28s - 1us)
@@ -131,7 +131,7 @@ test "the bar asks for a tick when the section will expire" {
   expect rig.sent == [:seek(500s)]
 }
 
-test "it doesn't keep asking for a section that's too far off ever to expire" {
+test "the bar doesn't keep asking for ticks if a section is too far off ever to expire" {
   var rig = Rig(
     live(310s, Span(-Duration.from_ms(Int.max_value()), 1000s)),
     carrying_on,

@@ -36,7 +36,7 @@ test "chapter keys add up, and stop at the last chapter" {
   expect rig.sent == [:seek(995s)]
 }
 
-test "going back restarts the chapter, and then visits even the shortest" {
+test "the previous-chapter key restarts the chapter, and then visits even the shortest" {
   var rig = Rig(paused(504s), chapters: chapters)
   for thumb in [500s, 201s, 200s, 0s, 0s] {
     rig.send(:previous_chapter)
@@ -44,7 +44,7 @@ test "going back restarts the chapter, and then visits even the shortest" {
   }
 }
 
-test "going back just after a chapter began goes to the one before" {
+test "just after a chapter began, the previous-chapter key goes to the one before" {
   var rig = Rig(paused(503s), chapters: chapters)
   rig.send(:previous_chapter)
   expect rig.bar.thumb() == 201s
@@ -89,7 +89,7 @@ test "before the first chapter, going back goes to the window's start, even if i
   expect rig.bar.thumb() == -20s
 }
 
-test "going back doesn't go forward when the window has left playback behind" {
+test "a key back doesn't go forward when the window has left playback behind" {
   var rig = Rig(live(90s, Span(100s, 160s)))
   rig.send(each(Event.previous_chapter, :skip(-10s)))
   rig.wait(1s)
@@ -116,7 +116,7 @@ test "the next chapter isn't the one that was just sought, if that landed within
   expect rig.sent == [:seek(600s), :seek(next)]
 }
 
-test "a drag that's withdrawn asks for nothing, so the key still passes over that chapter" {
+test "after a withdrawn drag, the next-chapter key still passes over the one just sought" {
   var rig = landed_at(598s)
   rig.press(0.2)
   rig.send(:cancel)
@@ -133,14 +133,14 @@ test "a tap asks for nothing, so the next-chapter key still passes over the one 
   expect rig.sent == [:seek(600s), :seek(700s)]
 }
 
-test "the key goes to that chapter again once another place has been asked for" {
+test "the next-chapter key goes to the one just sought once another place has been asked for" {
   var rig = landed_at(598s)
   rig.send(:skip(each(-1s, 1s)))
   rig.send(:next_chapter)
   expect rig.bar.thumb() == 600s
 }
 
-test "the key doesn't pass over a chapter for a seek that was only near its start" {
+test "the next-chapter key doesn't pass over one for a seek that was only near its start" {
   var rig = landed_at(598s)
   rig.send(:jump(601s))
   rig.play_to(598s)
@@ -148,7 +148,7 @@ test "the key doesn't pass over a chapter for a seek that was only near its star
   expect rig.bar.thumb() == 600s
 }
 
-test "with a destination, the key counts from that, wherever the last seek landed" {
+test "the next-chapter key counts from a destination, wherever the last seek landed" {
   var rig = Rig(paused(500s), carrying_on, sections: ad_breaks, chapters: [600s, 700s, 800s])
   rig.send(:jump(750s))
   rig.play_to(598s)
@@ -160,7 +160,7 @@ test "with a destination, the key counts from that, wherever the last seek lande
 type Start = Int where 10 <= it <= 30
 type Shortfall = Int where 0 <= it <= 5
 
-test "the key visits each chapter once and in order, however short of it each seek lands" (
+test "the next-chapter key visits each once and in order, however short its seeks land" (
   starts: List<Start>,
   shortfalls: [Shortfall; 4],
 ) {

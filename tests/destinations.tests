@@ -14,7 +14,7 @@ test "each jump replaces the destination, which the window limits" {
   expect rig.bar.destination() == destination
 }
 
-test "a jump from inside the section sends no seek, even from within the live margin" {
+test "with carries_on, a jump from inside a section sends no seek, even within the live margin" {
   var rig =
     Rig(each(playing(301s), live(301s, Span(300s, 1000s))), carrying_on, sections: ad_breaks)
   rig.send(:jump(900s))
@@ -121,7 +121,7 @@ test "a drag past a section previews its start, and staying is ignored" {
   expect rig.sent == [:pause, :seek(300s), :resume] and rig.bar.destination() == 900s
 }
 
-test "a drag from inside the section sends no seek, however long it rests" {
+test "with carries_on, a drag from inside a section sends no seek, however long it rests" {
   var rig =
     Rig(each(playing(301s), live(301s, Span(300s, 1000s))), carrying_on, sections: ad_breaks)
   rig.act(:press(Touch { along: 1.0 }))

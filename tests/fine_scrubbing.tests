@@ -41,7 +41,7 @@ test "pushing against a limit doesn't have to be undone" {
   expect rig.bar.thumb() == 250s
 }
 
-test "a limit that moves during a drag doesn't have to be undone either" {
+test "fine scrubbing goes on from where a new section has pushed the thumb" {
   var rig = Rig(paused(0s))
   rig.press(0.9)
   rig.send(:unskippable([Span(300s, 330s)]))
@@ -65,7 +65,7 @@ test "sliding straight off the bar keeps the thumb on its chapter" {
   expect_moves(edit rig, [(0.549, 200.0, 502s), (0.549, 0.0, 549s)])
 }
 
-test "so does sliding off the bar of a two-hour film" {
+test "sliding off the bar of a two-hour film keeps the thumb on its chapter" {
   var rig = Rig(Report { ..paused(100s), window: Span(0s, 2h) }, chapters: [3600s])
   rig.press(0.509)
   expect_moves(edit rig, [(0.509, 60.0, 3600s), (0.509, 200.0, 3600s)])

@@ -40,7 +40,7 @@ test "a press beyond the bar's end is measured from where it is" {
   expect rig.bar.thumb() == thumb
 }
 
-test "a press outside the radius seeks as ever" {
+test "a click outside the grab radius seeks to the finger" {
   var rig = Rig(playing(500s), grabs)
   rig.act(:press(Touch { along: 0.53 }))
   rig.act(:release)

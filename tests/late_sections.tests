@@ -4,7 +4,7 @@ import scrubbar { Command, Event, Options, Report, Span }
 import ../src/helpers { paused, playing }
 import ./rig { Rig, ad, ad_breaks, carrying_on }
 
-test "a section that's announced while a skip waits still stops it" {
+test "a section that's listed while a skip waits still stops it" {
   var rig = Rig(playing(95s))
   rig.send(:skip(60s))
   rig.send(:unskippable([Span(100s, 130s)]))
@@ -26,7 +26,7 @@ test "sections that come and go move the thumb until its seek is sent" {
   expect rig.bar.thumb() == 600s and rig.bar.destination() == 900s
 }
 
-test "a section that's listed during a drag holds it short too" {
+test "a section that's listed during a drag holds it short" {
   var rig = Rig(paused(610s), Options { carries_on: each(false, true) })
   rig.press(0.8)
   rig.send(:unskippable([ad]))
@@ -71,7 +71,7 @@ fn Rig.jump_before_the_ad_is_listed(edit self) {
   @send_at(0.1s, :unskippable([ad]))
 }
 
-test "a request during a seek is judged from where that lands" {
+test "a request during a seek past a late section is judged from where that seek lands" {
   (event, place) =
     each((Event.skip(-10s), 790s), (Event.jump(810s), 810s), (Event.previous_chapter, 750s))
 
@@ -84,7 +84,7 @@ test "a request during a seek is judged from where that lands" {
   expect rig.sent == [:seek(800s), :seek(sought)]
 }
 
-test "the same jump again leaves the viewer where the first one landed" {
+test "repeating a jump past a late section leaves the viewer where the first one landed" {
   var rig = Rig(playing(500s), Options { carries_on: each(false, true) })
   rig.jump_before_the_ad_is_listed()
   rig.send_at(0.9s, :jump(800s))
@@ -92,7 +92,7 @@ test "the same jump again leaves the viewer where the first one landed" {
   expect rig.sent == [:seek(800s)] and rig.bar.thumb() == 800s
 }
 
-test "keys back during that seek add up" {
+test "keys back add up during a seek past a late section" {
   (event, place) = each((Event.skip(-10s), 780s), (Event.previous_chapter, 700s))
   var rig =
     Rig(playing(500s), Options { carries_on: each(false, true) }, chapters: [0s, 700s, 750s])
@@ -103,7 +103,7 @@ test "keys back during that seek add up" {
   expect rig.sent == [:seek(800s), :seek(place)]
 }
 
-test "a forward key during a seek to beyond a new section only counts with carries_on" {
+test "a forward key during a seek past a late section only counts with carries_on" {
   carries_on = each(false, true)
   var rig = Rig(playing(500s), Options { carries_on })
   rig.send(:jump(800s))
@@ -114,7 +114,7 @@ test "a forward key during a seek to beyond a new section only counts with carri
   expect rig.sent == if carries_on { [:seek(800s), :seek(810s)] } else { [:seek(800s)] }
 }
 
-test "a drag that's canceled during that seek doesn't lose its place" {
+test "a drag that's canceled during a seek past a late section doesn't lose that seek's place" {
   (landed, command) = each((800s, Command.resume), (500s, Command.seek(600s)))
   carries_on = each(false, true)
   var rig = Rig(playing(500s), Options { carries_on })
@@ -170,7 +170,7 @@ test "a section behind a release that has landed doesn't hold a paused viewer ba
   expect rig.sent == [:seek(700s), :seek(800s)] and rig.bar.thumb() == 800s
 }
 
-test "it does if that seek failed, and left the player on the preview" {
+test "a late section holds a paused viewer back if a failed seek left them on a preview" {
   var rig = pressed_during_a_release()
   rig.report_at(1.2s, paused(700s, done: 2))
   rig.send_at(1.3s, :unskippable([ad]))
@@ -178,7 +178,7 @@ test "it does if that seek failed, and left the player on the preview" {
   expect rig.sent == [:seek(700s), :seek(800s), :seek(600s)]
 }
 
-test "so does a section behind a place that was only previewed" {
+test "a section behind a place that was only previewed holds a paused viewer back" {
   var rig = Rig(paused(500s), Options { carries_on: each(false, true) })
   rig.press(0.8)
   rig.send_at(0.8s, :tick)

@@ -175,7 +175,7 @@ fn Session.expect_last_drag_to_land(edit self) {
   expect @truth.position - 2s <= @bar.thumb() <= @truth.position
 }
 
-test "every rule holds with a slow player and unreliable reports" {
+test "sessions keep every rule with a slow player and unreliable reports" {
   var session = Session(each(0..50), each(true, false), each(true, false))
   session.scrub_at_random()
   session.expect_last_drag_to_land()
@@ -195,14 +195,14 @@ const patient = Options {
   live_margin: 20s,
 }
 
-test "they also hold with other options, and short sections that playback enters and leaves" {
+test "sessions keep every rule with other options, and short sections that playback passes" {
   var session = Session(each(0..25), true, each(true, false), each(eager, patient))
   session.list_short_ads([Span(600s, 601s), Span(500.2s, 500.5s), Span(540s, 540.4s)])
   session.scrub_at_random()
   session.expect_last_drag_to_land()
 }
 
-test "they also hold with no ad before the live edge, and going live goes to its latest place" {
+test "sessions keep every rule with no ad, and going live goes to the latest live edge" {
   var session = Session(each(0..25), each(true, false), true)
   session.has_long_ad = false
   session.send(:unskippable([]))
@@ -216,7 +216,7 @@ test "they also hold with no ad before the live edge, and going live goes to its
 
 const brief_ads = [Span(600s, 603s), Span(520s, 522s), Span(521s, 524s), Span(540s, 540.4s)]
 
-test "they also hold while the bar carries the viewer on" {
+test "sessions keep every rule while the bar carries the viewer on" {
   options = Options { ..each(Options {}, eager, patient), carries_on: true }
   var session = Session(each(0..15), true, each(true, false), options)
   session.list_short_ads(brief_ads)
@@ -224,7 +224,7 @@ test "they also hold while the bar carries the viewer on" {
   session.expect_last_drag_to_land()
 }
 
-test "they also hold when many presses grab the thumb" {
+test "sessions keep every rule when many presses grab the thumb" {
   options = Options { ..each(Options {}, eager), grab_radius: 0.3, carries_on: each(false, true) }
   var session = Session(each(0..15), true, each(true, false), options)
   session.list_short_ads(brief_ads)
@@ -235,7 +235,7 @@ test "they also hold when many presses grab the thumb" {
   session.expect_last_drag_to_land()
 }
 
-test "taps along the way lose no request, and add no seek" {
+test "taps on the way to a destination lose no request, and add no seek" {
   options = Options { grab_radius: 0.02, carries_on: true }
   var session = Session(each(0..25), true, each(true, false), options)
   session.list_short_ads(brief_ads)

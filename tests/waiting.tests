@@ -19,7 +19,7 @@ test "with no seek out and no destination, a key counts from the thumb" {
   expect rig.sent == [:seek(590s)]
 }
 
-test "so does one during a seek that a section had already held short" {
+test "a key counts from the thumb during a seek that a section had already held short" {
   var rig = Rig(playing(500s), sections: [ad])
   for event in [Event.jump(800s), :jump(800s), :skip(-10s)] { rig.send(event) }
   rig.report_at(1s, playing(600s, done: 1))
