@@ -15,7 +15,6 @@ part proofs/rules/pauses, proofs/rules/destinations, proofs/rules/carrying
 part proofs/agreement
 
 import ./src/chapters
-import ./src/steering as dragging { Steering, is_grab }
 import ./src/goal { Goal }
 import ./src/limits { covers }
 import ./src/options as tuning
@@ -24,6 +23,7 @@ import ./src/previews { Preview }
 import ./src/request { Request }
 import ./src/seek { Seek }
 import ./src/span
+import ./src/steering as dragging { Steering, is_grab }
 
 pub type Command = playback.Command
 pub type Delay = tuning.Delay
@@ -93,22 +93,22 @@ pub fn ScrubBar.handle(edit self, event: Event, now: MonotonicTime) -> Command? 
   claim fails == (event is :report(report) and report.commands_done > old @player.commands_sent)
   claim if fails { identical(self, old self) }
 
-  // Each of these is spelled out by a file in proofs/rules/.
-  claim if succeeds { call(old self, event, now, result, self).obeys_input_rules() }
-  claim if succeeds { call(old self, event, now, result, self).obeys_seek_rules() }
-  claim if succeeds { call(old self, event, now, result, self).obeys_limit_rules() }
-  claim if succeeds {
-    call(old self, event, now, result, self).obeys_request_rules()
-  }
+  // A file in proofs/rules/ spells out each of these. They're claimed apart, for shorter searches.
+  claim fails or call(old self, event, now, result, self).obeys_input_rules()
+  claim fails or call(old self, event, now, result, self).obeys_seek_rules()
+  claim fails or call(old self, event, now, result, self).obeys_limit_rules()
+  claim fails or call(old self, event, now, result, self).obeys_request_rules()
+  claim fails or call(old self, event, now, result, self).obeys_drag_rules()
+  claim fails or call(old self, event, now, result, self).obeys_pause_rules()
+  claim fails or call(old self, event, now, result, self).obeys_destination_rules()
+  claim fails or call(old self, event, now, result, self).obeys_carrying_rules()
 
-  claim if succeeds { call(old self, event, now, result, self).obeys_drag_rules() }
-  claim if succeeds { call(old self, event, now, result, self).obeys_pause_rules() }
-  claim if succeeds {
-    call(old self, event, now, result, self).obeys_destination_rules()
-  }
-
-  claim if succeeds {
-    call(old self, event, now, result, self).obeys_carrying_rules()
+  // The rules need more than these helpers claim, so the prover has to look inside them.
+  proof {
+    unfold ScrubBar.answer
+    unfold ScrubBar.next_command
+    unfold ScrubBar.press
+    unfold ScrubBar.apply_limits
   }
 
   if event is :report(report) {
@@ -137,19 +137,6 @@ pub fn ScrubBar.handle(edit self, event: Event, now: MonotonicTime) -> Command? 
 
   @follow_live_edge()
   @apply_limits()
-  prove if (old self).follows_reports() { @origin() >= (old self).played_to(event) }
-  prove if (old self).follows_reports()
-      and (old self).asked_for(event) is some(time)
-      and @is_open((old self).played_to(event), time) {
-    @reach().has(time)
-  }
-
-  prove if (old self).is_goal_in_step()
-      and (old self).asked_for(event) is some(time)
-      and @reach().has(time) {
-    @scrub?.thumb == time and @destination() is none and not @is_undisturbed()
-  }
-
   @answer(event)
 }
 

@@ -43,6 +43,7 @@ fn handle_and_judge(
   claim bar.agrees_on_grab(referee)
 
   proof bar.shares_request(referee, event)
+  proof unfold Referee.judge
 
   // A refused report counts as a call that did nothing.
   command = bar.handle(event, now) catch _ { none }

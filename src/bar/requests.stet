@@ -41,9 +41,9 @@ fn ScrubBar.move_thumb(edit self, thumb: Duration, phase: Phase) {
 
 // A jump to live that's held short goes on asking for the window's end while it waits.
 fn ScrubBar.follow_live_edge(edit self) {
-  if @goal?.is_live == true
-      and @is_request_held_short()
-      and @scrub?.phase is some(:waiting(request, due)) {
+  scrub = @scrub else return
+  :waiting(request, due) = scrub.phase else return
+  if @goal?.is_live == true and @is_request_held_short() {
     @move_thumb(@thumb(), :waiting(Request(max(request.place, @window().end)), due))
   }
 }

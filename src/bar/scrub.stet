@@ -28,8 +28,8 @@ type Phase =
   // The bar's own jump to the destination is waiting for the player to be free.
   | carrying
 
-// If a thumb is grabbed with no seek waiting, any that was sent went to where the thumb was
-// grabbed.
+// If a thumb is grabbed with no request waiting, any seek that was sent went to where it then was.
+// That's what lets a tap go back to `:landing`.
 spec fn Phase.can_follow(self, last_sought: Duration?) -> Bool {
   if self is :dragging(drag) and drag.steering.is_grabbed and last_sought is some(time) {
     drag.before.request is not none or time == drag.before.thumb
