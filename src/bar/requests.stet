@@ -53,7 +53,7 @@ fn ScrubBar.follow_live_edge(edit self) {
 fn ScrubBar.apply_limits(edit self) {
   claim if @request() is some(request) { @thumb() == @reach().nearest(request.place) }
 
-  if not @is_dragging() and not @is_seek_waiting() { return }
+  if @scrub?.phase is not some(:dragging(_) | :waiting(_, _)) { return }
   place = @request()?.place else @place()
   thumb = @reach().nearest(place)
   if edit @scrub is some(scrub) { scrub.thumb = thumb }

@@ -48,7 +48,7 @@ fn ScrubBar.request(self) -> Request? {
   if @scrub is some(scrub) and scrub.phase is :waiting(request, _) { request } else { none }
 }
 
-fn ScrubBar.is_seek_waiting(self) -> Bool { @request() is not none }
+fn ScrubBar.is_seek_waiting(self) -> Bool { @scrub?.phase is some(:waiting(_, _)) }
 
 fn ScrubBar.is_carrying(self) -> Bool { @scrub?.phase is some(:carrying) }
 
