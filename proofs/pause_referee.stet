@@ -6,7 +6,8 @@ pub type PauseFoul =
   // The player was known to have stopped, by the pause button or by a report.
   | resumed_a_stopped_player
   | resumed_during_scrub
-  // The bar resumed without having paused, or paused with no drag or pause button.
+  // The bar resumed without having paused, or paused with no drag or pause button. Only another
+  // press may repeat a drag's pause, after a report shows the player playing again.
   | uncalled_for
   // A scrub ended with the player still paused for it, though nothing says it had stopped before.
   | left_paused
@@ -18,10 +19,16 @@ pub data PauseReferee {
   // The number of the last pause or resume. A report that misses it is out of date.
   last_toggle: Int,
   newest_report: Report,
-  // Neither of these is set by a drag's own pause.
+  // The player started paused, or `:pause` was sent, or the newest report shows a stop, counts the
+  // last pause or resume, and came while no drag had the player paused. So a stop whose report only
+  // comes after a drag's pause may still be resumed. It lasts until the newest report shows play.
   is_known_stopped: Bool,
+  // The bar has resumed the player, or the newest report shows it playing and counts the last pause
+  // or resume. It lasts until another pause, or a report of a stop.
   is_known_playing: Bool,
   is_paused_for_drag: Bool = false,
+  // No resume is promised once a report from before the drag's pause finished arrives late and
+  // shows a stop, even one that's left over from an earlier drag.
   is_resume_owed: Bool = false,
 }
 

@@ -5,14 +5,33 @@
 // It keeps its own records and shares no logic with the bar, so that one slip can't change both.
 import ../scrubbar { Command, Event, Options, Report, Span }
 
+// A report is fresh if it counts every command, and no newer one has come. A place is allowed if a
+// seek there would be neither outside the window nor past a section.
 pub type Foul =
+  // A seek was sent before a report had counted every earlier command.
   | overlapping_seek
+  // A report that wasn't fresh changed the picture, or caused a command.
   | moved_by_stale_report
+  // A seek left the last fresh report's window. If that's sliding, it loses `live_margin` and what
+  // has expired since. With less than the margin left only its end is allowed, and with none of it
+  // left no place is.
   | outside_window
+  // A seek passed some of a listed section that lay ahead of playback, give or take
+  // `position_slack`. A part that has expired, or is within `live_margin` of it, doesn't count.
   | passed_section
+  // The thumb left an allowed place that was asked for, or the scrub's last seek went elsewhere.
+  // A cancel or a tap asks for the waiting request's place, or else for the thumb's old place if
+  // the scrub has sent a seek. This excuses a release that may have been held short, and says
+  // nothing of chapter keys, or of any request but a jump while there's a destination.
   | lost_request
+  // A seek wasn't for a request, a drag that has moved, or a destination. So a grab sends none, and
+  // a tap only sends one that was waiting at its press.
   | needless_seek
+  // Nothing had moved the player or was waiting to, as after a plain cancel or tap, and yet the
+  // thumb wasn't where the last fresh report put playback, give or take `position_slack`.
   | strayed_from_playback
+  // Outside a drag, a scrub waited for a free player, other than for `key_delay` after a key that
+  // moved the thumb. The caller still has to send the tick.
   | stalled
 
 // What the bar says to draw. It's scrubbing while it has a preview.

@@ -1,4 +1,9 @@
 // With `carries_on`, when and where the bar jumps by itself.
+//
+// A stop is the place where a section held the request short. The way is clear when there's no
+// scrub, and no section covers the latest of playback, the stop and the start of the reach. If all
+// of the window has expired, the bar waits for a report. Its jump may come in the call that ends
+// another scrub, or after a cancel or a tap.
 part of scrubbar
 
 spec fn Call.obeys_carrying_rules(self) -> Bool {

@@ -1,4 +1,9 @@
 // With `carries_on`, which destination the viewer has, and how long it lasts.
+//
+// A destination is reached once the thumb gets to it or to the window's end, or playback is within
+// `position_slack` of that. Only the window can move one, and until its first seek it's judged
+// afresh from the place that was asked for. Which one a drag, a chapter key or a late section
+// leaves is only tested.
 part of scrubbar
 
 spec fn Call.obeys_destination_rules(self) -> Bool {

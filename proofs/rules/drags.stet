@@ -1,4 +1,9 @@
 // How a drag follows the finger, what a grab does, and what a cancel has to put back.
+//
+// A move off the bar is measured from the allowed place that's nearest to the destination, or to
+// the thumb if that's grabbed or there's no destination. A grab is measured from where
+// `fraction_at` puts the thumb, give or take a float's rounding. That function, `Touch.speed` and
+// exactly where a touch puts the thumb are only tested.
 part of scrubbar
 
 spec fn Call.obeys_drag_rules(self) -> Bool {

@@ -1,4 +1,7 @@
 // What the bar makes of its options, lists and reports.
+//
+// Reports are ordered by count, then time, then position, and then as they arrive. The referee adds
+// that one which isn't fresh causes no command.
 part of scrubbar
 
 spec fn Call.obeys_input_rules(self) -> Bool {

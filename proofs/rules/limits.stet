@@ -1,4 +1,9 @@
 // How the window and the unskippable sections limit a seek.
+//
+// Playback is where the last fresh report put it. From a scrub's first seek until it ends, that
+// place only moves forward, even if the media loops. After a drag's preview it only moves if the
+// player is playing, until another kind of seek lands. How far a finger counts as asking to go is
+// only tested.
 part of scrubbar
 
 spec fn Call.obeys_limit_rules(self) -> Bool {

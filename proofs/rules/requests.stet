@@ -1,4 +1,8 @@
 // Where a jump, a key or a release takes the viewer.
+//
+// Keys and jumps ask for nothing during a drag, and nor does a skip that the limits leave no room
+// for. While there's a destination, a jump to live moves on with the window's end, and a request
+// from inside a section may end with no seek even if `live_margin` allows a place further on.
 part of scrubbar
 
 spec fn Call.obeys_request_rules(self) -> Bool {
