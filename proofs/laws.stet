@@ -32,7 +32,7 @@ fn handle_and_judge(
   claim result is not some(:outside_window)
   claim result is not some(:passed_section)
   claim result is not some(:stalled)
-  claim result is not some(:lost_request)
+  claim result is not some(:lost_request) by { cases event }
   claim result is not some(:needless_seek)
   claim result is not some(:strayed_from_playback)
   claim bar.agrees_on_inputs(referee)
@@ -43,7 +43,12 @@ fn handle_and_judge(
   claim bar.agrees_on_grab(referee)
 
   proof bar.shares_request(referee, event)
-  proof unfold Referee.judge
+
+  // Without these hints, and the cases above, the search is slow and small edits can lose it.
+  proof {
+    unfold Referee.judge
+    unfold ScrubBar.preview
+  }
 
   // A refused report counts as a call that did nothing.
   command = bar.handle(event, now) catch _ { none }
