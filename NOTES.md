@@ -44,6 +44,7 @@ With `carries_on`, these hold too:
 - A drag doesn't snap to a chapter at either end of its reach. Halfway between two, it snaps to the earlier.
 - A resting finger keeps its media time while a live window moves.
 - A release sends no seek if the last preview already took the player to that place.
+- After a tap or a cancel, a request that was waiting at the press is sought as soon as the player is free.
 - A tap, or a cancel under rule 9, sends no seek of its own even if playback is out of reach. Its scrub, with the preview, lasts until the player has finished its commands. After a tap during a seek, the thumb waits at that seek's place until then.
 
 ### Reports and the window
